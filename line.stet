@@ -1,0 +1,81 @@
+// What the user says about the line, once at the start and then in each report.
+import ./units { Percent, Period, Rate }
+
+pub type Capacity = Rate where it > 0
+pub type CriticalOccupancy = Percent where it > 0
+pub type QueueLimit = Size where it >= 1
+
+pub data Section {
+  // Roughly the most that the section can carry. It only scales how hard the inlets react.
+  capacity: Capacity,
+  // A first guess at the occupancy at which its flow peaks.
+  critical_occupancy: CriticalOccupancy,
+}
+
+pub data Inlet {
+  // The position in the line's sections of the first one that this inlet's items pass through.
+  section: Size,
+  min_rate: Rate,
+  max_rate: Rate,
+  // How many waiting items the inlet has room for.
+  queue_limit: QueueLimit,
+}
+
+// Sections and inlets are both listed from upstream to downstream.
+pub data Line { period: Period, sections: List<Section>, inlets: List<Inlet> }
+
+// A section's means over the period that has just ended.
+pub data Reading { occupancy: Percent, flow: Rate }
+
+// Each case holds the position of the inlet that's at fault.
+pub type LineError = no_such_section(Int) | out_of_order(Int) | min_above_max(Int)
+
+LineError is Shown {
+  fn text(self) -> Text {
+    match self {
+      :no_such_section(inlet) => "inlet {inlet} feeds a section that the line doesn't have"
+      :out_of_order(inlet) => "inlet {inlet} is upstream of the inlet that's listed before it"
+      :min_above_max(inlet) => "inlet {inlet} has a min_rate above its max_rate"
+    }
+  }
+}
+
+pub spec fn is_sound(line: Line) -> Bool {
+  (every inlet in line.inlets {
+    inlet.section < line.sections.size and inlet.min_rate <= inlet.max_rate
+  })
+    and every later in 0..line.inlets.size {
+      every earlier in 0..later { line.inlets[earlier].section <= line.inlets[later].section }
+    }
+}
+
+pub fn check(line: Line) fails LineError {
+  claim succeeds == is_sound(line)
+
+  for at, inlet in line.inlets {
+    if inlet.section >= line.sections.size { fail :no_such_section(at) }
+    if at > 0 and inlet.section < line.inlets[at - 1].section { fail :out_of_order(at) }
+    if inlet.min_rate > inlet.max_rate { fail :min_above_max(at) }
+  }
+}
+
+// The sections in start..end, which an inlet looks after. They run up to the next inlet's.
+pub data Stretch {
+  start: Int,
+  end: Int,
+  // How many inlets feed the first section, and so share the stretch.
+  inlet_count: Int,
+}
+
+pub fn stretch_of(line: Line, inlet: Int) -> Stretch {
+  require 0 <= inlet < line.inlets.size
+  proved require is_sound(line)
+  claim line.inlets[inlet].section == result.start < result.end <= line.sections.size
+  claim result.inlet_count >= 1
+
+  start = line.inlets[inlet].section
+  first = line.inlets.partition_point(other => other.section < start)
+  next = line.inlets.partition_point(other => other.section <= start)
+  end = line.inlets.get(next)?.section else line.sections.size
+  Stretch { start, end, inlet_count: next - first }
+}

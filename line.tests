@@ -1,0 +1,19 @@
+fn inlet_at(section: Size) -> Inlet {
+  Inlet { section, min_rate: 200, max_rate: 1800, queue_limit: 50 }
+}
+
+fn five_sections(inlets: [Inlet]) -> Line {
+  section = Section { capacity: 6000, critical_occupancy: 20 }
+  Line { period: 30s, sections: List.filled(5, section), inlets }
+}
+
+expect check(five_sections([inlet_at(0), inlet_at(5)])) fails :no_such_section(1)
+expect check(five_sections([inlet_at(2), inlet_at(1)])) fails :out_of_order(1)
+expect check(five_sections([Inlet { ..inlet_at(0), min_rate: 1801 }])) fails :min_above_max(0)
+
+test "a stretch runs to the next section that has an inlet, or to the end" {
+  line = five_sections([inlet_at(1), inlet_at(1), inlet_at(3)])
+  check(line)
+  expect stretch_of(line, each(0, 1)) == Stretch { start: 1, end: 3, inlet_count: 2 }
+  expect stretch_of(line, 2) == Stretch { start: 3, end: 5, inlet_count: 1 }
+}
