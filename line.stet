@@ -79,3 +79,13 @@ pub fn stretch_of(line: Line, inlet: Int) -> Stretch {
   end = line.inlets.get(next)?.section else line.sections.size
   Stretch { start, end, inlet_count: next - first }
 }
+
+// How the meter behaves. The defaults suit a period in which an item crosses about one section.
+pub data Tuning {
+  // The occupancy to hold, as a share of each section's critical occupancy.
+  target: Percent = 92,
+  // How much of the gap to the target each period's change of rate aims to close.
+  gain: Percent = 40,
+  // How much of the latest rise or fall in occupancy that change aims to undo.
+  damping: Percent = 75,
+}

@@ -1,16 +1,118 @@
 // Sets the entry rates of the inlets along one conveyor, road or channel, to hold it just below
 // congestion.
+//
+// Describe the Line to `Meter.new`. Then call `update` at the end of each period with what was
+// measured, and release each inlet's items at the times that it returns.
 
 pub module
 
-import ./pacing
+import ./crowding { Crowding }
+import ./line as description { Stretch }
+import ./pacing { Fraction }
 import ./units
 
 pub type Hundredths = units.Hundredths
-
 pub type PerHour = units.PerHour
-
-pub type Rate = units.Rate
 pub type Percent = units.Percent
 pub type Period = units.Period
+pub type Rate = units.Rate
+
+pub type Capacity = description.Capacity
+pub type CriticalOccupancy = description.CriticalOccupancy
+pub type Inlet = description.Inlet
+pub type Line = description.Line
+pub type LineError = description.LineError
+pub type QueueLimit = description.QueueLimit
+pub type Reading = description.Reading
+pub type Section = description.Section
+pub type Tuning = description.Tuning
+
 pub type Releases = pacing.Releases
+
+// What one inlet should do in the coming period.
+pub data Plan { rate: Rate, releases: Releases }
+
+// A report needs one reading for each section.
+pub type ReportError = reading_count(Mismatch)
+pub data Mismatch { expected: Int, given: Int }
+
+ReportError is Shown {
+  fn text(self) -> Text {
+    match self {
+      :reading_count(count) => "got {count.given} readings for {count.expected} sections"
+    }
+  }
+}
+
+type SectionState { occupancy: Percent? = none }
+type InletState { rate: Rate, carry: Fraction = 0 }
+
+pub type Meter {
+  pub readonly line: Line,
+  pub readonly tuning: Tuning,
+  sections: List<SectionState>,
+  inlets: List<InletState>,
+}
+  claim description.is_sound(@line)
+  claim @sections.size == @line.sections.size and @inlets.size == @line.inlets.size
+
+// Each inlet starts from its highest rate.
+pub fn Meter.new(take line: Line, tuning: Tuning = Tuning {}) -> Meter fails LineError {
+  description.check(line)
+  sections = line.sections.map(_ => SectionState {})
+  inlets = line.inlets.map(inlet => InletState { rate: inlet.max_rate })
+  Meter { line, tuning, sections, inlets }
+}
+
+// Takes what was measured in the period that has just ended, and returns each inlet's plan for the
+// next one. All of the lists are in the line's order.
+pub fn Meter.update(edit self, readings: [Reading]) -> List<Plan> fails ReportError {
+  if readings.size != @sections.size {
+    fail :reading_count(Mismatch { expected: @sections.size, given: readings.size })
+  }
+
+  sections = observe_sections(edit @sections, @line, readings)
+  var plans = List<Plan>()
+  for at, inlet in @line.inlets {
+    edit state = @inlets[at]
+    stretch = description.stretch_of(@line, at)
+    bottleneck = crowding.bottleneck(sections, stretch)
+    change = crowding.rate_change(sections[bottleneck], stretch.inlet_count, @tuning)
+    rate = within_bounds(change + state.rate.units, inlet)
+    state.rate = rate
+    plans.push(Plan { rate, releases: pacing.pace(edit state.carry, rate, @line.period) })
+  }
+
+  plans
+}
+
+fn observe_sections(
+  edit states: [SectionState],
+  line: Line,
+  readings: [Reading],
+) -> List<Crowding> {
+  require states.size == readings.size == line.sections.size
+  claim result.size == readings.size
+
+  var sections = List<Crowding>()
+  for at, reading in readings {
+    edit state = states[at]
+    critical = line.sections[at].critical_occupancy
+    sections.push(Crowding {
+      load: crowding.load_of(reading.occupancy, critical),
+      previous_load: crowding.load_of(state.occupancy else reading.occupancy, critical),
+      capacity: line.sections[at].capacity,
+    })
+
+    state.occupancy = reading.occupancy
+  }
+
+  sections
+}
+
+fn within_bounds(wanted: i128, inlet: Inlet) -> Rate {
+  require inlet.min_rate <= inlet.max_rate
+  claim inlet.min_rate <= result <= inlet.max_rate
+
+  PerHour.units(Int(wanted.clamp(inlet.min_rate.units, inlet.max_rate.units)))
+}

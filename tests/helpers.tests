@@ -1,0 +1,16 @@
+import metering { Inlet, Line, Meter, Percent, Reading, Section }
+
+// With the default tuning, this section's target is 18.4%.
+pub const section = Section { capacity: 6000, critical_occupancy: 20 }
+
+pub fn inlet_at(position: Size) -> Inlet {
+  Inlet { section: position, min_rate: 240, max_rate: 1800, queue_limit: 100 }
+}
+
+pub fn meter_for(section_count: Size, inlets: [Inlet]) -> Meter {
+  Meter.new(Line { period: 30s, sections: List.filled(section_count, section), inlets })
+}
+
+pub fn readings(occupancies: [Percent]) -> List<Reading> {
+  occupancies.map(occupancy => Reading { occupancy, flow: 5000 })
+}
