@@ -88,4 +88,6 @@ pub data Tuning {
   gain: Percent = 40,
   // How much of the latest rise or fall in occupancy that change aims to undo.
   damping: Percent = 75,
+  // How many busy readings each section's estimate is made from. With 0, the first guess stands.
+  memory: Size = 480,
 }

@@ -9,6 +9,7 @@ pub module
 import ./crowding { Crowding }
 import ./line as description { Stretch }
 import ./pacing { Fraction }
+import ./peak { Estimator }
 import ./units
 
 pub type Hundredths = units.Hundredths
@@ -44,7 +45,7 @@ ReportError is Shown {
   }
 }
 
-type SectionState { occupancy: Percent? = none }
+type SectionState { estimator: Estimator, occupancy: Percent? = none }
 type InletState { rate: Rate, carry: Fraction = 0 }
 
 pub type Meter {
@@ -59,9 +60,19 @@ pub type Meter {
 // Each inlet starts from its highest rate.
 pub fn Meter.new(take line: Line, tuning: Tuning = Tuning {}) -> Meter fails LineError {
   description.check(line)
-  sections = line.sections.map(_ => SectionState {})
+  sections = line.sections.map(section => SectionState {
+    estimator: Estimator.new(section.critical_occupancy),
+  })
+
   inlets = line.inlets.map(inlet => InletState { rate: inlet.max_rate })
   Meter { line, tuning, sections, inlets }
+}
+
+// Returns the present estimate of the occupancy at which a section's flow peaks.
+pub fn Meter.critical_occupancy(self, section: Int) -> CriticalOccupancy {
+  require 0 <= section < @line.sections.size
+
+  @sections[section].estimator.critical
 }
 
 // Takes what was measured in the period that has just ended, and returns each inlet's plan for the
@@ -71,7 +82,7 @@ pub fn Meter.update(edit self, readings: [Reading]) -> List<Plan> fails ReportEr
     fail :reading_count(Mismatch { expected: @sections.size, given: readings.size })
   }
 
-  sections = observe_sections(edit @sections, @line, readings)
+  sections = observe_sections(edit @sections, @line, readings, @tuning.memory)
   var plans = List<Plan>()
   for at, inlet in @line.inlets {
     edit state = @inlets[at]
@@ -90,6 +101,7 @@ fn observe_sections(
   edit states: [SectionState],
   line: Line,
   readings: [Reading],
+  memory: Size,
 ) -> List<Crowding> {
   require states.size == readings.size == line.sections.size
   claim result.size == readings.size
@@ -97,7 +109,8 @@ fn observe_sections(
   var sections = List<Crowding>()
   for at, reading in readings {
     edit state = states[at]
-    critical = line.sections[at].critical_occupancy
+    state.estimator.observe(reading, memory)
+    critical = state.estimator.critical
     sections.push(Crowding {
       load: crowding.load_of(reading.occupancy, critical),
       previous_load: crowding.load_of(state.occupancy else reading.occupancy, critical),

@@ -1,4 +1,4 @@
-import metering { Line, Meter, Mismatch, Tuning }
+import metering { Line, Meter, Mismatch, Reading, Tuning }
 import ./helpers { inlet_at, meter_for, readings, section }
 
 test "the rate falls above the target, holds at it and rises below it" {
@@ -32,6 +32,20 @@ test "an inlet answers to the worst section between it and the next inlet" {
 test "inlets that feed the same section share the correction" {
   var meter = meter_for(1, [inlet_at(0), inlet_at(0)])
   expect meter.update(readings([20.4])).map(plan => plan.rate) == [1680, 1680]
+}
+
+test "the target follows the estimate" {
+  var meter = meter_for(1, [inlet_at(0)])
+  for _ in 0..30 {
+    _ = meter.update([Reading { occupancy: 20, flow: 5000 }])
+    _ = meter.update([Reading { occupancy: 25, flow: 6000 }])
+  }
+
+  expect 24.9 <= meter.critical_occupancy(0) <= 25
+
+  // This is over the first guess's target, but under the one that has been learned.
+  for _ in 0..20 { _ = meter.update([Reading { occupancy: 21, flow: 5200 }]) }
+  expect meter.update([Reading { occupancy: 21, flow: 5200 }])[0].rate == 1800
 }
 
 test "a report with too few readings is refused" {

@@ -1,0 +1,79 @@
+// Estimates the occupancy at which a section's flow peaks.
+//
+// Recent readings are sorted into narrow bands of occupancy, and the estimate moves toward the band
+// with the highest mean flow. It only moves down once flow has been seen to stop rising, or a quiet
+// day would teach it that the line is full at whatever it happened to carry.
+import ./line { CriticalOccupancy, Reading }
+import ./units { Hundredths }
+
+// A band is a twentieth of the estimate wide, and the bands stop at 130% of it. Deep in a jam, the
+// flow says more about what's blocking the line than about this section.
+const bands_per_estimate = 20
+const band_count = 26
+
+// A band with fewer readings is ignored, so that one glitch can't pass for a peak.
+const readings_to_trust = 3
+
+// A band this close to the highest flow counts as the peak, so a flat top is held at its start.
+const peak_flow_percent = 98
+
+// Flow has stopped rising if there's a band at more than this share of the peak's occupancy.
+const past_peak_percent = 110
+
+// Each reading moves the estimate this fraction of the way, as 1 in so many.
+const smoothing = 8
+
+pub type Estimator { pub readonly critical: CriticalOccupancy, recent: Deque<Reading> }
+
+pub fn Estimator.new(guess: CriticalOccupancy) -> Estimator {
+  Estimator { critical: guess, recent: Deque() }
+}
+
+// Learns from a reading, and keeps at most `memory` of them.
+pub fn Estimator.observe(edit self, reading: Reading, memory: Size) {
+  // Light traffic says nothing about the peak, and a night of it would push out all that does.
+  if reading.occupancy * 2 < @critical { return }
+
+  @recent.push_back(reading)
+  if @recent.size > memory { @recent.pop_front() }
+
+  goal = peak_of(flow_curve(@recent, @critical), @critical.units)
+  gap = goal - @critical.units
+  @critical = Hundredths.units(@critical.units + gap.sign() * gap.abs().ceil_div(smoothing))
+}
+
+// The sums of a band's readings, and their means. Both are in the units of a Reading's fields.
+data Band { count: Int = 0, occupancy: Int = 0, flow: i128 = 0 }
+data Point { occupancy: Int, flow: Int }
+
+// Returns a point for each trusted band, in order of occupancy.
+fn flow_curve(readings: Deque<Reading>, estimate: CriticalOccupancy) -> List<Point> {
+  var bands = [Band {}; band_count]
+  for reading in readings {
+    at = reading.occupancy.units * bands_per_estimate / estimate.units
+    if at >= band_count { continue }
+    edit band = bands[at]
+    band.count += 1
+    band.occupancy += reading.occupancy.units
+    band.flow += reading.flow.units
+  }
+
+  bands.filter(band => band.count >= readings_to_trust).map(band => Point {
+    occupancy: band.occupancy / band.count,
+    flow: Int(band.flow / band.count),
+  })
+}
+
+// Returns the occupancy at which the curve peaks, or the present estimate if it doesn't say.
+fn peak_of(curve: [Point], estimate: Int) -> Int {
+  highest = curve.max_by(point => point.flow) else return estimate
+  if highest.flow == 0 { return estimate }
+
+  at = curve.find_where(point => point.flow * 100 >= highest.flow * peak_flow_percent)
+    else panic("the highest point is close to itself")
+  peak = curve[at].occupancy
+  has_stopped_rising = curve[curve.size - 1].occupancy * 100 > peak * past_peak_percent
+  has_risen = at > 0
+
+  if has_stopped_rising { peak } else if has_risen { max(peak, estimate) } else { estimate }
+}

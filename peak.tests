@@ -1,0 +1,121 @@
+import random
+import ./units { PerHour, Percent }
+
+type Shape = triangle | parabola | drop | plateau
+
+// The flow at an occupancy, on a curve that first reaches 6,000 an hour at `peak`.
+fn flow_at(shape: Shape, peak: F64, occupancy: F64) -> F64 {
+  x = occupancy / peak
+  6000.0 * max(0.0, match shape {
+    :parabola => x * (2.0 - x)
+    _ if x <= 1.0 => x
+    :triangle => (5.0 - x) / 4.0
+    :drop => 0.85
+    :plateau => 1.0
+  })
+}
+
+fn reading_of(occupancy: F64, flow: F64) -> Reading {
+  Reading {
+    occupancy: Hundredths.from_float(occupancy, :half_even) else panic("it's finite"),
+    flow: PerHour.from_float(flow, :half_even) else panic("it's finite"),
+  }
+}
+
+// Shows the estimator occupancies from 0 up to `busiest`, with flows that are up to 5% out.
+fn watch(edit estimator: Estimator, shape: Shape, peak: F64, busiest: F64, count: Int = 1500) {
+  var rng = random.new(7)
+  for _ in 0..count {
+    occupancy = rng.float() * busiest
+    flow = flow_at(shape, peak, occupancy) * (0.95 + 0.1 * rng.float())
+    estimator.observe(reading_of(occupancy, flow), 480)
+  }
+}
+
+test "the peak is found from a guess that's too low or too high" {
+  var estimator = Estimator.new(each(10, 20, 35))
+  watch(edit estimator, each(:triangle, :drop, :plateau), 20.0, 50.0)
+  expect 18.5 <= estimator.critical <= 21.5
+}
+
+test "a rounded peak is found to within 3% of its flow, and not overshot" {
+  var estimator = Estimator.new(each(20, 70))
+  watch(edit estimator, :parabola, 40.0, 80.0)
+  expect 33 <= estimator.critical <= 40
+}
+
+test "a peak is found at either end of the scale" {
+  var low = Estimator.new(3), high = Estimator.new(60)
+  watch(edit low, :triangle, 2.0, 5.0)
+  watch(edit high, :triangle, 90.0, 100.0)
+  expect 1.85 <= low.critical <= 2.15
+  expect 84 <= high.critical <= 96
+}
+
+test "the estimate follows a peak that moves" {
+  var estimator = Estimator.new(20)
+  watch(edit estimator, :triangle, 15.0, 40.0)
+  expect 14 <= estimator.critical <= 16.5
+  watch(edit estimator, :triangle, 25.0, 40.0)
+  expect 23 <= estimator.critical <= 27
+}
+
+test "traffic that stays well under the peak doesn't lower the estimate" {
+  var estimator = Estimator.new(20)
+  for _ in 0..30 {
+    for occupancy in 0..=15 {
+      estimator.observe(reading_of(F64(occupancy), F64(occupancy * 300)), 480)
+    }
+  }
+
+  expect estimator.critical == 20
+}
+
+test "a blockage on a quiet day doesn't move the estimate" {
+  var estimator = Estimator.new(20)
+  for _ in 0..50 {
+    estimator.observe(Reading { occupancy: 11, flow: 3300 }, 480)
+  }
+
+  for _ in 0..600 { estimator.observe(Reading { occupancy: 70, flow: 500 }, 480) }
+  expect estimator.critical == 20
+}
+
+test "a jam that sits just over the estimate doesn't raise it" {
+  var estimator = Estimator.new(20)
+  for _ in 0..600 {
+    estimator.observe(Reading { occupancy: 24, flow: 4000 }, 480)
+  }
+
+  expect estimator.critical == 20
+}
+
+test "one wild reading isn't taken for the peak" {
+  var estimator = Estimator.new(20)
+  for _ in 0..50 {
+    estimator.observe(Reading { occupancy: 18, flow: 5400 }, 480)
+  }
+
+  estimator.observe(Reading { occupancy: 12, flow: 90_000 }, 480)
+  expect estimator.critical == 20
+}
+
+test "with no memory, the guess stands" (guess: CriticalOccupancy, readings: List<Reading>) {
+  var estimator = Estimator.new(guess)
+  for reading in readings { estimator.observe(reading, 0) }
+  expect estimator.critical == guess
+}
+
+test "the estimate stays between the guess and the occupancies seen" (
+  guess: CriticalOccupancy,
+  readings: List<Reading>,
+) {
+  var estimator = Estimator.new(guess), low: Percent = guess, high: Percent = guess
+  for reading in readings {
+    low = min(low, reading.occupancy)
+    high = max(high, reading.occupancy)
+    for _ in 0..4 { estimator.observe(reading, 20) }
+    expect low <= estimator.critical <= high
+    expect estimator.recent.size <= 20
+  }
+}
