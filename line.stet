@@ -90,4 +90,6 @@ pub data Tuning {
   damping: Percent = 75,
   // How many busy readings each section's estimate is made from. With 0, the first guess stands.
   memory: Size = 480,
+  // A queue is nearly overflowing if it's on course to pass this share of its limit.
+  overflow_mark: Percent = 80,
 }

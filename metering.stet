@@ -10,6 +10,7 @@ import ./crowding { Crowding }
 import ./line as description { Stretch }
 import ./pacing { Fraction }
 import ./peak { Estimator }
+import ./queueing
 import ./units
 
 pub type Hundredths = units.Hundredths
@@ -31,22 +32,30 @@ pub type Tuning = description.Tuning
 pub type Releases = pacing.Releases
 
 // What one inlet should do in the coming period.
-pub data Plan { rate: Rate, releases: Releases }
+pub data Plan {
+  rate: Rate,
+  releases: Releases,
+  // The queue is nearly overflowing, and needs more than the inlet would otherwise have been given.
+  is_relieving_queue: Bool,
+}
 
-// A report needs one reading for each section.
-pub type ReportError = reading_count(Mismatch)
+// A report needs one reading for each section, and one queue length for each inlet.
+pub type ReportError = reading_count(Mismatch) | queue_count(Mismatch)
 pub data Mismatch { expected: Int, given: Int }
 
 ReportError is Shown {
   fn text(self) -> Text {
     match self {
       :reading_count(count) => "got {count.given} readings for {count.expected} sections"
+      :queue_count(count) => "got {count.given} queue lengths for {count.expected} inlets"
     }
   }
 }
 
 type SectionState { estimator: Estimator, occupancy: Percent? = none }
-type InletState { rate: Rate, carry: Fraction = 0 }
+
+// An inlet's last plan, and the queue length that it was made for.
+type InletState { releases: Releases, carry: Fraction = 0, queue: Size? = none }
 
 pub type Meter {
   pub readonly line: Line,
@@ -57,14 +66,17 @@ pub type Meter {
   claim description.is_sound(@line)
   claim @sections.size == @line.sections.size and @inlets.size == @line.inlets.size
 
-// Each inlet starts from its highest rate.
+// Each inlet is taken to have been running at its highest rate, with a steady queue.
 pub fn Meter.new(take line: Line, tuning: Tuning = Tuning {}) -> Meter fails LineError {
   description.check(line)
   sections = line.sections.map(section => SectionState {
     estimator: Estimator.new(section.critical_occupancy),
   })
 
-  inlets = line.inlets.map(inlet => InletState { rate: inlet.max_rate })
+  inlets = line.inlets.map(inlet => InletState {
+    releases: pacing.releases_at(inlet.max_rate, line.period, 0),
+  })
+
   Meter { line, tuning, sections, inlets }
 }
 
@@ -77,9 +89,14 @@ pub fn Meter.critical_occupancy(self, section: Int) -> CriticalOccupancy {
 
 // Takes what was measured in the period that has just ended, and returns each inlet's plan for the
 // next one. All of the lists are in the line's order.
-pub fn Meter.update(edit self, readings: [Reading]) -> List<Plan> fails ReportError {
+pub fn Meter.update(edit self, readings: [Reading], queues: [Size]) -> List<Plan>
+    fails ReportError {
   if readings.size != @sections.size {
     fail :reading_count(Mismatch { expected: @sections.size, given: readings.size })
+  }
+
+  if queues.size != @inlets.size {
+    fail :queue_count(Mismatch { expected: @inlets.size, given: queues.size })
   }
 
   sections = observe_sections(edit @sections, @line, readings, @tuning.memory)
@@ -89,9 +106,18 @@ pub fn Meter.update(edit self, readings: [Reading]) -> List<Plan> fails ReportEr
     stretch = description.stretch_of(@line, at)
     bottleneck = crowding.bottleneck(sections, stretch)
     change = crowding.rate_change(sections[bottleneck], stretch.inlet_count, @tuning)
-    rate = within_bounds(change + state.rate.units, inlet)
-    state.rate = rate
-    plans.push(Plan { rate, releases: pacing.pace(edit state.carry, rate, @line.period) })
+    preferred = within_bounds(change + state.releases.rate.units, inlet)
+
+    queue = queues[at]
+    arrivals = queueing.arrivals(state.queue else queue, queue, state.releases.count)
+    excess = queue + arrivals - queueing.mark(inlet.queue_limit, @tuning.overflow_mark)
+    needed = queueing.rate_to_release(excess, @line.period)
+    is_relieving_queue = needed > preferred.units
+    rate = if is_relieving_queue { within_bounds(needed, inlet) } else { preferred }
+
+    state.queue = queue
+    state.releases = pacing.pace(edit state.carry, rate, @line.period)
+    plans.push(Plan { rate, releases: state.releases, is_relieving_queue })
   }
 
   plans

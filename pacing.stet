@@ -20,10 +20,18 @@ pub fn pace(edit carry: Fraction, rate: Rate, period: Period) -> Releases {
   claim result.count * parts_per_item + carry == old carry + rate.units * period.micros()
   claim result.rate == rate and spans(result, period, old carry)
 
-  carried_in = carry
-  earned = i128(rate.units) * period.micros() + carried_in
-  carry = Int(earned % parts_per_item)
-  Releases { count: Int(earned / parts_per_item), rate, period, carried_in }
+  releases = releases_at(rate, period, carry)
+  carry = Int(earned(rate, period, carry) % parts_per_item)
+  releases
+}
+
+pub fn releases_at(rate: Rate, period: Period, carried_in: Fraction) -> Releases {
+  count = Int(earned(rate, period, carried_in) / parts_per_item)
+  Releases { count, rate, period, carried_in }
+}
+
+fn earned(rate: Rate, period: Period, carried_in: Fraction) -> i128 {
+  i128(rate.units) * period.micros() + carried_in
 }
 
 pub spec fn spans(releases: Releases, period: Period, carried_in: Fraction) -> Bool {

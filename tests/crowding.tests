@@ -6,49 +6,52 @@ test "the rate falls above the target, holds at it and rises below it" {
   var meter = Meter.new(line, Tuning { damping: 0 })
 
   // Two points of occupancy are worth 600 an hour, and the gain is 40%.
-  expect meter.update(readings([20.4]))[0].rate == 1560
-  expect meter.update(readings([18.4]))[0].rate == 1560
-  expect meter.update(readings([17.4]))[0].rate == 1680
+  expect meter.update(readings([20.4]), [0])[0].rate == 1560
+  expect meter.update(readings([18.4]), [0])[0].rate == 1560
+  expect meter.update(readings([17.4]), [0])[0].rate == 1680
 }
 
 test "a quick rise cuts the rate before the target is reached" {
   var meter = meter_for(1, [inlet_at(0)])
-  expect meter.update(readings([16.4]))[0].rate == 1800
-  expect meter.update(readings([18.4]))[0].rate == 1350
+  expect meter.update(readings([16.4]), [0])[0].rate == 1800
+  expect meter.update(readings([18.4]), [0])[0].rate == 1350
 }
 
 test "a long jam stops at the lowest rate, and leaves nothing to unwind" {
   var meter = meter_for(1, [inlet_at(0)])
-  for _ in 0..100 { expect meter.update(readings([100]))[0].rate == 240 }
-  plan = meter.update(readings([5]))[0]
+  for _ in 0..100 { expect meter.update(readings([100]), [0])[0].rate == 240 }
+  plan = meter.update(readings([5]), [0])[0]
   expect plan.rate == 1800 and plan.releases.count == 15
 }
 
 test "an inlet answers to the worst section between it and the next inlet" {
   var meter = meter_for(4, [inlet_at(1), inlet_at(3)])
-  expect meter.update(readings([90, 10, 20.4, 10])).map(plan => plan.rate) == [1560, 1800]
+  expect meter.update(readings([90, 10, 20.4, 10]), [0, 0]).map(plan => plan.rate) == [1560, 1800]
 }
 
 test "inlets that feed the same section share the correction" {
   var meter = meter_for(1, [inlet_at(0), inlet_at(0)])
-  expect meter.update(readings([20.4])).map(plan => plan.rate) == [1680, 1680]
+  expect meter.update(readings([20.4]), [0, 0]).map(plan => plan.rate) == [1680, 1680]
 }
 
 test "the target follows the estimate" {
   var meter = meter_for(1, [inlet_at(0)])
   for _ in 0..30 {
-    _ = meter.update([Reading { occupancy: 20, flow: 5000 }])
-    _ = meter.update([Reading { occupancy: 25, flow: 6000 }])
+    _ = meter.update([Reading { occupancy: 20, flow: 5000 }], [0])
+    _ = meter.update([Reading { occupancy: 25, flow: 6000 }], [0])
   }
 
   expect 24.9 <= meter.critical_occupancy(0) <= 25
 
   // This is over the first guess's target, but under the one that has been learned.
-  for _ in 0..20 { _ = meter.update([Reading { occupancy: 21, flow: 5200 }]) }
-  expect meter.update([Reading { occupancy: 21, flow: 5200 }])[0].rate == 1800
+  for _ in 0..20 {
+    _ = meter.update([Reading { occupancy: 21, flow: 5200 }], [0])
+  }
+
+  expect meter.update([Reading { occupancy: 21, flow: 5200 }], [0])[0].rate == 1800
 }
 
 test "a report with too few readings is refused" {
   var meter = meter_for(2, [inlet_at(0)])
-  expect meter.update(readings([20])) fails :reading_count(Mismatch { expected: 2, given: 1 })
+  expect meter.update(readings([20]), [0]) fails :reading_count(Mismatch { expected: 2, given: 1 })
 }

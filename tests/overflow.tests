@@ -1,0 +1,57 @@
+import metering { Inlet, Line, Meter, Mismatch, Tuning }
+import ./helpers { inlet_at, meter_for, readings, section }
+
+test "a nearly overflowing queue is let out into a jam" {
+  var meter = meter_for(1, [inlet_at(0)])
+  held = meter.update(readings([100]), [60])[0]
+  expect held.rate == 240 and not held.is_relieving_queue
+
+  // Ten arrived, and ten more would still fit under the mark of 80.
+  expect meter.update(readings([100]), [68])[0].rate == 240
+  expect meter.update(readings([100]), [76])[0].releases.count == 6
+
+  relief = meter.update(readings([100]), [80])[0]
+  expect relief.rate == 1200 and relief.is_relieving_queue
+}
+
+test "the highest rate still holds for a queue that has overflowed" {
+  var meter = meter_for(1, [inlet_at(0)])
+  plan = meter.update(readings([100]), [each(100, 5000, 1 << 56)])[0]
+  expect plan.rate == 1800 and plan.is_relieving_queue
+}
+
+test "the first report assumes that items arrive at the highest rate" {
+  var meter = meter_for(1, [inlet_at(0)])
+  expect meter.update(readings([100]), [75])[0].releases.count == 10
+}
+
+test "the mark can be moved" {
+  line = Line { period: 30s, sections: [section], inlets: [inlet_at(0)] }
+  var meter = Meter.new(line, Tuning { overflow_mark: 50 })
+  expect meter.update(readings([100]), [45])[0].releases.count == 10
+}
+
+test "a queue with little room is still metered" {
+  var meter = meter_for(1, [Inlet { ..inlet_at(0), queue_limit: 5 }])
+  counts = List.filled_by(5, _ => meter.update(readings([100]), [0])[0].releases.count)
+  expect counts == [11, 7, 3, 2, 2]
+}
+
+// The inlet can release 15 items in a period, and has 20 places above its mark.
+type Arrivals = Int where 0 <= it <= 15
+
+test "in an endless jam, no queue overflows if its inlet can keep up" (bursts: List<Arrivals>) {
+  var meter = meter_for(1, [inlet_at(0)]), queue: Size = 0
+  for arrivals in bursts {
+    for _ in 0..3 {
+      plan = meter.update(readings([100]), [queue])[0]
+      queue = max(queue + arrivals - plan.releases.count, 0)
+      expect queue <= 95
+    }
+  }
+}
+
+test "a report with too many queues is refused" {
+  var meter = meter_for(1, [inlet_at(0)])
+  expect meter.update(readings([20]), [1, 2]) fails :queue_count(Mismatch { expected: 1, given: 2 })
+}
