@@ -7,10 +7,10 @@
 pub module
 
 import ./crowding { Crowding }
-import ./line as description { Stretch }
-import ./pacing { Fraction }
+import ./gate { Bottleneck, Gate }
+import ./line as description
+import ./pacing
 import ./peak { Estimator }
-import ./queueing
 import ./units
 
 pub type Hundredths = units.Hundredths
@@ -29,15 +29,8 @@ pub type Reading = description.Reading
 pub type Section = description.Section
 pub type Tuning = description.Tuning
 
+pub type Plan = gate.Plan
 pub type Releases = pacing.Releases
-
-// What one inlet should do in the coming period.
-pub data Plan {
-  rate: Rate,
-  releases: Releases,
-  // The queue is nearly overflowing, and needs more than the inlet would otherwise have been given.
-  is_relieving_queue: Bool,
-}
 
 // A report needs one reading for each section, and one queue length for each inlet.
 pub type ReportError = reading_count(Mismatch) | queue_count(Mismatch)
@@ -54,17 +47,14 @@ ReportError is Shown {
 
 type SectionState { estimator: Estimator, occupancy: Percent? = none }
 
-// An inlet's last plan, and the queue length that it was made for.
-type InletState { releases: Releases, carry: Fraction = 0, queue: Size? = none }
-
 pub type Meter {
   pub readonly line: Line,
   pub readonly tuning: Tuning,
   sections: List<SectionState>,
-  inlets: List<InletState>,
+  gates: List<Gate>,
 }
   claim description.is_sound(@line)
-  claim @sections.size == @line.sections.size and @inlets.size == @line.inlets.size
+  claim @sections.size == @line.sections.size and @gates.size == @line.inlets.size
 
 // Each inlet is taken to have been running at its highest rate, with a steady queue.
 pub fn Meter.new(take line: Line, tuning: Tuning = Tuning {}) -> Meter fails LineError {
@@ -73,11 +63,8 @@ pub fn Meter.new(take line: Line, tuning: Tuning = Tuning {}) -> Meter fails Lin
     estimator: Estimator.new(section.critical_occupancy),
   })
 
-  inlets = line.inlets.map(inlet => InletState {
-    releases: pacing.releases_at(inlet.max_rate, line.period, 0),
-  })
-
-  Meter { line, tuning, sections, inlets }
+  gates = line.inlets.map(inlet => Gate.new(inlet, line.period))
+  Meter { line, tuning, sections, gates }
 }
 
 // Returns the present estimate of the occupancy at which a section's flow peaks.
@@ -95,32 +82,19 @@ pub fn Meter.update(edit self, readings: [Reading], queues: [Size]) -> List<Plan
     fail :reading_count(Mismatch { expected: @sections.size, given: readings.size })
   }
 
-  if queues.size != @inlets.size {
-    fail :queue_count(Mismatch { expected: @inlets.size, given: queues.size })
+  if queues.size != @gates.size {
+    fail :queue_count(Mismatch { expected: @gates.size, given: queues.size })
   }
 
   sections = observe_sections(edit @sections, @line, readings, @tuning.memory)
-  var plans = List<Plan>()
   for at, inlet in @line.inlets {
-    edit state = @inlets[at]
     stretch = description.stretch_of(@line, at)
-    bottleneck = crowding.bottleneck(sections, stretch)
-    change = crowding.rate_change(sections[bottleneck], stretch.inlet_count, @tuning)
-    preferred = within_bounds(change + state.releases.rate.units, inlet)
-
-    queue = queues[at]
-    arrivals = queueing.arrivals(state.queue else queue, queue, state.releases.count)
-    excess = queue + arrivals - queueing.mark(inlet.queue_limit, @tuning.overflow_mark)
-    needed = queueing.rate_to_release(excess, @line.period)
-    is_relieving_queue = needed > preferred.units
-    rate = if is_relieving_queue { within_bounds(needed, inlet) } else { preferred }
-
-    state.queue = queue
-    state.releases = pacing.pace(edit state.carry, rate, @line.period)
-    plans.push(Plan { rate, releases: state.releases, is_relieving_queue })
+    section = crowding.bottleneck(sections, stretch)
+    rate_change = crowding.rate_change(sections[section], stretch.inlet_count, @tuning)
+    @gates[at].advance(inlet, @line.period, @tuning, Bottleneck { rate_change }, queues[at])
   }
 
-  plans
+  @gates.map(each => each.plan)
 }
 
 fn observe_sections(
@@ -147,11 +121,4 @@ fn observe_sections(
   }
 
   sections
-}
-
-fn within_bounds(wanted: i128, inlet: Inlet) -> Rate {
-  require inlet.min_rate <= inlet.max_rate
-  claim inlet.min_rate <= result <= inlet.max_rate
-
-  PerHour.units(Int(wanted.clamp(inlet.min_rate.units, inlet.max_rate.units)))
 }
