@@ -92,4 +92,6 @@ pub data Tuning {
   memory: Size = 480,
   // A queue is nearly overflowing if it's on course to pass this share of its limit.
   overflow_mark: Percent = 80,
+  // Whether upstream inlets are recruited. If not, each inlet looks after its own stretch alone.
+  recruits_upstream: Bool = true,
 }

@@ -11,6 +11,7 @@ import ./gate { Bottleneck, Gate }
 import ./line as description
 import ./pacing
 import ./peak { Estimator }
+import ./recruiting { Appeal }
 import ./units
 
 pub type Hundredths = units.Hundredths
@@ -87,11 +88,16 @@ pub fn Meter.update(edit self, readings: [Reading], queues: [Size]) -> List<Plan
   }
 
   sections = observe_sections(edit @sections, @line, readings, @tuning.memory)
-  for at, inlet in @line.inlets {
+
+  // Appeals travel upstream, so the last inlet is planned first.
+  var appeal: Appeal? = none
+  for at in reverse 0..@gates.size {
     stretch = description.stretch_of(@line, at)
     section = crowding.bottleneck(sections, stretch)
     rate_change = crowding.rate_change(sections[section], stretch.inlet_count, @tuning)
-    @gates[at].advance(inlet, @line.period, @tuning, Bottleneck { rate_change }, queues[at])
+    bottleneck = Bottleneck { section, load: sections[section].load, rate_change }
+    inlet = @line.inlets[at]
+    appeal = @gates[at].advance(inlet, @line.period, @tuning, bottleneck, queues[at], appeal)
   }
 
   @gates.map(each => each.plan)

@@ -1,0 +1,98 @@
+// Has upstream inlets hold items back when a downstream queue is filling, as the HERO scheme does.
+//
+// An inlet whose queue fills while its stretch is crowded sends an appeal to its upstream
+// neighbor, which then lets its own queue fill just as far. Once a recruit has nothing more to
+// give, the next inlet is recruited too. An appeal only ever travels upstream.
+import ./crowding { Load }
+import ./line { QueueLimit, Tuning }
+import ./queueing
+import ./units { Hundredths, Percent, Period, parts_per_item }
+
+// An appeal starts at the first figure of each pair and lasts down to the second, so that it
+// doesn't flicker. Fills are percentages of the overflow mark, and loads of the crowding target.
+const starting_fill = 50
+const lasting_fill = 20
+const starting_load = 95
+const lasting_load = 80
+
+// A recruit closes the gap to the queue length that it was asked for over about this many periods.
+const periods_to_match = 8
+
+// Each period moves the mean of the arrivals this fraction of the way, as 1 in so many.
+const smoothing = 4
+
+pub data Appeal {
+  // The section that's congested, and how full the queue of the inlet that looks after it is.
+  bottleneck: Int,
+  fill: Percent,
+  // The inlets that have answered so far can't do enough.
+  needs_another: Bool,
+}
+
+// An inlet's part in the scheme.
+pub type Member {
+  is_filling: Bool = false,
+  is_appealing: Bool = false,
+  fill: Percent = 0,
+  // In parts of an item for each period.
+  mean_arrivals: i128 = 0,
+}
+
+pub fn Member.new() -> Member { Member {} }
+
+// Notes the period that has just ended. The load is that of the inlet's own bottleneck.
+pub fn Member.observe(
+  edit self,
+  queue: Size,
+  limit: QueueLimit,
+  arrivals: Int,
+  load: Load,
+  tuning: Tuning,
+) {
+  // Recruits are never asked to fill past the mark, where their own queues would overrule them.
+  mark = tuning.overflow_mark.units
+  @fill = Hundredths.units(Int(min(i128(queue) * 10_000 / limit, mark)))
+
+  least_fill = if @is_filling { lasting_fill } else { starting_fill }
+  @is_filling = queue > 0 and @fill.units * 100 >= mark * least_fill
+
+  least_load = if @is_appealing { lasting_load } else { starting_load }
+  @is_appealing = @is_filling and load * 100 >= tuning.target.units * least_load
+
+  // When the queue is empty, `arrivals` is only an upper limit, so it mustn't raise the mean.
+  gap = i128(arrivals) * parts_per_item - @mean_arrivals
+  if queue > 0 or gap < 0 { @mean_arrivals += gap / smoothing }
+}
+
+// Returns the appeal if the inlet is recruited by it. A recruit stays while the appeal lasts.
+pub fn answer(appeal: Appeal?, was_recruited: Bool) -> Appeal? {
+  if appeal is some(heard) and (heard.needs_another or was_recruited) { heard } else { none }
+}
+
+// The rate, in the units of a Rate, that brings a recruit's queue toward the fill that's asked for.
+pub fn Member.holding_rate(
+  self,
+  appeal: Appeal,
+  queue: Size,
+  limit: QueueLimit,
+  period: Period,
+) -> i128 {
+  shortfall = i128(queueing.mark(limit, appeal.fill) - queue) * parts_per_item
+  (@mean_arrivals - shortfall / periods_to_match) / period.micros()
+}
+
+// Returns what the next inlet upstream hears: this inlet's own appeal or the one that it has
+// answered, whichever comes from the fuller queue.
+pub fn Member.relay(self, answered: Appeal?, bottleneck: Int, is_at_min_rate: Bool) -> Appeal? {
+  own: Appeal? = if @is_appealing {
+    Appeal { bottleneck, fill: @fill, needs_another: true }
+  } else {
+    none
+  }
+
+  heard = answered else return own
+  if @is_appealing and @fill > heard.fill { return own }
+
+  // An inlet that few items come to never fills, but it has no more to give at its lowest rate.
+  Appeal { ..heard, needs_another: @is_filling or is_at_min_rate }
+}

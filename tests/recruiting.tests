@@ -1,0 +1,89 @@
+import metering { Inlet, Line, Meter, Percent, Plan, Tuning }
+import ./helpers { inlet_at, meter_for, readings, section }
+
+// Each of four sections has an inlet, and the third section is the one that gets crowded.
+fn four_inlets() -> Meter {
+  meter_for(4, [inlet_at(0), inlet_at(1), inlet_at(2), inlet_at(3)])
+}
+
+fn step(edit meter: Meter, occupancy: Percent, queues: [Size]) -> List<Plan> {
+  meter.update(readings([10, 10, occupancy, 10]), queues)
+}
+
+fn recruits(plans: [Plan]) -> List<Int> {
+  var found = List<Int>()
+  for at, plan in plans {
+    if plan.recruited_for is not none { found.push(at) }
+  }
+
+  found
+}
+
+test "a filling queue at a bottleneck recruits its upstream neighbor alone" {
+  var meter = four_inlets()
+  for _ in 0..20 { expect recruits(step(edit meter, 19, [5, 5, 39, 5])) == [] }
+
+  plans = step(edit meter, 19, [5, 5, 40, 5])
+  expect plans.map(plan => plan.recruited_for) == [none, 2, none, none]
+  expect plans[0].rate == 1800 and plans[3].rate == 1800
+
+  // Fifteen items arrive in a period, and it holds back an eighth of the 35 that it's short of.
+  expect 1265 <= plans[1].rate <= 1275
+}
+
+test "a full queue recruits nobody while the line has room" {
+  var meter = four_inlets()
+  expect recruits(step(edit meter, 17, [5, 5, 90, 5])) == []
+}
+
+test "the next inlet is recruited when a recruit fills, and stays until the appeal ends" {
+  var meter = four_inlets()
+  for _ in 0..20 { _ = step(edit meter, 19, [5, 30, 30, 5]) }
+  expect recruits(step(edit meter, 19, [5, 30, 50, 5])) == [1]
+  expect step(edit meter, 19, [5, 40, 50, 5])[0].recruited_for == 2
+  expect recruits(step(edit meter, 19, [5, 15, 16, 5])) == [0, 1]
+  expect recruits(step(edit meter, 19, [5, 15, 15, 5])) == []
+}
+
+test "an appeal ends once the bottleneck has clearly eased" {
+  var meter = four_inlets()
+  _ = step(edit meter, 19, [5, 50, 50, 5])
+  expect recruits(step(edit meter, 15, [5, 50, 50, 5])) == [0, 1]
+  expect recruits(step(edit meter, 14, [5, 50, 50, 5])) == []
+}
+
+test "an inlet that's unused or can't be slowed passes the appeal on" {
+  idle = each(inlet_at(1), Inlet { ..inlet_at(1), min_rate: 1800 })
+  var meter = meter_for(4, [inlet_at(0), idle, inlet_at(2)])
+  expect recruits(step(edit meter, 19, [5, 0, 50])) == [0, 1]
+}
+
+test "a recruit's queue settles at the same share of its limit" {
+  var meter = meter_for(4, [Inlet { ..inlet_at(0), queue_limit: 200 }, inlet_at(2)])
+  var queue: Size = 0
+  for _ in 0..100 {
+    plans = step(edit meter, 19, [queue, 60])
+    queue = max(queue + 10 - plans[0].releases.count, 0)
+  }
+
+  expect 119 <= queue <= 121
+}
+
+test "a recruit's own queue comes before its help" {
+  var meter = four_inlets()
+  plan = step(edit meter, 19, [5, 80, 50, 5])[1]
+  expect plan.recruited_for == 2 and plan.is_relieving_queue and plan.rate == 1800
+}
+
+test "with two bottlenecks, the fuller queue's appeal goes on" {
+  var meter = meter_for(3, [inlet_at(0), inlet_at(1), inlet_at(2)])
+  crowded = readings([10, 19, 19])
+  expect meter.update(crowded, [5, 60, 50]).map(plan => plan.recruited_for) == [1, 2, none]
+  expect meter.update(crowded, [5, 50, 60]).map(plan => plan.recruited_for) == [2, 2, none]
+}
+
+test "recruiting can be turned off" {
+  line = Line { period: 30s, sections: List.filled(4, section), inlets: [inlet_at(0), inlet_at(2)] }
+  var meter = Meter.new(line, Tuning { recruits_upstream: false })
+  expect recruits(step(edit meter, 19, [5, 70])) == []
+}
