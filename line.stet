@@ -85,7 +85,7 @@ pub data Tuning {
   // The occupancy to hold, as a share of each section's critical occupancy.
   target: Percent = 92,
   // How much of the gap to the target each period's change of rate aims to close.
-  gain: Percent = 40,
+  gain: Percent = 25,
   // How much of the latest rise or fall in occupancy that change aims to undo.
   damping: Percent = 75,
   // How many busy readings each section's estimate is made from. With 0, the first guess stands.

@@ -8,10 +8,11 @@ import ./line { QueueLimit, Tuning }
 import ./queueing
 import ./units { Hundredths, Percent, Period, parts_per_item }
 
-// An appeal starts at the first figure of each pair and lasts down to the second, so that it
-// doesn't flicker. Fills are percentages of the overflow mark, and loads of the crowding target.
+// An appeal starts when the queue reaches this percentage of its overflow mark, and lasts until
+// it's empty. Ending sooner would let the recruits' queues out into a line that's still full.
 const starting_fill = 50
-const lasting_fill = 20
+
+// It also needs a load of this percentage of the crowding target to start, and less to last.
 const starting_load = 95
 const lasting_load = 80
 
@@ -53,8 +54,7 @@ pub fn Member.observe(
   mark = tuning.overflow_mark.units
   @fill = Hundredths.units(Int(min(i128(queue) * 10_000 / limit, mark)))
 
-  least_fill = if @is_filling { lasting_fill } else { starting_fill }
-  @is_filling = queue > 0 and @fill.units * 100 >= mark * least_fill
+  @is_filling = queue > 0 and (@is_filling or @fill.units * 100 >= mark * starting_fill)
 
   least_load = if @is_appealing { lasting_load } else { starting_load }
   @is_appealing = @is_filling and load * 100 >= tuning.target.units * least_load
@@ -69,7 +69,8 @@ pub fn answer(appeal: Appeal?, was_recruited: Bool) -> Appeal? {
   if appeal is some(heard) and (heard.needs_another or was_recruited) { heard } else { none }
 }
 
-// The rate, in the units of a Rate, that brings a recruit's queue toward the fill that's asked for.
+// The rate, in the units of a Rate, that brings a recruit's queue up to the fill that's asked for.
+// A queue that's already longer is kept as it is, since draining it would crowd the bottleneck.
 pub fn Member.holding_rate(
   self,
   appeal: Appeal,
@@ -77,7 +78,7 @@ pub fn Member.holding_rate(
   limit: QueueLimit,
   period: Period,
 ) -> i128 {
-  shortfall = i128(queueing.mark(limit, appeal.fill) - queue) * parts_per_item
+  shortfall = i128(max(queueing.mark(limit, appeal.fill) - queue, 0)) * parts_per_item
   (@mean_arrivals - shortfall / periods_to_match) / period.micros()
 }
 

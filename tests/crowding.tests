@@ -5,10 +5,10 @@ test "the rate falls above the target, holds at it and rises below it" {
   line = Line { period: 30s, sections: [section], inlets: [inlet_at(0)] }
   var meter = Meter.new(line, Tuning { damping: 0 })
 
-  // Two points of occupancy are worth 600 an hour, and the gain is 40%.
-  expect meter.update(readings([20.4]), [0])[0].rate == 1560
-  expect meter.update(readings([18.4]), [0])[0].rate == 1560
-  expect meter.update(readings([17.4]), [0])[0].rate == 1680
+  // Two points of occupancy are worth 600 an hour, and the gain is 25%.
+  expect meter.update(readings([20.4]), [0])[0].rate == 1650
+  expect meter.update(readings([18.4]), [0])[0].rate == 1650
+  expect meter.update(readings([17.4]), [0])[0].rate == 1725
 }
 
 test "a quick rise cuts the rate before the target is reached" {
@@ -26,12 +26,12 @@ test "a long jam stops at the lowest rate, and leaves nothing to unwind" {
 
 test "an inlet answers to the worst section between it and the next inlet" {
   var meter = meter_for(4, [inlet_at(1), inlet_at(3)])
-  expect meter.update(readings([90, 10, 20.4, 10]), [0, 0]).map(plan => plan.rate) == [1560, 1800]
+  expect meter.update(readings([90, 10, 20.4, 10]), [0, 0]).map(plan => plan.rate) == [1650, 1800]
 }
 
 test "inlets that feed the same section share the correction" {
   var meter = meter_for(1, [inlet_at(0), inlet_at(0)])
-  expect meter.update(readings([20.4]), [0, 0]).map(plan => plan.rate) == [1680, 1680]
+  expect meter.update(readings([20.4]), [0, 0]).map(plan => plan.rate) == [1725, 1725]
 }
 
 test "the target follows the estimate" {

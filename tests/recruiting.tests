@@ -41,8 +41,8 @@ test "the next inlet is recruited when a recruit fills, and stays until the appe
   for _ in 0..20 { _ = step(edit meter, 19, [5, 30, 30, 5]) }
   expect recruits(step(edit meter, 19, [5, 30, 50, 5])) == [1]
   expect step(edit meter, 19, [5, 40, 50, 5])[0].recruited_for == 2
-  expect recruits(step(edit meter, 19, [5, 15, 16, 5])) == [0, 1]
-  expect recruits(step(edit meter, 19, [5, 15, 15, 5])) == []
+  expect recruits(step(edit meter, 19, [5, 15, 1, 5])) == [0, 1]
+  expect recruits(step(edit meter, 19, [5, 15, 0, 5])) == []
 }
 
 test "an appeal ends once the bottleneck has clearly eased" {
@@ -67,6 +67,16 @@ test "a recruit's queue settles at the same share of its limit" {
   }
 
   expect 119 <= queue <= 121
+}
+
+test "a recruit doesn't drain its queue while the appeal lasts" {
+  var meter = meter_for(4, [inlet_at(0), inlet_at(2)]), queue: Size = 0
+  for fill in List.filled(60, 60) + List.filled(60, 5) {
+    before = queue
+    plans = step(edit meter, 19, [queue, fill])
+    queue = max(queue + 10 - plans[0].releases.count, 0)
+    expect queue >= before
+  }
 }
 
 test "a recruit's own queue comes before its help" {

@@ -1,0 +1,70 @@
+// These run the meter against the simulated road, so they test the whole loop.
+import system { FakeLog, FakeStdout }
+
+test "metering saves time, and recruiting saves more" {
+  var open = 0.0, alone = 0.0, together = 0.0
+  for seed in 100..120 {
+    open += hours_without_meter(seed)
+    alone += hours_with_meter(Tuning { recruits_upstream: false }, seed)
+    together += hours_with_meter(Tuning {}, seed)
+  }
+
+  expect alone < 0.95 * open
+  expect together < 0.95 * alone and together < 0.8 * open
+}
+
+test "no queue overflows in a rush hour, and all of them clear after it" {
+  var meter = Meter.new(describe_line(18)), street = new_road(each(0..10))
+  limits = meter.line.inlets.map(inlet => inlet.queue_limit)
+  var has_cleared = false
+  run_rush(edit meter, edit street, (period, now, plans) => {
+    for at, queue in now.queues { expect queue <= limits[at] }
+
+    // A chance burst can leave an item waiting, or trim a rate for a moment, even in light traffic.
+    if period >= periods_per_rush - 10 {
+      for at, plan in plans {
+        expect plan.recruited_for is none and not plan.is_relieving_queue
+        expect plan.rate.to_int(:down) > demand_at(period).inlets[at]
+      }
+
+      if now.queues.sum() == 0 { has_cleared = true }
+    }
+  })
+
+  expect has_cleared
+}
+
+test "a wrong guess at the narrows is corrected in a few rush hours" {
+  var meter = Meter.new(describe_line(each(12, 25))), street = new_road(each(0..3))
+  for _ in 0..4 {
+    run_rush(edit meter, edit street, (_, _, _) => {})
+  }
+
+  expect 17 <= meter.critical_occupancy(narrows) <= 19.5
+}
+
+test "with room to queue, the narrows are held just below congestion" {
+  var line = describe_line(18)
+  line.inlets[2].queue_limit = 100_000
+  var meter = Meter.new(line), street = new_road(each(0..5))
+
+  // The last ramp wants twice the room that's left, and has to be held to about half.
+  demand = Demand { upstream: 4000, inlets: [0, 0, 2000] }
+  var plans = List<Plan>(), total = 0.0
+  for period in 0..600 {
+    plans = meter.update(street.run(demand, plans), street.queues)
+    if period >= 100 {
+      expect street.occupancies[narrows] < 18.0
+      total += street.occupancies[narrows]
+    }
+  }
+
+  expect total / 500.0 > 16.0
+}
+
+test "the demo prints its comparison" {
+  var stdout = FakeStdout.new()
+  code = with Console = edit stdout, Log = FakeLog.new() { main() }
+  expect code == 0
+  expect stdout.out.utf8_lossy().contains("with upstream ramps recruited")
+}
