@@ -4,7 +4,7 @@ import ./line { Inlet, Tuning }
 import ./pacing { Fraction, Releases }
 import ./queueing
 import ./recruiting { Appeal, Member }
-import ./units { PerHour, Period, Rate }
+import ./units { PerHour, Period, Rate, parts_per_item }
 
 // What one inlet should do in the coming period.
 pub data Plan {
@@ -33,6 +33,44 @@ pub fn Gate.new(inlet: Inlet, period: Period) -> Gate {
   Gate { plan, member: Member.new() }
 }
 
+// The rules that tie an inlet's new plan to its last one.
+pub spec fn follows(
+  before: Gate,
+  after: Gate,
+  inlet: Inlet,
+  period: Period,
+  tuning: Tuning,
+  queue: Size,
+) -> Bool {
+  after.queue == queue
+    and inlet.min_rate <= after.plan.rate <= inlet.max_rate
+    and protects_queue(before, after.plan, inlet, tuning, queue)
+    and carries_exactly(before, after, period)
+}
+
+// If as many items arrive as did in the last period, the queue ends at or under its overflow mark,
+// unless the inlet is already going as fast as it may.
+spec fn protects_queue(
+  before: Gate,
+  plan: Plan,
+  inlet: Inlet,
+  tuning: Tuning,
+  queue: Size,
+) -> Bool {
+  arrivals = max(queue - (before.queue else queue) + before.plan.releases.count, 0)
+  left = queue + arrivals - plan.releases.count
+  plan.rate == inlet.max_rate or left * 10_000 <= inlet.queue_limit * tuning.overflow_mark.units
+}
+
+// What was carried in and what the rate earns are either released as whole items or carried out.
+spec fn carries_exactly(before: Gate, after: Gate, period: Period) -> Bool {
+  releases = after.plan.releases
+  earned = after.plan.rate.units * period.micros()
+  before.carry + earned == releases.count * parts_per_item + after.carry
+    and releases.rate == after.plan.rate
+    and pacing.spans(releases, period, before.carry)
+}
+
 // Makes the plan for the coming period. It takes the appeal from the next inlet downstream, and
 // returns the one for the next inlet upstream.
 pub fn Gate.advance(
@@ -45,6 +83,11 @@ pub fn Gate.advance(
   appeal: Appeal?,
 ) -> Appeal? {
   require inlet.min_rate <= inlet.max_rate
+  claim follows(old self, self, inlet, period, tuning, queue)
+  claim if @plan.recruited_for is some(section) { appeal?.bottleneck == section }
+  claim if result is some(sent) {
+    appeal?.bottleneck == sent.bottleneck or (sent.bottleneck == bottleneck.section and queue > 0)
+  }
 
   arrivals = queueing.arrivals(@queue else queue, queue, @plan.releases.count)
   @member.observe(queue, inlet.queue_limit, arrivals, bottleneck.load, tuning)

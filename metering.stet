@@ -6,6 +6,8 @@
 
 pub module
 
+must only panic explicitly
+
 import ./crowding { Crowding }
 import ./gate { Bottleneck, Gate }
 import ./line as description
@@ -59,6 +61,12 @@ pub type Meter {
 
 // Each inlet is taken to have been running at its highest rate, with a steady queue.
 pub fn Meter.new(take line: Line, tuning: Tuning = Tuning {}) -> Meter fails LineError {
+  claim succeeds == description.is_sound(line)
+  claim if succeeds { result.line == line and result.tuning == tuning }
+  claim if succeeds {
+    result.gates.all(each => each.carry == 0 and each.queue is none)
+  }
+
   description.check(line)
   sections = line.sections.map(section => SectionState {
     estimator: Estimator.new(section.critical_occupancy),
@@ -79,6 +87,18 @@ pub fn Meter.critical_occupancy(self, section: Int) -> CriticalOccupancy {
 // next one. All of the lists are in the line's order.
 pub fn Meter.update(edit self, readings: [Reading], queues: [Size]) -> List<Plan>
     fails ReportError {
+  claim fails == (readings.size != @line.sections.size or queues.size != @line.inlets.size)
+  claim if fails { identical(self, old self) }
+  claim @line == old @line and @tuning == old @tuning
+  claim if succeeds { result.size == @line.inlets.size }
+  claim if succeeds {
+    every at, inlet in @line.inlets {
+      result[at] == @gates[at].plan
+        and gate.follows((old @gates)[at], @gates[at], inlet, @line.period, @tuning, queues[at])
+        and is_fairly_recruited(result[at].recruited_for, at, @line, queues)
+    }
+  }
+
   if readings.size != @sections.size {
     fail :reading_count(Mismatch { expected: @sections.size, given: readings.size })
   }
@@ -92,6 +112,21 @@ pub fn Meter.update(edit self, readings: [Reading], queues: [Size]) -> List<Plan
   // Appeals travel upstream, so the last inlet is planned first.
   var appeal: Appeal? = none
   for at in reverse 0..@gates.size {
+    invariant @gates.size == @line.inlets.size
+    invariant every waiting in 0..at { identical(@gates[waiting], (old @gates)[waiting]) }
+    invariant every done in at..@gates.size {
+      gate.follows(
+        (old @gates)[done],
+        @gates[done],
+        @line.inlets[done],
+        @line.period,
+        @tuning,
+        queues[done],
+      ) and is_fairly_recruited(@gates[done].plan.recruited_for, done, @line, queues)
+    }
+
+    invariant if appeal is some(heard) { has_queue_for(heard.bottleneck, at, @line, queues) }
+
     stretch = description.stretch_of(@line, at)
     section = crowding.bottleneck(sections, stretch)
     rate_change = crowding.rate_change(sections[section], stretch.inlet_count, @tuning)
@@ -101,6 +136,20 @@ pub fn Meter.update(edit self, readings: [Reading], queues: [Size]) -> List<Plan
   }
 
   @gates.map(each => each.plan)
+}
+
+// A recruit's items pass through the bottleneck, and so do those of a later inlet that has a queue.
+spec fn is_fairly_recruited(recruited_for: Int?, inlet: Int, line: Line, queues: [Size]) -> Bool {
+  bottleneck = recruited_for else return true
+  0 <= inlet < line.inlets.size
+    and line.inlets[inlet].section <= bottleneck < line.sections.size
+    and has_queue_for(bottleneck, inlet + 1, line, queues)
+}
+
+spec fn has_queue_for(bottleneck: Int, first: Int, line: Line, queues: [Size]) -> Bool {
+  bottleneck < line.sections.size and any at in max(first, 0)..min(line.inlets.size, queues.size) {
+    line.inlets[at].section <= bottleneck and queues[at] > 0
+  }
 }
 
 fn observe_sections(

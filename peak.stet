@@ -4,7 +4,7 @@
 // with the highest mean flow. It only moves down once flow has been seen to stop rising, or a quiet
 // day would teach it that the line is full at whatever it happened to carry.
 import ./line { CriticalOccupancy, Reading }
-import ./units { Hundredths }
+import ./units { Hundredths, PerHour, Rate }
 
 // A band is a twentieth of the estimate wide, and the bands stop at 130% of it. Deep in a jam, the
 // flow says more about what's blocking the line than about this section.
@@ -37,14 +37,25 @@ pub fn Estimator.observe(edit self, reading: Reading, memory: Size) {
   @recent.push_back(reading)
   if @recent.size > memory { @recent.pop_front() }
 
-  goal = peak_of(flow_curve(@recent, @critical), @critical.units)
-  gap = goal - @critical.units
+  goal = peak_of(flow_curve(@recent, @critical), @critical)
+  gap = goal.units - @critical.units
   @critical = Hundredths.units(@critical.units + gap.sign() * gap.abs().ceil_div(smoothing))
 }
 
-// The sums of a band's readings, and their means. Both are in the units of a Reading's fields.
+// The sums of a band's readings, in the units of a Reading's fields.
 data Band { count: Int = 0, occupancy: Int = 0, flow: i128 = 0 }
-data Point { occupancy: Int, flow: Int }
+
+data Point { occupancy: CriticalOccupancy, flow: Rate }
+
+fn Band.mean(self) -> Point {
+  require @count >= 1
+
+  occupancy = CriticalOccupancy.of(Hundredths.units(@occupancy / @count))
+    else panic("a reading is only kept if its occupancy is above 0")
+  units = Int.of(@flow / @count) else panic("a mean of Ints is an Int")
+  flow = Rate.of(PerHour.units(units)) else panic("a mean of rates is a rate")
+  Point { occupancy, flow }
+}
 
 // Returns a point for each trusted band, in order of occupancy.
 fn flow_curve(readings: Deque<Reading>, estimate: CriticalOccupancy) -> List<Point> {
@@ -58,14 +69,11 @@ fn flow_curve(readings: Deque<Reading>, estimate: CriticalOccupancy) -> List<Poi
     band.flow += reading.flow.units
   }
 
-  bands.filter(band => band.count >= readings_to_trust).map(band => Point {
-    occupancy: band.occupancy / band.count,
-    flow: Int(band.flow / band.count),
-  })
+  bands.filter(band => band.count >= readings_to_trust).map(band => band.mean())
 }
 
 // Returns the occupancy at which the curve peaks, or the present estimate if it doesn't say.
-fn peak_of(curve: [Point], estimate: Int) -> Int {
+fn peak_of(curve: [Point], estimate: CriticalOccupancy) -> CriticalOccupancy {
   highest = curve.max_by(point => point.flow) else return estimate
   if highest.flow == 0 { return estimate }
 

@@ -30,13 +30,15 @@ pub data Appeal {
   needs_another: Bool,
 }
 
+// In parts of an item for each period. An Int of whole items has fewer than 2^105 parts.
+type MeanArrivals = i128 where 0 <= it < 1 << 105
+
 // An inlet's part in the scheme.
 pub type Member {
   is_filling: Bool = false,
   is_appealing: Bool = false,
   fill: Percent = 0,
-  // In parts of an item for each period.
-  mean_arrivals: i128 = 0,
+  mean_arrivals: MeanArrivals = 0,
 }
 
 pub fn Member.new() -> Member { Member {} }
@@ -50,6 +52,8 @@ pub fn Member.observe(
   load: Load,
   tuning: Tuning,
 ) {
+  require arrivals >= 0
+
   // Recruits are never asked to fill past the mark, where their own queues would overrule them.
   mark = tuning.overflow_mark.units
   @fill = Hundredths.units(Int(min(i128(queue) * 10_000 / limit, mark)))
