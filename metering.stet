@@ -39,11 +39,15 @@ pub type Releases = pacing.Releases
 pub type ReportError = reading_count(Mismatch) | queue_count(Mismatch)
 pub data Mismatch { expected: Int, given: Int }
 
+Mismatch is Shown {
+  fn text(self) -> Text { "expected {@expected}, got {@given}" }
+}
+
 ReportError is Shown {
   fn text(self) -> Text {
     match self {
-      :reading_count(count) => "got {count.given} readings for {count.expected} sections"
-      :queue_count(count) => "got {count.given} queue lengths for {count.expected} inlets"
+      :reading_count(count) => "wrong number of readings: {count}"
+      :queue_count(count) => "wrong number of queue lengths: {count}"
     }
   }
 }
