@@ -13,3 +13,13 @@ The spec is a short brief, and these were decided without the owner.
 4. Releases are whole items, and no fraction of an item is lost or made up between periods.
 5. Items are never released in a burst: each goes inside its period, as soon as the rate has earned it and no sooner.
 6. A report that is refused changes nothing.
+
+## Other rules
+- An inlet starts from its highest rate, and the first report is read as if items had been arriving at that rate.
+- Arrivals are inferred by assuming that every release was used. So while a queue is empty, its inlet's releases fall by at most the overflow mark's worth of items in each period.
+- Inlets that feed the same section share its correction equally, and the one that's listed first counts as upstream. Sections before the first inlet are estimated, but steer nothing.
+- An inlet appeals for help when its queue reaches half of its overflow mark and its worst section is at 95% of the target. The appeal ends when the queue is empty or the section is under 80% of the target.
+- The bottleneck that a recruit is told of is the most crowded section, relative to its peak, among those that the appealing inlet looks after. If two appeals meet, the one from the fuller queue goes on upstream.
+- The next inlet is recruited when a recruit's queue reaches half of its overflow mark, or when the recruit is down to its lowest rate. Recruits stay until the appeal ends, and don't drain their queues meanwhile unless they're nearly overflowing.
+- A reading under half of a section's estimate is ignored, and one at 130% or more doesn't count toward it. The estimate only falls once flow has been seen to stop rising, and only rises toward occupancies that have been seen, so the meter never crowds the line just to explore.
+- Every report needs a reading for every section, and periods are all the same length. The caller has to stand in for a failed sensor.
