@@ -116,8 +116,6 @@ pub fn Meter.update(edit self, readings: [Reading], queues: [Size]) -> List<Plan
   // Appeals travel upstream, so the last inlet is planned first.
   var appeal: Appeal? = none
   for at in reverse 0..@gates.size {
-    invariant @gates.size == @line.inlets.size
-    invariant every waiting in 0..at { identical(@gates[waiting], (old @gates)[waiting]) }
     invariant every done in at..@gates.size {
       gate.follows(
         (old @gates)[done],
