@@ -75,7 +75,7 @@ These hold for every line, tuning and report.
 - In each period, the fraction carried in and what the rate earns equal the whole items released and the fraction carried out. So an inlet is never ahead of its rates, nor a whole item behind.
 - Each release is inside its period, at the first microsecond by which the rate has earned it. Releases are no closer together than the rate allows, to within a microsecond, and between one period and the next, no closer than the higher of their rates allows.
 - A line or a report is refused just for the reasons above, and a refused report changes nothing.
-- No arithmetic overflows and no index is out of range, for calls that name a section or a release that exists. Four assumptions in peak.stet, such as that a mean of rates is a rate, are checked at run time instead.
+- No arithmetic overflows and no index is out of range, for calls that name a section or a release that exists. The exception is in the estimator, where a band's total flow and the ranges of its means are checked at run time.
 
 ## What's only tested
 - That the estimate finds the peak. It's tested on four shapes of flow curve with noise, and on the simulated road.

@@ -6,6 +6,9 @@ import ./units { Percent }
 // An occupancy as a share of the critical one, in the units of a Percent, so 10,000 is critical.
 pub type Load = Int where 0 <= it <= 100_000_000
 
+// In the units of a Rate. It's at most the highest capacity times twice the highest load.
+pub type RateChange = i128 where -(1 << 57) <= it <= 1 << 57
+
 const whole = 10_000
 
 pub data Crowding { load: Load, previous_load: Load, capacity: Capacity }
@@ -28,8 +31,8 @@ pub fn bottleneck(sections: [Crowding], stretch: Stretch) -> Int {
   worst
 }
 
-// Returns the change of rate, in the units of a Rate, for each of the inlets that share a section.
-pub fn rate_change(section: Crowding, inlet_count: Int, tuning: Tuning) -> i128 {
+// Returns the change of rate for each of the inlets that share a section.
+pub fn rate_change(section: Crowding, inlet_count: Int, tuning: Tuning) -> RateChange {
   require inlet_count >= 1
   claim if section.load >= tuning.target.units and section.load >= section.previous_load {
     result <= 0

@@ -1,5 +1,5 @@
 // One inlet's controller, which weighs what the line, its own queue and its neighbors need.
-import ./crowding { Load }
+import ./crowding { Load, RateChange }
 import ./line { Inlet, Tuning }
 import ./pacing { Fraction, Releases }
 import ./queueing
@@ -17,7 +17,7 @@ pub data Plan {
 }
 
 // The most crowded section of an inlet's stretch, and what it asks of the inlet.
-pub data Bottleneck { section: Int, load: Load, rate_change: i128 }
+pub data Bottleneck { section: Int, load: Load, rate_change: RateChange }
 
 pub type Gate {
   // The latest plan, and the queue length that it was made for.
