@@ -5,6 +5,7 @@ The spec is a short brief, and these were decided without the owner.
 - **What if a nearly overflowing queue needs more than its inlet's highest rate?** The bounds win, and the queue may overflow.
 - **What is "nearly overflowing"?** A queue that is expected to be over 80% of its limit when the coming period ends. The caller can change the figure.
 - **Is a release that finds no item waiting kept for later?** No. Only the fraction of an item is carried, since saved-up releases would let a burst onto the line.
+- **Is a section's peak its own, or what a jam further on lets through?** Its own. Learning the lower figure slows upstream inlets early, which on the simulated road saves time if recruiting is off, and makes little difference if it's on. But it would go on slowing them after the cause of the jam had gone.
 
 ## What must always hold
 1. An inlet is never given a rate outside its bounds.
@@ -22,4 +23,5 @@ The spec is a short brief, and these were decided without the owner.
 - The bottleneck that a recruit is told of is the most crowded section, relative to its peak, among those that the appealing inlet looks after. If two appeals meet, the one from the fuller queue goes on upstream.
 - The next inlet is recruited when a recruit's queue reaches half of its overflow mark, or when the recruit is down to its lowest rate. Recruits stay until the appeal ends, and don't drain their queues meanwhile unless they're nearly overflowing.
 - A reading under half of a section's estimate is ignored, and one at 130% or more doesn't count toward it. The estimate only falls once flow has been seen to stop rising, and only rises toward occupancies that have been seen, so the meter never crowds the line just to explore.
+- A section learns nothing from a period in which the next section is over its own estimate, since a jam that backs up holds its flow down. It's still metered.
 - Every report needs a reading for every section, and periods are all the same length. The caller has to stand in for a failed sensor.

@@ -165,8 +165,12 @@ fn observe_sections(
 
   var sections = List<Crowding>()
   for at, reading in readings {
+    // A jam in the next section holds this one's flow down, which would pass for its own peak.
+    is_blocked =
+      at + 1 < readings.size and readings[at + 1].occupancy > states[at + 1].estimator.critical
+
     edit state = states[at]
-    state.estimator.observe(reading, memory)
+    if not is_blocked { state.estimator.observe(reading, memory) }
     critical = state.estimator.critical
     sections.push(Crowding {
       load: crowding.load_of(reading.occupancy, critical),

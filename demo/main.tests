@@ -43,6 +43,35 @@ test "a wrong guess at the narrows is corrected in a few rush hours" {
   expect 17 <= meter.critical_occupancy(narrows) <= 19.5
 }
 
+test "a jam that backs up into a section doesn't pass for that section's peak" {
+  tuning = Tuning { recruits_upstream: each(true, false) }
+  var meter = Meter.new(describe_line(18), tuning), street = new_road(each(0..3))
+  var has_backed_up = false
+  for _ in 0..4 {
+    run_rush(edit meter, edit street, (_, now, _) => {
+      if now.occupancies[narrows - 1] > 40.0 { has_backed_up = true }
+    })
+
+    // Every section but the narrows really does peak at 20%.
+    for at in 0..8 {
+      if at != narrows { expect 19 <= meter.critical_occupancy(at) <= 21 }
+    }
+  }
+
+  expect has_backed_up
+}
+
+test "the narrows are still learned when the next section's guess is wrong too" {
+  var line = describe_line(each(12, 25))
+  line.sections[narrows + 1].critical_occupancy = each(12, 30)
+  var meter = Meter.new(line), street = new_road(each(0..2))
+  for _ in 0..4 {
+    run_rush(edit meter, edit street, (_, _, _) => {})
+  }
+
+  expect 17 <= meter.critical_occupancy(narrows) <= 19.5
+}
+
 test "with room to queue, the narrows are held just below congestion" {
   var line = describe_line(18)
   line.inlets[2].queue_limit = 100_000

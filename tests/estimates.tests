@@ -1,0 +1,26 @@
+// Checks which readings reach each section's estimate. peak.tests checks what it makes of them.
+import metering { Meter, Percent, Reading }
+import ./helpers { inlet_at, meter_for }
+
+// The first of two sections carries less at 24% than at 15%, while the second stays as it's given.
+fn show_early_peak(edit meter: Meter, next_occupancy: Percent) {
+  next = Reading { occupancy: next_occupancy, flow: 4000 }
+  for _ in 0..40 {
+    _ = meter.update([Reading { occupancy: 15, flow: 4500 }, next], [0])
+    _ = meter.update([Reading { occupancy: 24, flow: 4000 }, next], [0])
+  }
+}
+
+test "a section learns its peak unless the next one is past its own" {
+  var clear = meter_for(2, [inlet_at(0)]), blocked = meter_for(2, [inlet_at(0)])
+  show_early_peak(edit clear, each(0, 20))
+  show_early_peak(edit blocked, each(20.01, 100))
+  expect clear.critical_occupancy(0) < 19
+  expect blocked.critical_occupancy(0) == 20
+}
+
+test "a section that a jam has backed up into is still metered" {
+  var meter = meter_for(2, [inlet_at(0), inlet_at(1)])
+  jam = [Reading { occupancy: 20.4, flow: 4000 }, Reading { occupancy: 60, flow: 4000 }]
+  expect meter.update(jam, [0, 0])[0].rate == 1650
+}
