@@ -14,6 +14,8 @@ const whole = 10_000
 pub data Crowding { load: Load, previous_load: Load, capacity: Capacity }
 
 pub fn load_of(occupancy: Percent, critical: CriticalOccupancy) -> Load {
+  claim result * critical.units <= occupancy.units * 10_000 < (result + 1) * critical.units
+
   occupancy.units * whole / critical.units
 }
 
@@ -41,6 +43,12 @@ pub fn rate_change(section: Crowding, inlet_count: Int, tuning: Tuning) -> RateC
   claim if section.load <= tuning.target.units and section.load <= section.previous_load {
     result >= 0
   }
+
+  // Between them, the inlets make the whole of the change that the tuning asks for.
+  spec pull = tuning.gain.units * (tuning.target.units - section.load)
+    + tuning.damping.units * (section.previous_load - section.load)
+  claim (result * inlet_count * 100_000_000 - section.capacity.units * pull).abs()
+    < inlet_count * 100_000_000
 
   // Below the peak, flow is about capacity times load, which turns a load into a rate.
   gap = tuning.target.units - section.load

@@ -72,6 +72,11 @@ pub fn stretch_of(line: Line, inlet: Int) -> Stretch {
   proved require is_sound(line)
   claim line.inlets[inlet].section == result.start < result.end <= line.sections.size
   claim result.inlet_count >= 1
+  claim result.inlet_count == line.inlets.count(other => other.section == result.start)
+
+  // It stops at the next section that has an inlet, and no sooner.
+  claim every other in line.inlets { other.section <= result.start or other.section >= result.end }
+  claim result.end == line.sections.size or line.inlets.any(other => other.section == result.end)
 
   start = line.inlets[inlet].section
   first = line.inlets.partition_point(other => other.section < start)

@@ -162,6 +162,10 @@ fn observe_sections(
 ) -> List<Crowding> {
   require states.size == readings.size == line.sections.size
   claim result.size == readings.size
+  claim every at, reading in readings {
+    states[at].occupancy == reading.occupancy
+      and result[at] == crowding_of((old states)[at], states[at], line.sections[at])
+  }
 
   var sections = List<Crowding>()
   for at, reading in readings {
@@ -182,4 +186,14 @@ fn observe_sections(
   }
 
   sections
+}
+
+// A section is judged by its own last two readings, its own estimate and its own capacity.
+spec fn crowding_of(before: SectionState, after: SectionState, section: Section) -> Crowding {
+  occupancy = after.occupancy else 0
+  Crowding {
+    load: crowding.load_of(occupancy, after.estimator.critical),
+    previous_load: crowding.load_of(before.occupancy else occupancy, after.estimator.critical),
+    capacity: section.capacity,
+  }
 }

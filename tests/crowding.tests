@@ -1,4 +1,4 @@
-import metering { Line, Meter, Mismatch, Reading, Tuning }
+import metering { Line, Meter, Mismatch, Reading, Section, Tuning }
 import ./helpers { inlet_at, meter_for, readings, section }
 
 test "the rate falls above the target, holds at it and rises below it" {
@@ -32,6 +32,39 @@ test "an inlet answers to the worst section between it and the next inlet" {
 test "inlets that feed the same section share the correction" {
   var meter = meter_for(1, [inlet_at(0), inlet_at(0)])
   expect meter.update(readings([20.4]), [0, 0]).map(plan => plan.rate) == [1725, 1725]
+}
+
+test "each section is judged by its own capacity and peak" {
+  small = Section { capacity: 1500, critical_occupancy: 10 }
+  large = Section { capacity: 12_000, critical_occupancy: 40 }
+  inlets = [inlet_at(0), inlet_at(1)]
+  var meter = Meter.new(Line { period: 30s, sections: [section, small, large], inlets })
+
+  // The first and the last are a tenth of their peaks over the target.
+  expect meter.update(readings([20.4, 5, 40.8]), [0, 0]).map(plan => plan.rate) == [1650, 1500]
+
+  // Now the small one is, though its occupancy is the lowest.
+  meter = Meter.new(meter.line)
+  expect meter.update(readings([20.4, 10.2, 30]), [0, 0]).map(plan => plan.rate) == [1650, 1762.5]
+}
+
+test "the target and the gain can be tuned" {
+  line = Line { period: 30s, sections: [section], inlets: [inlet_at(0)] }
+  var meter = Meter.new(line, Tuning { target: 80, gain: 50 })
+  expect meter.update(readings([18]), [0])[0].rate == 1500
+}
+
+test "an estimate that moves isn't taken for a change in occupancy" {
+  line = Line { period: 30s, sections: [section], inlets: [inlet_at(0)] }
+  var meter = Meter.new(line, Tuning { gain: 0 })
+  for _ in 0..3 {
+    _ = meter.update([Reading { occupancy: 15, flow: 4500 }], [0])
+  }
+
+  // The step up cuts the rate once, and then the estimate slides down under a steady occupancy.
+  past_peak = [Reading { occupancy: 18, flow: 4000 }]
+  for _ in 0..20 { expect meter.update(past_peak, [0])[0].rate == 1125 }
+  expect meter.critical_occupancy(0) < 16
 }
 
 test "the target follows the estimate" {
