@@ -22,6 +22,6 @@ The spec is a short brief, and these were decided without the owner.
 - An inlet appeals for help when its queue reaches half of its overflow mark and its worst section is at 95% of the target. The appeal ends when the queue is empty or the section is under 80% of the target.
 - The bottleneck that a recruit is told of is the most crowded section, relative to its peak, among those that the appealing inlet looks after. If two appeals meet, the one from the fuller queue goes on upstream.
 - The next inlet is recruited when a recruit's queue reaches half of its overflow mark, or when the recruit is down to its lowest rate. Recruits stay until the appeal ends, and don't drain their queues meanwhile unless they're nearly overflowing.
-- A reading under half of a section's estimate is ignored, and one at 130% or more doesn't count toward it. The estimate only falls once flow has been seen to stop rising, and only rises toward occupancies that have been seen, so the meter never crowds the line just to explore.
+- A reading under half of a section's estimate is ignored, and one at 130% or more doesn't count toward it, though it takes a place in the memory and counts later if the estimate rises far enough. The estimate only falls once flow has been seen to stop rising, and only rises toward occupancies that have been seen, so the meter never crowds the line just to explore.
 - A section learns nothing from a period in which the next section is over its own estimate, since a jam that backs up holds its flow down. It's still metered.
 - Every report needs a reading for every section, and periods are all the same length. The caller has to stand in for a failed sensor.

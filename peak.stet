@@ -24,13 +24,27 @@ const past_peak_percent = 110
 const smoothing = 8
 
 pub type Estimator { pub readonly critical: CriticalOccupancy, recent: Deque<Reading> }
+  claim every reading in @recent { reading.occupancy > 0 }
 
 pub fn Estimator.new(guess: CriticalOccupancy) -> Estimator {
+  claim result.critical == guess and result.recent.size == 0
+
   Estimator { critical: guess, recent: Deque() }
 }
 
 // Learns from a reading, and keeps at most `memory` of them.
 pub fn Estimator.observe(edit self, reading: Reading, memory: Size) {
+  claim never panics
+  claim if reading.occupancy.units * 2 < old @critical.units {
+    identical(self, old self)
+  } else if old @recent.size <= memory {
+    @recent.size == min(old @recent.size + 1, memory)
+  }
+
+  // The estimate never moves past every occupancy that it remembers.
+  claim @critical <= old @critical or @critical.units <= highest_of(@recent, @recent.size)
+  claim @critical >= old @critical or @critical.units >= lowest_of(@recent, @recent.size)
+
   // Light traffic says nothing about the peak, and a night of it would push out all that does.
   if reading.occupancy * 2 < @critical { return }
 
@@ -40,6 +54,25 @@ pub fn Estimator.observe(edit self, reading: Reading, memory: Size) {
   goal = peak_of(flow_curve(@recent, @critical), @critical)
   gap = goal.units - @critical.units
   @critical = Hundredths.units(@critical.units + gap.sign() * gap.abs().ceil_div(smoothing))
+}
+
+// The highest and lowest occupancies among the first `count` readings, in the units of a Percent.
+spec fn highest_of(readings: Deque<Reading>, count: Int) -> Int {
+  claim if count <= readings.size {
+    every at in 0..count { readings[at].occupancy.units <= result }
+  }
+
+  if not (0 < count <= readings.size) { return 0 }
+  max(highest_of(readings, count - 1), readings[count - 1].occupancy.units)
+}
+
+spec fn lowest_of(readings: Deque<Reading>, count: Int) -> Int {
+  claim if count <= readings.size {
+    every at in 0..count { readings[at].occupancy.units >= result }
+  }
+
+  if not (0 < count <= readings.size) { return 10_000 }
+  min(lowest_of(readings, count - 1), readings[count - 1].occupancy.units)
 }
 
 // The sums of a band's readings, in the units of a Reading's fields.
@@ -59,8 +92,21 @@ fn Band.mean(self) -> Point {
 
 // Returns a point for each trusted band, in order of occupancy.
 fn flow_curve(readings: Deque<Reading>, estimate: CriticalOccupancy) -> List<Point> {
+  proved require every reading in readings { reading.occupancy > 0 }
+  spec low = lowest_of(readings, readings.size)
+  spec high = highest_of(readings, readings.size)
+  claim never panics
+  claim every point in result { low <= point.occupancy.units <= high }
+
   var bands = [Band {}; band_count]
-  for reading in readings {
+  for done, reading in readings {
+    invariant every band in bands {
+      0 <= band.count <= done
+        and band.count <= band.occupancy <= band.count * 10_000
+        and band.count * low <= band.occupancy <= band.count * high
+        and 0 <= band.flow <= band.count * 3_600_000_000_000
+    }
+
     at = reading.occupancy.units * bands_per_estimate / estimate.units
     if at >= band_count { continue }
     edit band = bands[at]
@@ -74,6 +120,8 @@ fn flow_curve(readings: Deque<Reading>, estimate: CriticalOccupancy) -> List<Poi
 
 // Returns the occupancy at which the curve peaks, or the present estimate if it doesn't say.
 fn peak_of(curve: [Point], estimate: CriticalOccupancy) -> CriticalOccupancy {
+  claim result == estimate or curve.any(point => point.occupancy == result)
+
   highest = curve.max_by(point => point.flow) else return estimate
   if highest.flow == 0 { return estimate }
 

@@ -1,5 +1,5 @@
 import random
-import ./units { PerHour, Percent }
+import ./units { PerHour, Percent, Rate }
 
 type Shape = triangle | parabola | drop | plateau
 
@@ -97,6 +97,51 @@ test "one wild reading isn't taken for the peak" {
   }
 
   estimator.observe(Reading { occupancy: 12, flow: 90_000 }, 480)
+  expect estimator.critical == 20
+}
+
+fn repeat(edit estimator: Estimator, count: Int, occupancy: Percent, flow: Rate) {
+  for _ in 0..count { estimator.observe(Reading { occupancy, flow }, 480) }
+}
+
+test "a quiet night doesn't push out what the rush hour taught" {
+  var rested = Estimator.new(20)
+  repeat(edit rested, 10, 16, 4800)
+  var unrested = copy rested
+  repeat(edit rested, 1000, each(0, 0.01, 9.99), 1000)
+
+  // The fall in flow only shows against what was carried the day before.
+  repeat(edit rested, 40, 19, 4000)
+  repeat(edit unrested, 40, 19, 4000)
+  expect rested.critical < 16.1 and rested.critical == unrested.critical
+}
+
+// Whether an estimate of 20 comes down when flow is seen to fall between two occupancies.
+fn sees_fall(from: Percent, to: Percent) -> Bool {
+  var estimator = Estimator.new(20)
+  repeat(edit estimator, 3, from, 4000)
+  repeat(edit estimator, 3, to, 3000)
+  estimator.critical < 20
+}
+
+test "readings count from half of the estimate up to 130% of it" {
+  expect sees_fall(10, 15) and not sees_fall(9.99, 15)
+  expect sees_fall(15, 25.99) and not sees_fall(15, 26)
+}
+
+test "the third reading in a band moves the estimate, by an eighth of the way" {
+  var estimator = Estimator.new(20)
+  repeat(edit estimator, 3, 18, 5400)
+  repeat(edit estimator, 2, 12, 6000)
+  expect estimator.critical == 20
+  repeat(edit estimator, 1, 12, 6000)
+  expect estimator.critical == 19
+}
+
+test "a sensor that counts no flow doesn't move the estimate" {
+  var estimator = Estimator.new(20)
+  repeat(edit estimator, 10, 12, 0)
+  repeat(edit estimator, 10, 18, 0)
   expect estimator.critical == 20
 }
 

@@ -1,5 +1,5 @@
 // Checks which readings reach each section's estimate. peak.tests checks what it makes of them.
-import metering { Meter, Percent, Reading }
+import metering { Meter, Percent, Reading, Tuning }
 import ./helpers { inlet_at, meter_for }
 
 // The first of two sections carries less at 24% than at 15%, while the second stays as it's given.
@@ -23,4 +23,12 @@ test "a section that a jam has backed up into is still metered" {
   var meter = meter_for(2, [inlet_at(0), inlet_at(1)])
   jam = [Reading { occupancy: 20.4, flow: 4000 }, Reading { occupancy: 60, flow: 4000 }]
   expect meter.update(jam, [0, 0])[0].rate == 1650
+}
+
+test "the meter remembers as many readings as its tuning says" {
+  // It takes three readings at each of two occupancies to see that flow has stopped rising.
+  memory = each(0, 5, 6)
+  var meter = Meter.new(meter_for(2, [inlet_at(0)]).line, Tuning { memory })
+  show_early_peak(edit meter, 0)
+  expect (meter.critical_occupancy(0) < 20) == (memory == 6)
 }
