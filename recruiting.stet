@@ -43,6 +43,18 @@ pub type Member {
 
 pub fn Member.new() -> Member { Member {} }
 
+// The queue is at half of its overflow mark, and the section is at 95% of the target.
+pub spec fn calls_for_help(queue: Size, limit: QueueLimit, load: Load, tuning: Tuning) -> Bool {
+  queue > 0
+    and 2 * (queue * 10_000 / limit) >= tuning.overflow_mark.units
+    and 100 * load >= 95 * tuning.target.units
+}
+
+// Nobody is held back for a section that's under 80% of the target.
+pub spec fn is_crowded(load: Load, tuning: Tuning) -> Bool {
+  100 * load >= 80 * tuning.target.units
+}
+
 // Notes the period that has just ended. The load is that of the inlet's own bottleneck.
 pub fn Member.observe(
   edit self,
@@ -53,6 +65,18 @@ pub fn Member.observe(
   tuning: Tuning,
 ) {
   require arrivals >= 0
+  claim if calls_for_help(queue, limit, load, tuning) { @is_appealing and @is_filling }
+  claim if not old @is_filling and @is_appealing {
+    2 * (queue * 10_000 / limit) >= tuning.overflow_mark.units
+  }
+
+  claim if @is_appealing { queue > 0 and is_crowded(load, tuning) }
+  claim @fill <= tuning.overflow_mark and @fill.units * limit <= queue * 10_000
+
+  // The mean only moves toward what arrived, and an empty queue never raises it.
+  spec arrived = arrivals * parts_per_item
+  claim min(old @mean_arrivals, arrived) <= @mean_arrivals <= max(old @mean_arrivals, arrived)
+  claim if queue == 0 { @mean_arrivals <= old @mean_arrivals }
 
   // Recruits are never asked to fill past the mark, where their own queues would overrule them.
   mark = tuning.overflow_mark.units
@@ -82,6 +106,12 @@ pub fn Member.holding_rate(
   limit: QueueLimit,
   period: Period,
 ) -> i128 {
+  // It never lets out more than arrives, and only holds more back while the queue is short.
+  claim result * period.micros() <= @mean_arrivals
+  claim if queue >= limit * appeal.fill.units / 10_000 {
+    (result + 1) * period.micros() > @mean_arrivals
+  }
+
   shortfall = i128(max(queueing.mark(limit, appeal.fill) - queue, 0)) * parts_per_item
   (@mean_arrivals - shortfall / periods_to_match) / period.micros()
 }

@@ -92,6 +92,68 @@ test "with two bottlenecks, the fuller queue's appeal goes on" {
   expect meter.update(crowded, [5, 50, 60]).map(plan => plan.recruited_for) == [2, 2, none]
 }
 
+test "with two queues that are as full, or both past the mark, the earlier appeal goes on" {
+  var meter = meter_for(3, [inlet_at(0), inlet_at(1), inlet_at(2)])
+  (middle, last) = each((50, 50), (95, 85))
+  expect meter.update(readings([10, 19, 19]), [5, middle, last])[0].recruited_for == 2
+}
+
+test "an appeal starts and ends at shares of the tuned target and mark" {
+  line = Line { period: 30s, sections: [section, section], inlets: [inlet_at(0), inlet_at(1)] }
+  var meter = Meter.new(line, Tuning { target: 50, overflow_mark: 60, memory: 0 })
+
+  // The target is an occupancy of 10%, and half of the mark is 30 items.
+  expect recruits(meter.update(readings([5, 12]), [5, 29])) == []
+  expect recruits(meter.update(readings([5, 9.49]), [5, 30])) == []
+  expect recruits(meter.update(readings([5, 9.5]), [5, 30])) == [0]
+  expect recruits(meter.update(readings([5, 8]), [5, 30])) == [0]
+  expect recruits(meter.update(readings([5, 7.99]), [5, 30])) == []
+  expect recruits(meter.update(readings([5, 9.49]), [5, 30])) == []
+}
+
+test "a recruit is told of the worst section, and of two that tie, the one downstream" {
+  var meter = meter_for(4, [inlet_at(0), inlet_at(1)])
+  expect meter.update(readings([10, 10, 22, 19]), [5, 50])[0].recruited_for == 2
+  expect meter.update(readings([10, 22, 10, 22]), [5, 50])[0].recruited_for == 3
+}
+
+test "a recruit stays when the one before it has room again" {
+  var meter = four_inlets()
+  for _ in 0..20 { _ = step(edit meter, 19, [5, 5, 5, 5]) }
+  expect recruits(step(edit meter, 19, [5, 40, 50, 5])) == [0, 1]
+
+  plans = step(edit meter, 19, [5, 0, 1, 5])
+  expect plans[1].rate > 240 and recruits(plans) == [0, 1]
+}
+
+test "a recruit that its own queue overrules still passes the appeal on" {
+  var meter = meter_for(4, [inlet_at(0), Inlet { ..inlet_at(1), queue_limit: 5 }, inlet_at(2)])
+  plans = step(edit meter, 19, [5, 0, 50])
+  expect plans[1].is_relieving_queue and recruits(plans) == [0, 1]
+}
+
+test "releases that an empty queue didn't use aren't taken for arrivals" {
+  var meter = four_inlets()
+  for _ in 0..20 { expect step(edit meter, 10, [0, 0, 0, 0])[1].rate == 1800 }
+  expect step(edit meter, 19, [0, 0, 40, 0])[1].rate == 240
+}
+
+test "a queue that stays empty at a low rate shows that arrivals have fallen" {
+  var meter = four_inlets()
+  for _ in 0..20 { _ = step(edit meter, 10, [5, 5, 5, 5]) }
+  for _ in 0..20 { _ = meter.update(readings([10, 100, 10, 10]), [5, 0, 5, 5]) }
+  expect step(edit meter, 10, [5, 0, 5, 5])[1].rate == 1800
+  expect step(edit meter, 19, [5, 0, 40, 5])[1].rate == 240
+}
+
+test "each period with a queue moves the mean of the arrivals a quarter of the way" {
+  var meter = four_inlets()
+
+  // Its queue is already long enough, so it lets out the mean. Fifteen arrived in each period.
+  _ = step(edit meter, 10, [5, 50, 5, 5])
+  expect step(edit meter, 19, [5, 50, 40, 5])[1].rate == 787.5
+}
+
 test "recruiting can be turned off" {
   line = Line { period: 30s, sections: List.filled(4, section), inlets: [inlet_at(0), inlet_at(2)] }
   var meter = Meter.new(line, Tuning { recruits_upstream: false })
