@@ -28,9 +28,20 @@ pub type Gate {
 }
 
 pub fn Gate.new(inlet: Inlet, period: Period) -> Gate {
+  claim is_fresh(result, inlet, period)
+
   releases = pacing.releases_at(inlet.max_rate, period, 0)
   plan = Plan { rate: inlet.max_rate, releases, is_relieving_queue: false, recruited_for: none }
   Gate { plan, member: Member.new() }
+}
+
+// An inlet starts as if it had been running at its highest rate, helping nobody.
+pub spec fn is_fresh(gate: Gate, inlet: Inlet, period: Period) -> Bool {
+  gate.carry == 0
+    and gate.queue is none
+    and gate.plan.rate == inlet.max_rate
+    and gate.plan.releases.count == inlet.max_rate.units * period.micros() / parts_per_item
+    and gate.plan.recruited_for is none
 }
 
 // The rules that tie an inlet's new plan to its last one.
@@ -62,6 +73,36 @@ spec fn protects_queue(
   plan.rate == inlet.max_rate or left * 10_000 <= inlet.queue_limit * tuning.overflow_mark.units
 }
 
+// The rate is the last one, changed as crowding asks. Only being recruited lowers it from there.
+// Only the queue raises it, by no more than the queue needs, and then the plan says so.
+pub spec fn is_steered(
+  before: Gate,
+  plan: Plan,
+  inlet: Inlet,
+  period: Period,
+  tuning: Tuning,
+  change: Int,
+  queue: Size,
+) -> Bool {
+  alone = max(inlet.min_rate.units, min(before.plan.rate.units + change, inlet.max_rate.units))
+  needed = parts_to_shed(before, inlet, tuning, queue)
+  rate = plan.rate.units
+  if plan.is_relieving_queue {
+    (rate - 1) * period.micros() < needed
+      and inlet.min_rate.units * period.micros() < needed
+      and (plan.recruited_for is not none or alone * period.micros() < needed)
+  } else {
+    rate * period.micros() >= needed
+      and if plan.recruited_for is none { rate == alone } else { rate <= alone }
+  }
+}
+
+// How far over its overflow mark the queue would end if none of it were let out.
+spec fn parts_to_shed(before: Gate, inlet: Inlet, tuning: Tuning, queue: Size) -> Int {
+  arrivals = max(queue - (before.queue else queue) + before.plan.releases.count, 0)
+  (queue + arrivals - inlet.queue_limit * tuning.overflow_mark.units / 10_000) * parts_per_item
+}
+
 // What was carried in and what the rate earns are either released as whole items or carried out.
 spec fn carries_exactly(before: Gate, after: Gate, period: Period) -> Bool {
   releases = after.plan.releases
@@ -84,6 +125,17 @@ pub fn Gate.advance(
 ) -> Appeal? {
   require inlet.min_rate <= inlet.max_rate
   claim follows(old self, self, inlet, period, tuning, queue)
+  claim is_steered(old self, @plan, inlet, period, tuning, bottleneck.rate_change, queue)
+
+  // A recruit keeps to its holding rate, unless that's too slow for its queue.
+  claim if @plan.recruited_for is not none and appeal is some(heard) {
+    held = @member.holding_rate(heard, queue, inlet.queue_limit, period)
+    wanted = min(held, old @plan.rate.units + bottleneck.rate_change)
+    rate = max(inlet.min_rate.units, min(wanted, inlet.max_rate.units))
+    is_too_slow = rate * period.micros() < parts_to_shed(old self, inlet, tuning, queue)
+    @plan.is_relieving_queue == is_too_slow and (is_too_slow or @plan.rate.units == rate)
+  }
+
   claim if @plan.recruited_for is some(section) { appeal?.bottleneck == section }
   claim if result is some(sent) {
     appeal?.bottleneck == sent.bottleneck or (sent.bottleneck == bottleneck.section and queue > 0)

@@ -68,7 +68,13 @@ pub fn Meter.new(take line: Line, tuning: Tuning = Tuning {}) -> Meter fails Lin
   claim succeeds == description.is_sound(line)
   claim if succeeds { result.line == line and result.tuning == tuning }
   claim if succeeds {
-    result.gates.all(each => each.carry == 0 and each.queue is none)
+    every at, inlet in line.inlets { gate.is_fresh(result.gates[at], inlet, line.period) }
+  }
+
+  claim if succeeds {
+    every at, section in line.sections {
+      result.critical_occupancy(at) == section.critical_occupancy
+    }
   }
 
   description.check(line)

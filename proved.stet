@@ -1,5 +1,8 @@
 // Laws about several calls. This file is only here for its proofs, and users can't import it.
+import ./gate { Bottleneck, Gate, Plan }
+import ./line { Inlet, Tuning }
 import ./pacing { Fraction, Releases }
+import ./recruiting { Appeal }
 import ./units { Period, Rate, parts_per_item }
 
 // However long an inlet runs and however its rate changes, it's never ahead of what its rates have
@@ -44,4 +47,26 @@ pub fn gap_between_periods(
   after = pacing.pace(edit carry, second, period)
   if before.count == 0 or after.count == 0 { return none }
   period.micros() - before.time(before.count - 1).micros() + after.time(0).micros()
+}
+
+// Returns the plans that an inlet makes with an appeal and without it.
+pub fn plans_with_and_without(
+  appeal: Appeal,
+  before: Gate,
+  inlet: Inlet,
+  period: Period,
+  tuning: Tuning,
+  bottleneck: Bottleneck,
+  queue: Size,
+) -> (Plan, Plan) {
+  require inlet.min_rate <= inlet.max_rate
+
+  // An appeal never speeds an inlet up, and does nothing to one that isn't recruited.
+  claim result.0.rate <= result.1.rate
+  claim if result.0.recruited_for is none { result.0 == result.1 }
+
+  var asked = copy before, left_alone = copy before
+  _ = asked.advance(inlet, period, tuning, bottleneck, queue, appeal)
+  _ = left_alone.advance(inlet, period, tuning, bottleneck, queue, none)
+  (asked.plan, left_alone.plan)
 }

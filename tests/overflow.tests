@@ -14,6 +14,29 @@ test "a nearly overflowing queue is let out into a jam" {
   expect relief.rate == 1200 and relief.is_relieving_queue
 }
 
+test "a queue that needs just the rate that it has isn't being relieved" {
+  // Fifteen are taken to arrive, and the lowest rate lets out two.
+  var fits = meter_for(1, [inlet_at(0)]), over = meter_for(1, [inlet_at(0)])
+  held = fits.update(readings([100]), [67])[0]
+  expect held.rate == 240 and not held.is_relieving_queue
+
+  relief = over.update(readings([100]), [68])[0]
+  expect relief.rate == 360 and relief.is_relieving_queue
+}
+
+test "at the highest rate, the queue is only being relieved if it needs more" {
+  var meter = meter_for(1, [inlet_at(0)])
+  queue: Size = each(80, 81)
+  plan = meter.update(readings([5]), [queue])[0]
+  expect plan.rate == 1800 and plan.is_relieving_queue == (queue == 81)
+}
+
+test "an empty queue with a closed inlet isn't being relieved" {
+  var meter = meter_for(1, [Inlet { ..inlet_at(0), min_rate: 0 }])
+  plan = meter.update(readings([100]), [0])[0]
+  expect plan.rate == 0 and not plan.is_relieving_queue
+}
+
 test "the highest rate still holds for a queue that has overflowed" {
   var meter = meter_for(1, [inlet_at(0)])
   plan = meter.update(readings([100]), [each(100, 5000, 1 << 56)])[0]

@@ -79,6 +79,18 @@ test "a recruit doesn't drain its queue while the appeal lasts" {
   }
 }
 
+test "being recruited doesn't raise a rate into the recruit's own crowded section" {
+  var meter = four_inlets()
+  for _ in 0..20 { _ = step(edit meter, 10, [5, 30, 5, 5]) }
+
+  // Matching the queue downstream would allow about 1,650 an hour.
+  var alone = copy meter
+  crowded = readings([10, 30, 19, 10])
+  plan = meter.update(crowded, [5, 30, 40, 5])[1]
+  expect plan.recruited_for == 2
+  expect plan.rate == 240 and alone.update(crowded, [5, 30, 5, 5])[1].rate == 240
+}
+
 test "a recruit's own queue comes before its help" {
   var meter = four_inlets()
   plan = step(edit meter, 19, [5, 80, 50, 5])[1]
