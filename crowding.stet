@@ -19,11 +19,12 @@ pub fn load_of(occupancy: Percent, critical: CriticalOccupancy) -> Load {
   occupancy.units * whole / critical.units
 }
 
-// Returns the position of the stretch's most crowded section.
+// Returns the position of the stretch's most crowded section, or of the last of those that tie.
 pub fn bottleneck(sections: [Crowding], stretch: Stretch) -> Int {
   require 0 <= stretch.start < stretch.end <= sections.size
   claim stretch.start <= result < stretch.end
   claim every at in stretch.start..stretch.end { sections[at].load <= sections[result].load }
+  claim every at in result + 1..stretch.end { sections[at].load < sections[result].load }
 
   var worst = stretch.start
   for at in stretch.start..stretch.end {

@@ -138,8 +138,21 @@ pub fn Gate.advance(
 
   claim if @plan.recruited_for is some(section) { appeal?.bottleneck == section }
   claim if result is some(sent) {
-    appeal?.bottleneck == sent.bottleneck or (sent.bottleneck == bottleneck.section and queue > 0)
+    appeal?.bottleneck == sent.bottleneck
+      or (sent.bottleneck == bottleneck.section
+        and queue > 0
+        and recruiting.is_crowded(bottleneck.load, tuning))
   }
+
+  claim if not tuning.recruits_upstream { result is none }
+
+  // A call for help is always sent, and always answered.
+  claim if tuning.recruits_upstream
+      and recruiting.calls_for_help(queue, inlet.queue_limit, bottleneck.load, tuning) {
+    result?.needs_another == true
+  }
+
+  claim if appeal?.needs_another == true { @plan.recruited_for is not none }
 
   arrivals = queueing.arrivals(@queue else queue, queue, @plan.releases.count)
   @member.observe(queue, inlet.queue_limit, arrivals, bottleneck.load, tuning)

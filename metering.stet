@@ -97,6 +97,7 @@ pub fn Meter.critical_occupancy(self, section: Int) -> CriticalOccupancy {
 // next one. All of the lists are in the line's order.
 pub fn Meter.update(edit self, readings: [Reading], queues: [Size]) -> List<Plan>
     fails ReportError {
+  claim never panics
   claim fails == (readings.size != @line.sections.size or queues.size != @line.inlets.size)
   claim if fails { identical(self, old self) }
   claim @line == old @line and @tuning == old @tuning
@@ -109,6 +110,20 @@ pub fn Meter.update(edit self, readings: [Reading], queues: [Size]) -> List<Plan
     }
   }
 
+  claim if succeeds {
+    crowded = crowdings(old @sections, @sections, @line)
+    every at in 0..@gates.size {
+      answers_to_crowding((old @gates)[at], result[at], at, @line, @tuning, crowded, queues)
+        and if at > 0 and needs_help(at, @line, @tuning, crowded, queues) {
+          result[at - 1].recruited_for is not none
+        }
+    }
+  }
+
+  claim if succeeds {
+    every at, reading in readings { @sections[at].occupancy == reading.occupancy }
+  }
+
   if readings.size != @sections.size {
     fail :reading_count(Mismatch { expected: @sections.size, given: readings.size })
   }
@@ -118,6 +133,7 @@ pub fn Meter.update(edit self, readings: [Reading], queues: [Size]) -> List<Plan
   }
 
   sections = observe_sections(edit @sections, @line, readings, @tuning.memory)
+  prove sections == crowdings(old @sections, @sections, @line)
 
   // Appeals travel upstream, so the last inlet is planned first.
   var appeal: Appeal? = none
@@ -135,15 +151,87 @@ pub fn Meter.update(edit self, readings: [Reading], queues: [Size]) -> List<Plan
 
     invariant if appeal is some(heard) { has_queue_for(heard.bottleneck, at, @line, queues) }
 
-    stretch = description.stretch_of(@line, at)
-    section = crowding.bottleneck(sections, stretch)
-    rate_change = crowding.rate_change(sections[section], stretch.inlet_count, @tuning)
-    bottleneck = Bottleneck { section, load: sections[section].load, rate_change }
+    invariant every done in at..@gates.size {
+      answers_to_crowding(
+        (old @gates)[done],
+        @gates[done].plan,
+        done,
+        @line,
+        @tuning,
+        sections,
+        queues,
+      )
+    }
+
+    invariant every done in at + 1..@gates.size {
+      if needs_help(done, @line, @tuning, sections, queues) {
+        @gates[done - 1].plan.recruited_for is not none
+      }
+    }
+
+    invariant if at < @gates.size and needs_help(at, @line, @tuning, sections, queues) {
+      appeal?.needs_another == true
+    }
+
+    invariant if appeal is some(heard) { is_worth_helping(heard.bottleneck, @tuning, sections) }
+
+    bottleneck = bottleneck_of(at, @line, @tuning, sections)
     inlet = @line.inlets[at]
     appeal = @gates[at].advance(inlet, @line.period, @tuning, bottleneck, queues[at], appeal)
   }
 
   @gates.map(each => each.plan)
+}
+
+fn bottleneck_of(inlet: Int, line: Line, tuning: Tuning, sections: [Crowding]) -> Bottleneck {
+  require 0 <= inlet < line.inlets.size and sections.size == line.sections.size
+  proved require description.is_sound(line)
+  claim terminates
+  spec stretch = description.stretch_of(line, inlet)
+  claim never panics
+  claim stretch.start <= result.section < stretch.end
+  claim result.load == sections[result.section].load
+  claim every at in stretch.start..stretch.end { sections[at].load <= result.load }
+  claim result.rate_change
+    == crowding.rate_change(sections[result.section], stretch.inlet_count, tuning)
+
+  own = description.stretch_of(line, inlet)
+  section = crowding.bottleneck(sections, own)
+  rate_change = crowding.rate_change(sections[section], own.inlet_count, tuning)
+  Bottleneck { section, load: sections[section].load, rate_change }
+}
+
+// An inlet is steered by the worst of its own sections, and only holds back for one that's crowded.
+spec fn answers_to_crowding(
+  before: Gate,
+  plan: Plan,
+  inlet: Int,
+  line: Line,
+  tuning: Tuning,
+  sections: [Crowding],
+  queues: [Size],
+) -> Bool {
+  change = bottleneck_of(inlet, line, tuning, sections).rate_change
+  gate.is_steered(before, plan, line.inlets[inlet], line.period, tuning, change, queues[inlet])
+    and if plan.recruited_for is some(section) { is_worth_helping(section, tuning, sections) }
+}
+
+spec fn is_worth_helping(section: Int, tuning: Tuning, sections: [Crowding]) -> Bool {
+  tuning.recruits_upstream
+    and 0 <= section < sections.size
+    and recruiting.is_crowded(sections[section].load, tuning)
+}
+
+spec fn needs_help(
+  inlet: Int,
+  line: Line,
+  tuning: Tuning,
+  sections: [Crowding],
+  queues: [Size],
+) -> Bool {
+  load = bottleneck_of(inlet, line, tuning, sections).load
+  tuning.recruits_upstream
+    and recruiting.calls_for_help(queues[inlet], line.inlets[inlet].queue_limit, load, tuning)
 }
 
 // A recruit's items pass through the bottleneck, and so do those of a later inlet that has a queue.
@@ -192,6 +280,16 @@ fn observe_sections(
   }
 
   sections
+}
+
+spec fn crowdings(before: [SectionState], after: [SectionState], line: Line) -> [Crowding] {
+  require before.size == after.size == line.sections.size
+  claim result.size == line.sections.size
+  claim every at, each in result {
+    each == crowding_of(before[at], after[at], line.sections[at])
+  }
+
+  range_list(0, line.sections.size).map(at => crowding_of(before[at], after[at], line.sections[at]))
 }
 
 // A section is judged by its own last two readings, its own estimate and its own capacity.
