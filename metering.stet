@@ -8,6 +8,8 @@ pub module
 
 must only panic explicitly
 
+part proofs/upstream
+
 import ./crowding { Crowding }
 import ./gate { Bottleneck, Gate }
 import ./line as description
@@ -121,7 +123,17 @@ pub fn Meter.update(edit self, readings: [Reading], queues: [Size]) -> List<Plan
   }
 
   claim if succeeds {
-    every at, reading in readings { @sections[at].occupancy == reading.occupancy }
+    every at, reading in readings {
+      @sections[at].occupancy == reading.occupancy
+        and has_learned(at, old @sections, @sections[at].estimator, readings, @tuning.memory)
+    }
+  }
+
+  claim if succeeds {
+    crowded = crowdings(old @sections, @sections, @line)
+    every at, after in @gates {
+      identical(after, turn_of(at, old @gates, @line, @tuning, crowded, queues).0)
+    }
   }
 
   if readings.size != @sections.size {
@@ -174,6 +186,17 @@ pub fn Meter.update(edit self, readings: [Reading], queues: [Size]) -> List<Plan
     }
 
     invariant if appeal is some(heard) { is_worth_helping(heard.bottleneck, @tuning, sections) }
+
+    invariant every done in at..@gates.size {
+      identical(@gates[done], turn_of(done, old @gates, @line, @tuning, sections, queues).0)
+    }
+
+    invariant appeal
+      == if at < @gates.size {
+        turn_of(at, old @gates, @line, @tuning, sections, queues).1
+      } else {
+        none
+      }
 
     bottleneck = bottleneck_of(at, @line, @tuning, sections)
     inlet = @line.inlets[at]
@@ -258,11 +281,23 @@ fn observe_sections(
   claim result.size == readings.size
   claim every at, reading in readings {
     states[at].occupancy == reading.occupancy
+      and has_learned(at, old states, states[at].estimator, readings, memory)
       and result[at] == crowding_of((old states)[at], states[at], line.sections[at])
   }
 
   var sections = List<Crowding>()
   for at, reading in readings {
+    invariant sections.size == at
+    invariant every later in at..readings.size { identical(states[later], (old states)[later]) }
+    invariant every done in 0..at { states[done].occupancy == readings[done].occupancy }
+    invariant every done in 0..at {
+      has_learned(done, old states, states[done].estimator, readings, memory)
+    }
+
+    invariant every done in 0..at {
+      sections[done] == crowding_of((old states)[done], states[done], line.sections[done])
+    }
+
     // A jam in the next section holds this one's flow down, which would pass for its own peak.
     is_blocked =
       at + 1 < readings.size and readings[at + 1].occupancy > states[at + 1].estimator.critical

@@ -35,11 +35,7 @@ pub fn Estimator.new(guess: CriticalOccupancy) -> Estimator {
 // Learns from a reading, and keeps at most `memory` of them.
 pub fn Estimator.observe(edit self, reading: Reading, memory: Size) {
   claim never panics
-  claim if reading.occupancy.units * 2 < old @critical.units {
-    identical(self, old self)
-  } else if old @recent.size <= memory {
-    @recent.size == min(old @recent.size + 1, memory)
-  }
+  claim learns(old self, self, reading, memory)
 
   // The estimate never moves past every occupancy that it remembers.
   claim @critical <= old @critical or @critical.units <= highest_of(@recent, @recent.size)
@@ -51,9 +47,63 @@ pub fn Estimator.observe(edit self, reading: Reading, memory: Size) {
   @recent.push_back(reading)
   if @recent.size > memory { @recent.pop_front() }
 
-  goal = peak_of(flow_curve(@recent, @critical), @critical)
-  gap = goal.units - @critical.units
-  @critical = Hundredths.units(@critical.units + gap.sign() * gap.abs().ceil_div(smoothing))
+  @critical = next_estimate(@recent, @critical)
+}
+
+// A light reading changes nothing. Any other is remembered, in place of the oldest if there's no
+// room.
+pub spec fn learns(before: Estimator, after: Estimator, reading: Reading, memory: Size) -> Bool {
+  if reading.occupancy.units * 2 < before.critical.units { return identical(after, before) }
+
+  dropped = if before.recent.size >= memory { 1 } else { 0 }
+  after.recent.size == before.recent.size + 1 - dropped
+    and (every at, kept in after.recent { kept == (before.recent.get(at + dropped) else reading) })
+    and after.critical == next_estimate(after.recent, before.critical)
+}
+
+// Two estimators with the same estimate and readings stay that way if they see the same.
+pub proof fn learns_alike(
+  a: Estimator,
+  b: Estimator,
+  next_a: Estimator,
+  next_b: Estimator,
+  reading: Reading,
+  memory: Size,
+) {
+  claim if a == b and learns(a, next_a, reading, memory) and learns(b, next_b, reading, memory) {
+    next_a == next_b
+  }
+
+  if not (a == b and learns(a, next_a, reading, memory) and learns(b, next_b, reading, memory)) {
+    return
+  }
+
+  prove every at in 0..next_a.recent.size { next_a.recent[at] == next_b.recent[at] }
+  prove next_a.recent == next_b.recent
+  prove identical(next_a.recent.items(), next_b.recent.items())
+  prove identical(
+    sort_into_bands(next_a.recent, a.critical),
+    sort_into_bands(next_b.recent, a.critical),
+  )
+}
+
+fn next_estimate(readings: Deque<Reading>, estimate: CriticalOccupancy) -> CriticalOccupancy {
+  proved require every reading in readings { reading.occupancy > 0 }
+  claim never panics
+  claim terminates
+  claim result <= estimate or result.units <= highest_of(readings, readings.size)
+  claim result >= estimate or result.units >= lowest_of(readings, readings.size)
+
+  curve = flow_curve(sort_into_bands(readings, estimate))
+  prove every point in curve {
+    lowest_of(readings, readings.size)
+      <= point.occupancy.units
+      <= highest_of(readings, readings.size)
+  }
+
+  goal = peak_of(curve, estimate)
+  gap = goal.units - estimate.units
+  Hundredths.units(estimate.units + gap.sign() * gap.abs().ceil_div(smoothing))
 }
 
 // The highest and lowest occupancies among the first `count` readings, in the units of a Percent.
@@ -91,21 +141,30 @@ fn Band.mean(self) -> Point {
 }
 
 // Returns a point for each trusted band, in order of occupancy.
-fn flow_curve(readings: Deque<Reading>, estimate: CriticalOccupancy) -> List<Point> {
+fn flow_curve(bands: [Band; band_count]) -> List<Point> {
+  proved require every band in bands { is_within(band, 1, 10_000) }
+  claim never panics
+  claim every point in result {
+    any band in bands {
+      band.count >= 1 and point.occupancy.units == band.occupancy / band.count
+    }
+  }
+
+  bands.filter(band => band.count >= readings_to_trust).map(band => band.mean())
+}
+
+fn sort_into_bands(readings: Deque<Reading>, estimate: CriticalOccupancy) -> [Band; band_count] {
   proved require every reading in readings { reading.occupancy > 0 }
   spec low = lowest_of(readings, readings.size)
   spec high = highest_of(readings, readings.size)
   claim never panics
-  claim every point in result { low <= point.occupancy.units <= high }
+  claim every band in result { is_within(band, low, high) }
+  claim every at, band in result { is_total(band, at, readings.items(), estimate) }
 
   var bands = [Band {}; band_count]
   for done, reading in readings {
-    invariant every band in bands {
-      0 <= band.count <= done
-        and band.count <= band.occupancy <= band.count * 10_000
-        and band.count * low <= band.occupancy <= band.count * high
-        and 0 <= band.flow <= band.count * 3_600_000_000_000
-    }
+    invariant every band in bands { band.count <= done and is_within(band, low, high) }
+    invariant every at, band in bands { is_total(band, at, readings.items()[..done], estimate) }
 
     at = reading.occupancy.units * bands_per_estimate / estimate.units
     if at >= band_count { continue }
@@ -115,7 +174,21 @@ fn flow_curve(readings: Deque<Reading>, estimate: CriticalOccupancy) -> List<Poi
     band.flow += reading.flow.units
   }
 
-  bands.filter(band => band.count >= readings_to_trust).map(band => band.mean())
+  bands
+}
+
+spec fn is_within(band: Band, low: Int, high: Int) -> Bool {
+  0 <= band.count <= band.occupancy <= band.count * 10_000
+    and band.count * low <= band.occupancy <= band.count * high
+    and 0 <= band.flow <= band.count * 3_600_000_000_000
+}
+
+// A band adds up just the readings that fall in it.
+spec fn is_total(band: Band, at: Int, readings: [Reading], estimate: CriticalOccupancy) -> Bool {
+  inside = readings.filter(reading => reading.occupancy.units * 20 / estimate.units == at)
+  band.count == inside.size
+    and band.occupancy == inside.sum(reading => reading.occupancy.units)
+    and band.flow == inside.sum(reading => reading.flow.units)
 }
 
 // Returns the occupancy at which the curve peaks, or the present estimate if it doesn't say.

@@ -1,0 +1,169 @@
+// Proves that nothing upstream of an inlet has any say in its plan.
+part of metering
+
+// Two meters of one line are in the same state from this inlet, and from its section, downstream.
+// A meter and its copy are, and the law below keeps them so for any number of updates.
+spec fn agree_from(inlet: Int, a: Meter, b: Meter) -> Bool {
+  a.line == b.line
+    and a.tuning == b.tuning
+    and 0 <= inlet < a.line.inlets.size
+    and (every at in inlet..a.gates.size { identical(a.gates[at], b.gates[at]) })
+    and every at in a.line.inlets[inlet].section..a.sections.size {
+      a.sections[at] == b.sections[at]
+    }
+}
+
+data Report { readings: List<Reading>, queues: List<Size> }
+
+spec fn reports_agree_from(inlet: Int, line: Line, a: Report, b: Report) -> Bool {
+  a.readings.size == b.readings.size == line.sections.size
+    and a.queues.size == b.queues.size == line.inlets.size
+    and 0 <= inlet < line.inlets.size
+    and (every at in inlet..line.inlets.size { a.queues[at] == b.queues[at] })
+    and every at in line.inlets[inlet].section..line.sections.size {
+      a.readings[at] == b.readings[at]
+    }
+}
+
+// Gives two meters reports that only differ upstream of an inlet, and returns its two plans.
+internal fn plans_despite_upstream(
+  inlet: Int,
+  edit a: Meter,
+  edit b: Meter,
+  for_a: Report,
+  for_b: Report,
+) -> (Plan, Plan) fails ReportError {
+  proved require agree_from(inlet, a, b) and reports_agree_from(inlet, a.line, for_a, for_b)
+  claim succeeds and result.0 == result.1 and agree_from(inlet, a, b)
+
+  plans_a = a.update(for_a.readings, for_a.queues)
+  plans_b = b.update(for_b.readings, for_b.queues)
+  spec line = a.line
+  spec crowded_a = crowdings((old a).sections, a.sections, line)
+  spec crowded_b = crowdings((old b).sections, b.sections, line)
+  prove every at in line.inlets[inlet].section..line.sections.size {
+    a.sections[at] == b.sections[at]
+  } by {
+    peak.learns_alike(
+      (old a).sections[at].estimator,
+      (old b).sections[at].estimator,
+      a.sections[at].estimator,
+      b.sections[at].estimator,
+      for_a.readings[at],
+      a.tuning.memory,
+    )
+  }
+
+  prove every at in line.inlets[inlet].section..line.sections.size {
+    crowded_a[at] == crowded_b[at]
+  }
+
+  prove every at in inlet..line.inlets.size { identical(a.gates[at], b.gates[at]) } by {
+    same_turn(
+      at,
+      (old a).gates,
+      (old b).gates,
+      line,
+      a.tuning,
+      crowded_a,
+      crowded_b,
+      for_a.queues,
+      for_b.queues,
+    )
+  }
+
+  (plans_a[inlet], plans_b[inlet])
+}
+
+proof fn same_turn(
+  inlet: Int,
+  gates_a: [Gate],
+  gates_b: [Gate],
+  line: Line,
+  tuning: Tuning,
+  sections_a: [Crowding],
+  sections_b: [Crowding],
+  queues_a: [Size],
+  queues_b: [Size],
+) {
+  require description.is_sound(line) and 0 <= inlet < line.inlets.size
+  require gates_a.size == gates_b.size == queues_a.size == queues_b.size == line.inlets.size
+  require sections_a.size == sections_b.size == line.sections.size
+  require every at in inlet..line.inlets.size {
+    identical(gates_a[at], gates_b[at]) and queues_a[at] == queues_b[at]
+  }
+
+  require every at in line.inlets[inlet].section..line.sections.size {
+    sections_a[at] == sections_b[at]
+  }
+
+  claim identical(
+    turn_of(inlet, gates_a, line, tuning, sections_a, queues_a),
+    turn_of(inlet, gates_b, line, tuning, sections_b, queues_b),
+  )
+  decreases line.inlets.size - inlet
+
+  prove bottleneck_of(inlet, line, tuning, sections_a)
+    == bottleneck_of(inlet, line, tuning, sections_b)
+
+  if inlet + 1 < line.inlets.size {
+    same_turn(inlet + 1, gates_a, gates_b, line, tuning, sections_a, sections_b, queues_a, queues_b)
+  }
+}
+
+// An inlet's gate after an update, and the appeal that it sends upstream.
+spec fn turn_of(
+  inlet: Int,
+  gates: [Gate],
+  line: Line,
+  tuning: Tuning,
+  sections: [Crowding],
+  queues: [Size],
+) -> (Gate, Appeal?) {
+  require description.is_sound(line) and 0 <= inlet < line.inlets.size
+  require gates.size == queues.size == line.inlets.size and sections.size == line.sections.size
+  decreases line.inlets.size - inlet
+
+  heard: Appeal? = if inlet + 1 < line.inlets.size {
+    turn_of(inlet + 1, gates, line, tuning, sections, queues).1
+  } else {
+    none
+  }
+
+  bottleneck = bottleneck_of(inlet, line, tuning, sections)
+  advanced(gates[inlet], line.inlets[inlet], line.period, tuning, bottleneck, queues[inlet], heard)
+}
+
+// A claim can't call a function that edits its argument, so this calls it on a copy.
+fn advanced(
+  before: Gate,
+  inlet: Inlet,
+  period: Period,
+  tuning: Tuning,
+  bottleneck: Bottleneck,
+  queue: Size,
+  heard: Appeal?,
+) -> (Gate, Appeal?) {
+  require inlet.min_rate <= inlet.max_rate
+  claim never panics
+  claim terminates
+
+  var after = copy before
+  sent = after.advance(inlet, period, tuning, bottleneck, queue, heard)
+  (after, sent)
+}
+
+// A section learns from its own reading, unless the next section is over its estimate.
+spec fn has_learned(
+  at: Int,
+  before: [SectionState],
+  after: Estimator,
+  readings: [Reading],
+  memory: Size,
+) -> Bool {
+  if at + 1 < readings.size and readings[at + 1].occupancy > before[at + 1].estimator.critical {
+    identical(after, before[at].estimator)
+  } else {
+    peak.learns(before[at].estimator, after, readings[at], memory)
+  }
+}

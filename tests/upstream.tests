@@ -1,0 +1,48 @@
+// Checks from outside that an inlet is only ever slowed by what's downstream of it.
+import metering { Hundredths, Meter, PerHour, Reading }
+import random
+import ./helpers { inlet_at, meter_for }
+
+// Readings near the target and queues of every length, so that appeals keep starting and ending.
+fn draw_reading(edit rng: random.Rng) -> Reading {
+  occupancy = Hundredths.units(1200 + rng.below(1200))
+  Reading { occupancy, flow: PerHour.units(4_000_000 + rng.below(2_000_000)) }
+}
+
+fn draw_queue(edit rng: random.Rng) -> Size { max(rng.below(110) - 20, 0) }
+
+fn busy_meter() -> Meter {
+  meter_for(5, [inlet_at(0), inlet_at(2), inlet_at(2), inlet_at(3)])
+}
+
+type Position = Int where 0 <= it < 4
+
+test "what happens upstream of an inlet leaves its plan alone" (seed: Int, inlet: Position) {
+  var rng = random.new(seed), meter = busy_meter(), twin = busy_meter()
+  for _ in 0..60 {
+    var readings = List.filled_by(5, _ => draw_reading(edit rng))
+    var queues = List.filled_by(4, _ => draw_queue(edit rng))
+    plans = meter.update(readings, queues)
+
+    for at in 0..meter.line.inlets[inlet].section { readings[at] = draw_reading(edit rng) }
+    for at in 0..inlet { queues[at] = draw_queue(edit rng) }
+    expect twin.update(readings, queues)[inlet..] == plans[inlet..]
+  }
+}
+
+test "an appeal only slows its recruits, and speeds nobody up" (seed: Int) {
+  var rng = random.new(seed), meter = busy_meter()
+  for _ in 0..60 {
+    readings = List.filled_by(5, _ => draw_reading(edit rng))
+    queues = List.filled_by(4, _ => draw_queue(edit rng))
+    before = copy meter
+    for at, plan in meter.update(readings, queues) {
+      // With no queue downstream, there's no appeal.
+      var unasked = copy before
+      own_queues = List.filled_by<Size>(4, other => if other <= at { queues[other] } else { 0 })
+      alone = unasked.update(readings, own_queues)[at]
+      expect alone.recruited_for is none and plan.rate <= alone.rate
+      if plan.recruited_for is none { expect plan == alone }
+    }
+  }
+}
