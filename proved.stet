@@ -23,6 +23,13 @@ pub fn released_in_all(rates: [Rate], period: Period) -> i128 {
   total
 }
 
+// The other claims count in parts, as the code does, so this ties a part to the meaning of a rate.
+pub proof fn an_hour_releases_the_rate(items: Int, rate: Rate, carried_in: Fraction) {
+  require rate.units == items * 1000
+
+  claim pacing.releases_at(rate, 1h, carried_in).count == items
+}
+
 // Two items that are this far apart don't exceed the rate, give or take the microsecond that
 // release times are rounded to.
 spec fn is_spaced(micros: Int, rate: Rate) -> Bool { (micros + 1) * rate.units > parts_per_item }
@@ -41,6 +48,10 @@ pub fn gap_between_periods(
   period: Period,
 ) -> Int? {
   claim if result is some(micros) { is_spaced(micros, max(first, second)) }
+
+  spec after_first = carried_in + first.units * period.micros()
+  spec after_second = after_first % parts_per_item + second.units * period.micros()
+  claim (result is not none) == (after_first >= parts_per_item and after_second >= parts_per_item)
 
   var carry: Fraction = carried_in
   before = pacing.pace(edit carry, first, period)

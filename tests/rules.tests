@@ -71,8 +71,13 @@ test "a line may have no inlets, or no sections either" {
 test "a refusal says what's wrong" {
   expect meter_for(1, [inlet_at(1)]) fails LineError.no_such_section(0)
   expect "{LineError.min_above_max(2)}" == "inlet 2 has a min_rate above its max_rate"
+  expect "{LineError.no_such_section(0)}" == "inlet 0 feeds a section that the line doesn't have"
+  expect "{LineError.out_of_order(1)}" == "inlet 1 is upstream of the inlet that's listed before it"
 
   var meter = meter_for(2, [inlet_at(0)]), message = ""
   _ = meter.update(readings([20]), [0]) catch e { message = "{e}" }
   expect message == "wrong number of readings: expected 2, got 1"
+
+  _ = meter.update(readings([20, 20]), []) catch e { message = "{e}" }
+  expect message == "wrong number of queue lengths: expected 1, got 0"
 }
