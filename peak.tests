@@ -138,6 +138,14 @@ test "the third reading in a band moves the estimate, by an eighth of the way" {
   expect estimator.critical == 19
 }
 
+test "a band within 2% of the highest flow is where a flat top starts" {
+  flow: Rate = each(4900, 4899.999)
+  var estimator = Estimator.new(20)
+  repeat(edit estimator, 3, 16, flow)
+  repeat(edit estimator, 3, 20, 5000)
+  expect (estimator.critical < 20) == (flow == 4900)
+}
+
 test "a sensor that counts no flow doesn't move the estimate" {
   var estimator = Estimator.new(20)
   repeat(edit estimator, 10, 12, 0)

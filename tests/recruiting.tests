@@ -69,6 +69,17 @@ test "a recruit's queue settles at the same share of its limit" {
   expect 119 <= queue <= 121
 }
 
+test "a second recruit matches the queue that appealed, and not its neighbor's" {
+  var meter = meter_for(4, [inlet_at(0), Inlet { ..inlet_at(1), min_rate: 1800 }, inlet_at(2)])
+  var queue: Size = 0
+  for _ in 0..100 {
+    plans = step(edit meter, 19, [queue, 0, 60])
+    queue = max(queue + 10 - plans[0].releases.count, 0)
+  }
+
+  expect 59 <= queue <= 61
+}
+
 test "a recruit doesn't drain its queue while the appeal lasts" {
   var meter = meter_for(4, [inlet_at(0), inlet_at(2)]), queue: Size = 0
   for fill in List.filled(60, 60) + List.filled(60, 5) {
