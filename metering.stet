@@ -289,11 +289,6 @@ fn observe_sections(
   for at, reading in readings {
     invariant sections.size == at
     invariant every later in at..readings.size { identical(states[later], (old states)[later]) }
-    invariant every done in 0..at { states[done].occupancy == readings[done].occupancy }
-    invariant every done in 0..at {
-      has_learned(done, old states, states[done].estimator, readings, memory)
-    }
-
     invariant every done in 0..at {
       sections[done] == crowding_of((old states)[done], states[done], line.sections[done])
     }

@@ -78,9 +78,7 @@ pub proof fn learns_alike(
     return
   }
 
-  prove every at in 0..next_a.recent.size { next_a.recent[at] == next_b.recent[at] }
   prove next_a.recent == next_b.recent
-  prove identical(next_a.recent.items(), next_b.recent.items())
   prove identical(
     sort_into_bands(next_a.recent, a.critical),
     sort_into_bands(next_b.recent, a.critical),
@@ -95,12 +93,6 @@ fn next_estimate(readings: Deque<Reading>, estimate: CriticalOccupancy) -> Criti
   claim result >= estimate or result.units >= lowest_of(readings, readings.size)
 
   curve = flow_curve(sort_into_bands(readings, estimate))
-  prove every point in curve {
-    lowest_of(readings, readings.size)
-      <= point.occupancy.units
-      <= highest_of(readings, readings.size)
-  }
-
   goal = peak_of(curve, estimate)
   gap = goal.units - estimate.units
   Hundredths.units(estimate.units + gap.sign() * gap.abs().ceil_div(smoothing))
