@@ -43,13 +43,13 @@ demo/main.stet runs this loop through rush hours on a simulated road. There, the
 | `Meter.new(line, tuning)` | Makes a meter. It fails with a `LineError` if an inlet feeds no section, is out of order or has its bounds reversed. `tuning` is optional. |
 | `meter.update(readings, queues)` | Returns a `Plan` for each inlet. It fails with a `ReportError` if a list is the wrong size. |
 | `meter.critical_occupancy(section)` | The present estimate of the occupancy at which that section's flow peaks. |
-| `plan.rate`, `plan.recruited_for`, `plan.is_relieving_queue` | The rate, the bottleneck that the inlet is holding back for, and whether its own queue raised the rate. |
+| `plan.rate`, `plan.recruited_for`, `plan.is_relieving_queue` | The rate, the bottleneck that the inlet is holding back for, and whether its own queue needs more than it would otherwise have been given, even if `max_rate` then stops it. |
 | `plan.releases.count`, `.time(i)`, `.times()` | How many items may go, and when. |
 
 A `Rate` is an exact decimal with three places, up to one item a microsecond, and a `Percent` has two places. Convert a sensor's float with `PerHour.from_float(x, :half_even)` or `Hundredths.from_float(x, :half_even)`, and check its range with `Rate.of` or `Percent.of`, since a value that's out of range panics where it's stored.
 
 ## How a rate is chosen
-1. **The peak.** Each section's estimate starts at your `critical_occupancy`, and moves toward the occupancy at which recent flow was highest.
+1. **The peak.** Each section's estimate starts at your `critical_occupancy`, and moves toward the occupancy at which recent flow was highest. Light traffic is left out, and so is a jam that backs up from the next section.
 2. **Crowding.** An inlet looks after the sections from its own up to the next inlet's, and steers the most crowded of them toward a target just under its peak.
 3. **Recruiting.** If its queue fills while that section is crowded, the next inlet upstream holds items back until its own queue is as full. More are recruited as each runs out of room.
 4. **Overflow.** A queue that's on course to pass its overflow mark is let out fast enough to stay under it, whatever 2 and 3 ask for.
@@ -69,15 +69,38 @@ An update takes about 2 microseconds for each section, and a section keeps about
 
 ## What's proved
 These hold for every line, tuning and report.
+
+**Rates**
 - Every rate is within its inlet's bounds.
 - Unless an inlet is at its highest rate, it gets enough releases to end the period at or under its overflow mark, provided that no more items arrive than in the last period. Those are counted as the queue's growth plus the releases that it was given.
-- An inlet is only recruited for a section that its items pass through, and only while a later inlet, also upstream of that section, has a queue.
+- Within its bounds, a rate is the last one plus the inlet's share of the change that the tuning asks for at its most crowded section, judged by that section's own estimate and capacity. Only being recruited lowers it from there, and only the inlet's own queue raises it.
+- `is_relieving_queue` is set just when the rate would otherwise have been too slow for the queue. The rate is then no higher than the queue needs.
+- Readings from upstream of an inlet's section, and the queues of earlier inlets, never change its plan, then or later.
+
+**Recruiting**
+- An inlet is only recruited for a section that its items pass through and that's at 80% of the target or more, and only while a later inlet, also upstream of that section, has a queue. With `recruits_upstream` off, none is.
+- With it on, a queue that isn't empty and is at half of its overflow mark, at an inlet whose worst section is at 95% of the target, always recruits the inlet before it, if there is one.
+- An appeal never raises the rate that an inlet is given in that period, and does nothing to the plan of one that isn't recruited.
+
+**Releases**
 - In each period, the fraction carried in and what the rate earns equal the whole items released and the fraction carried out. So an inlet is never ahead of its rates, nor a whole item behind.
 - Each release is inside its period, at the first microsecond by which the rate has earned it. Releases are no closer together than the rate allows, to within a microsecond, and between one period and the next, no closer than the higher of their rates allows.
+
+**Estimates**
+- A reading under half of a section's estimate, or one that's taken while the next section is over its own, changes neither the estimate nor what's remembered.
+- An estimate starts at your guess, never rises past the highest occupancy that it remembers, and never falls past the lowest. Where it goes between those is only tested.
+
+**Refusals and crashes**
 - A line or a report is refused just for the reasons above, and a refused report changes nothing.
-- No arithmetic overflows and no index is out of range, for calls that name a section or a release that exists. The exception is in the estimator, where a band's total flow and the ranges of its means are checked at run time.
+- `update` never panics. Elsewhere, no arithmetic overflows and no index is out of range. Neither covers running out of memory, as `times()` could for billions of releases.
+
+## What's checked at run time
+- That a section or a release that you name exists, and that a number fits its type, such as `Rate` or `Percent`. A call that breaks one of these panics.
 
 ## What's only tested
-- That the estimate finds the peak. It's tested on four shapes of flow curve with noise, and on the simulated road.
-- That the rates hold the line near its target, and that recruiting starts, spreads and ends when it should.
+- That the estimate finds the peak. It's tested on four shapes of flow curve with noise, and on the simulated road, both at the narrows and in the sections that its jam backs up into. A jam is only recognized as backing up while the next section reads over its own estimate, and the last section has no next one. Otherwise the flow that the jam lets through can pass for the peak.
+- That the rates hold the line near its target.
+- How far a recruit is slowed, when the one after it is recruited, that recruits stay while an appeal lasts, and which of two appeals goes on.
+- That a queue doesn't overflow when arrivals surge. The proof stops at arrivals that don't rise.
 - That metering saves time. The only evidence is the simulated road, and no real line has been tried.
+- That the example above prints what's shown. test/readme.sh runs it in a new project.
