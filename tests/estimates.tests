@@ -32,3 +32,16 @@ test "the meter remembers as many readings as its tuning says" {
   show_early_peak(edit meter, 0)
   expect (meter.critical_occupancy(0) < 20) == (memory == 6)
 }
+
+test "one wild count in free flow doesn't get an inlet held back" {
+  var meter = meter_for(1, [inlet_at(0)])
+  for _ in 0..3 {
+    _ = meter.update([Reading { occupancy: 11, flow: 3300 }], [0])
+  }
+
+  _ = meter.update([Reading { occupancy: 11, flow: 12_000 }], [0])
+  busy = [Reading { occupancy: 17, flow: 5100 }]
+  for _ in 0..1000 { _ = meter.update(busy, [0]) }
+  expect meter.critical_occupancy(0) == 20
+  expect meter.update(busy, [0])[0].rate == 1800
+}
