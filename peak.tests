@@ -100,6 +100,27 @@ test "one wild reading isn't taken for the peak" {
   expect estimator.critical == 20
 }
 
+type Busiest = Int where 12 <= it <= 30
+type Turn = Int where 0 <= it < 200
+
+test "no one reading takes the estimate more than a band from the peak" (
+  busiest: Busiest,
+  turn: Turn,
+  wild_flow: Rate,
+) {
+  // Traffic builds from 10% over and over, half a point at a time, on a line that peaks at 20%.
+  var estimator = Estimator.new(20)
+  for now in 0..250 {
+    occupancy = 10.0 + F64(now % (2 * (busiest - 10) + 1)) / 2.0
+    reading = reading_of(occupancy, flow_at(:triangle, 20.0, occupancy))
+    estimator.observe(
+      if now == turn { Reading { ..reading, flow: wild_flow } } else { reading },
+      480,
+    )
+    expect 19 <= estimator.critical <= 21
+  }
+}
+
 fn repeat(edit estimator: Estimator, count: Int, occupancy: Percent, flow: Rate) {
   for _ in 0..count { estimator.observe(Reading { occupancy, flow }, 480) }
 }
