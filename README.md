@@ -35,7 +35,7 @@ inlet 1: 567.090 an hour, at [6.348199s, 12.696398s, 19.044597s, 25.392795s]
 ```
 Times count from the start of the coming period. At each one, let an item in if one is waiting.
 
-demo/main.stet runs this loop through rush hours on a simulated road. There, the time that people spend is 694 hours with the ramps open, 628 with each metered alone, and 512 with recruiting.
+demo/main.stet runs this loop through rush hours on a simulated road. There, the time that people spend is 694 hours with the ramps open, 629 with each metered alone, and 511 with recruiting.
 
 ## Calls
 | Call | What it does |
@@ -65,7 +65,7 @@ A `Rate` is an exact decimal with three places, up to one item a microsecond, an
 
 Choose a period in which an item crosses about one section, and in which fewer items arrive at an inlet than its queue can hold. Leave room above the overflow mark for one period's surge, since a surge is only seen after it has happened.
 
-An update takes about 2 microseconds for each section, and a section keeps about 9 KB, as measured on a line of 10,000.
+An update takes about 2.5 microseconds for each section, and a section keeps about 9 KB, as measured on a line of 10,000.
 
 ## What's proved
 These hold for every line, tuning and report.

@@ -11,7 +11,8 @@ import ./units { Hundredths, PerHour, Rate }
 const bands_per_estimate = 20
 const band_count = 26
 
-// A band with fewer readings is ignored, so that one glitch can't pass for a peak.
+// A band's highest and lowest flows are left out of its mean, so that one glitch can't pass for a
+// peak or for a fall. It takes this many readings to have one left.
 const readings_to_trust = 3
 
 // A band this close to the highest flow counts as the peak, so a flat top is held at its start.
@@ -22,6 +23,9 @@ const past_peak_percent = 110
 
 // Each reading moves the estimate this fraction of the way, as 1 in so many.
 const smoothing = 8
+
+// In the units of a Rate.
+const highest_rate = 3_600_000_000_000
 
 pub type Estimator { pub readonly critical: CriticalOccupancy, recent: Deque<Reading> }
   claim every reading in @recent { reading.occupancy > 0 }
@@ -117,17 +121,24 @@ spec fn lowest_of(readings: Deque<Reading>, count: Int) -> Int {
   min(lowest_of(readings, count - 1), readings[count - 1].occupancy.units)
 }
 
-// The sums of a band's readings, in the units of a Reading's fields.
-data Band { count: Int = 0, occupancy: Int = 0, flow: i128 = 0 }
+// The sums and extremes of a band's readings, in the units of a Reading's fields.
+data Band {
+  count: Int = 0,
+  occupancy: Int = 0,
+  flow: i128 = 0,
+  lowest_flow: Int = highest_rate,
+  highest_flow: Int = 0,
+}
 
 data Point { occupancy: CriticalOccupancy, flow: Rate }
 
 fn Band.mean(self) -> Point {
-  require @count >= 1
+  require @count >= readings_to_trust
 
   occupancy = CriticalOccupancy.of(Hundredths.units(@occupancy / @count))
     else panic("a reading is only kept if its occupancy is above 0")
-  units = Int.of(@flow / @count) else panic("a mean of Ints is an Int")
+  kept_flow = @flow - @lowest_flow - @highest_flow
+  units = Int.of(kept_flow / (@count - 2)) else panic("a mean of Ints is an Int")
   flow = Rate.of(PerHour.units(units)) else panic("a mean of rates is a rate")
   Point { occupancy, flow }
 }
@@ -164,6 +175,8 @@ fn sort_into_bands(readings: Deque<Reading>, estimate: CriticalOccupancy) -> [Ba
     band.count += 1
     band.occupancy += reading.occupancy.units
     band.flow += reading.flow.units
+    band.lowest_flow = min(band.lowest_flow, reading.flow.units)
+    band.highest_flow = max(band.highest_flow, reading.flow.units)
   }
 
   bands
@@ -172,7 +185,14 @@ fn sort_into_bands(readings: Deque<Reading>, estimate: CriticalOccupancy) -> [Ba
 spec fn is_within(band: Band, low: Int, high: Int) -> Bool {
   0 <= band.count <= band.occupancy <= band.count * 10_000
     and band.count * low <= band.occupancy <= band.count * high
-    and 0 <= band.flow <= band.count * 3_600_000_000_000
+    and 0 <= band.lowest_flow <= highest_rate
+    and 0 <= band.highest_flow <= highest_rate
+    and match band.count {
+      0 => band.flow == 0 and band.lowest_flow == highest_rate and band.highest_flow == 0
+      1 => band.flow == band.lowest_flow == band.highest_flow
+      else =>
+        0 <= band.flow - band.lowest_flow - band.highest_flow <= (band.count - 2) * highest_rate
+    }
 }
 
 // A band adds up just the readings that fall in it.
@@ -181,6 +201,11 @@ spec fn is_total(band: Band, at: Int, readings: [Reading], estimate: CriticalOcc
   band.count == inside.size
     and band.occupancy == inside.sum(reading => reading.occupancy.units)
     and band.flow == inside.sum(reading => reading.flow.units)
+    and (every reading in inside { band.lowest_flow <= reading.flow.units <= band.highest_flow })
+    and if band.count > 0 {
+      inside.any(reading => reading.flow.units == band.lowest_flow)
+        and inside.any(reading => reading.flow.units == band.highest_flow)
+    }
 }
 
 // Returns the occupancy at which the curve peaks, or the present estimate if it doesn't say.
