@@ -1,5 +1,5 @@
 // Checks which readings reach each section's estimate. peak.tests checks what it makes of them.
-import metering { Meter, Percent, Reading, Tuning }
+import metering { Hundredths, Meter, PerHour, Percent, Reading, Tuning }
 import ./helpers { inlet_at, meter_for }
 
 // The first of two sections carries less at 24% than at 15%, while the second stays as it's given.
@@ -44,4 +44,25 @@ test "one wild count in free flow doesn't get an inlet held back" {
   for _ in 0..1000 { _ = meter.update(busy, [0]) }
   expect meter.critical_occupancy(0) == 20
   expect meter.update(busy, [0])[0].rate == 1800
+}
+
+test "a jam that slowly gets worse doesn't drag the estimate up with it" {
+  var meter = meter_for(1, [inlet_at(0)])
+  for start in 22..60 {
+    for _ in 0..15 {
+      for occupancy in start..start + 5 {
+        jam = Reading { occupancy: Hundredths(occupancy), flow: PerHour(75 * (100 - occupancy)) }
+        _ = meter.update([jam], [0])
+      }
+    }
+  }
+
+  expect meter.critical_occupancy(0) == 20
+
+  // The section is still congested at 30%, so its inlet stays at its lowest rate.
+  for _ in 0..20 {
+    _ = meter.update([Reading { occupancy: 30, flow: 5250 }], [0])
+  }
+
+  expect meter.update([Reading { occupancy: 30, flow: 5250 }], [0])[0].rate == 240
 }
