@@ -45,6 +45,9 @@ pub fn Estimator.observe(edit self, reading: Reading, memory: Size) {
   claim @critical <= old @critical or @critical.units <= highest_of(@recent, @recent.size)
   claim @critical >= old @critical or @critical.units >= lowest_of(@recent, @recent.size)
 
+  // In a jam, flow only falls as occupancy rises, and that never raises the estimate.
+  claim @critical <= old @critical or shows_a_rise(@recent)
+
   // Light traffic says nothing about the peak, and a night of it would push out all that does.
   if reading.occupancy * 2 < @critical { return }
 
@@ -63,6 +66,15 @@ pub spec fn learns(before: Estimator, after: Estimator, reading: Reading, memory
   after.recent.size == before.recent.size + 1 - dropped
     and (every at, kept in after.recent { kept == (before.recent.get(at + dropped) else reading) })
     and after.critical == next_estimate(after.recent, before.critical)
+}
+
+// One of the readings carried more than another did at a lower occupancy.
+spec fn shows_a_rise(readings: Deque<Reading>) -> Bool {
+  any lighter in readings {
+    any busier in readings {
+      lighter.occupancy < busier.occupancy and lighter.flow < busier.flow
+    }
+  }
 }
 
 // Two estimators with the same estimate and readings stay that way if they see the same.
@@ -95,6 +107,7 @@ fn next_estimate(readings: Deque<Reading>, estimate: CriticalOccupancy) -> Criti
   claim terminates
   claim result <= estimate or result.units <= highest_of(readings, readings.size)
   claim result >= estimate or result.units >= lowest_of(readings, readings.size)
+  claim result <= estimate or shows_a_rise(readings)
 
   curve = flow_curve(sort_into_bands(readings, estimate))
   goal = peak_of(curve, estimate)
@@ -134,6 +147,9 @@ data Point { occupancy: CriticalOccupancy, flow: Rate }
 
 fn Band.mean(self) -> Point {
   require @count >= readings_to_trust
+  proved require is_within(self, 1, 10_000)
+  claim never panics
+  claim @lowest_flow <= result.flow.units <= @highest_flow
 
   occupancy = CriticalOccupancy.of(Hundredths.units(@occupancy / @count))
     else panic("a reading is only kept if its occupancy is above 0")
@@ -150,6 +166,16 @@ fn flow_curve(bands: [Band; band_count]) -> List<Point> {
   claim every point in result {
     any band in bands {
       band.count >= 1 and point.occupancy.units == band.occupancy / band.count
+    }
+  }
+
+  claim if rises(result) {
+    any busier in 0..band_count {
+      any lighter in 0..busier {
+        bands[lighter].count > 0
+          and bands[busier].count > 0
+          and bands[lighter].lowest_flow < bands[busier].highest_flow
+      }
     }
   }
 
@@ -185,13 +211,19 @@ fn sort_into_bands(readings: Deque<Reading>, estimate: CriticalOccupancy) -> [Ba
 spec fn is_within(band: Band, low: Int, high: Int) -> Bool {
   0 <= band.count <= band.occupancy <= band.count * 10_000
     and band.count * low <= band.occupancy <= band.count * high
+    and 0 <= band.flow <= band.count * highest_rate
     and 0 <= band.lowest_flow <= highest_rate
     and 0 <= band.highest_flow <= highest_rate
     and match band.count {
       0 => band.flow == 0 and band.lowest_flow == highest_rate and band.highest_flow == 0
       1 => band.flow == band.lowest_flow == band.highest_flow
-      else =>
-        0 <= band.flow - band.lowest_flow - band.highest_flow <= (band.count - 2) * highest_rate
+      else => {
+        kept_flow = band.flow - band.lowest_flow - band.highest_flow
+        band.lowest_flow <= band.highest_flow
+          and (band.count - 2) * band.lowest_flow
+            <= kept_flow
+            <= (band.count - 2) * band.highest_flow
+      }
     }
 }
 
@@ -208,9 +240,14 @@ spec fn is_total(band: Band, at: Int, readings: [Reading], estimate: CriticalOcc
     }
 }
 
+spec fn rises(curve: [Point]) -> Bool {
+  any at in 1..curve.size { curve[0].flow < curve[at].flow }
+}
+
 // Returns the occupancy at which the curve peaks, or the present estimate if it doesn't say.
 fn peak_of(curve: [Point], estimate: CriticalOccupancy) -> CriticalOccupancy {
   claim result == estimate or curve.any(point => point.occupancy == result)
+  claim result <= estimate or rises(curve)
 
   highest = curve.max_by(point => point.flow) else return estimate
   if highest.flow == 0 { return estimate }
