@@ -27,7 +27,7 @@ The spec is a short brief, and these were decided without the owner.
 - The next inlet is recruited when a recruit's queue reaches half of its overflow mark, or when the recruit is down to its lowest rate. Recruits stay until the appeal ends, and don't drain their queues meanwhile unless they're nearly overflowing.
 - A recruit lets out no more than the recent mean of its arrivals, unless its lowest rate or its queue needs more. That mean starts at 0 and a period that ends with an empty queue never raises it, so a recruit that has had no queue drops to its lowest rate at first.
 - `is_relieving_queue` isn't set if the queue needs exactly the rate that the inlet was getting anyway.
-- A reading under half of a section's estimate is ignored, and one at 130% or more doesn't count toward it, though it takes a place in the memory and counts later if the estimate rises far enough. The estimate only falls once flow has been seen to stop rising, and only rises toward occupancies that have been seen, so the meter never crowds the line just to explore.
+- A reading under half of a section's estimate is ignored, and one at 130% or more doesn't count toward it, though it takes a place in the memory and counts later if the estimate rises far enough. The estimate only falls once flow has been seen to stop rising, and only rises toward an occupancy at which flow has been seen to be higher than at a lower one. So the meter never crowds the line just to explore.
 - Readings are grouped by occupancy, in bands a twentieth of the estimate wide. A band needs three readings to count, and its highest and lowest flows are left out. So one wrong count is ignored, but two in the same band aren't.
 - A section learns nothing from a period in which the next section is over its own estimate, since a jam that backs up holds its flow down. It's still metered.
 - Every report needs a reading for every section, and periods are all the same length. The caller has to stand in for a failed sensor.

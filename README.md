@@ -88,7 +88,7 @@ These hold for every line, tuning and report.
 
 **Estimates**
 - A reading under half of a section's estimate, or one that's taken while the next section is over its own, changes neither the estimate nor what's remembered.
-- An estimate starts at your guess, never rises past the highest occupancy that it remembers, and never falls past the lowest. Where it goes between those is only tested.
+- An estimate starts at your guess, never rises past the highest occupancy that it remembers, and never falls past the lowest. It only rises if one of the readings that it remembers carried more than another did at a lower occupancy, which in a jam only sensor noise can cause. The rest of where it goes is only tested.
 
 **Refusals and crashes**
 - A line or a report is refused just for the reasons above, and a refused report changes nothing.

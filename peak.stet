@@ -2,7 +2,8 @@
 //
 // Recent readings are sorted into narrow bands of occupancy, and the estimate moves toward the band
 // with the highest mean flow. It only moves down once flow has been seen to stop rising, or a quiet
-// day would teach it that the line is full at whatever it happened to carry.
+// day would teach it that the line is full at whatever it happened to carry. And it only moves up
+// once flow has been seen to rise, or a long jam would teach it that the line has room.
 import ./line { CriticalOccupancy, Reading }
 import ./units { Hundredths, PerHour, Rate }
 
@@ -258,5 +259,6 @@ fn peak_of(curve: [Point], estimate: CriticalOccupancy) -> CriticalOccupancy {
   has_stopped_rising = curve[curve.size - 1].occupancy * 100 > peak * past_peak_percent
   has_risen = at > 0
 
-  if has_stopped_rising { peak } else if has_risen { max(peak, estimate) } else { estimate }
+  is_borne_out = if peak > estimate { has_risen } else { has_stopped_rising }
+  if is_borne_out { peak } else { estimate }
 }
