@@ -52,6 +52,20 @@ test "an appeal ends once the bottleneck has clearly eased" {
   expect recruits(step(edit meter, 14, [5, 50, 50, 5])) == []
 }
 
+test "a queue that was once long, but is now nearly empty, recruits nobody" {
+  var meter = four_inlets()
+  _ = step(edit meter, 10, [5, 5, 40, 5])
+  for _ in 0..500 { _ = step(edit meter, 10, [5, 5, 1, 5]) }
+  expect recruits(step(edit meter, 19, [5, 5, 1, 5])) == []
+}
+
+test "a recruit whose queue was once long, but has room again, doesn't pass the appeal on" {
+  var meter = four_inlets()
+  _ = step(edit meter, 10, [5, 40, 5, 5])
+  for _ in 0..500 { _ = step(edit meter, 10, [5, 5, 5, 5]) }
+  expect recruits(step(edit meter, 19, [5, 5, 40, 5])) == [1]
+}
+
 test "an inlet that's unused or can't be slowed passes the appeal on" {
   idle = each(inlet_at(1), Inlet { ..inlet_at(1), min_rate: 1800 })
   var meter = meter_for(4, [inlet_at(0), idle, inlet_at(2)])
