@@ -66,10 +66,7 @@ pub fn Member.observe(
 ) {
   require arrivals >= 0
   claim if calls_for_help(queue, limit, load, tuning) { @is_appealing and @is_filling }
-  claim if not old @is_filling and @is_appealing {
-    2 * (queue * 10_000 / limit) >= tuning.overflow_mark.units
-  }
-
+  claim if @is_appealing and not old @is_appealing { calls_for_help(queue, limit, load, tuning) }
   claim if @is_appealing { queue > 0 and is_crowded(load, tuning) }
   claim @fill <= tuning.overflow_mark and @fill.units * limit <= queue * 10_000
 

@@ -46,3 +46,22 @@ test "an appeal only slows its recruits, and speeds nobody up" (seed: Int) {
     }
   }
 }
+
+test "an inlet only becomes a recruit when the next one is running out of room" (seed: Int) {
+  var rng = random.new(seed), meter = busy_meter(), was_recruited = [false; 4]
+  for _ in 0..60 {
+    readings = List.filled_by(5, _ => draw_reading(edit rng))
+    queues = List.filled_by(4, _ => draw_queue(edit rng))
+    plans = meter.update(readings, queues)
+    for at, plan in plans {
+      if plan.recruited_for is not none and not was_recruited[at] {
+        // Half of the mark is 40 items. The lowest rate is 240, unless a queue needs more.
+        next = plans[at + 1]
+        has_no_more_to_give = next.rate == 240 or next.is_relieving_queue
+        expect queues[at + 1] >= 40 or (next.recruited_for is not none and has_no_more_to_give)
+      }
+
+      was_recruited[at] = plan.recruited_for is not none
+    }
+  }
+}
