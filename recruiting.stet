@@ -79,10 +79,12 @@ pub fn Member.observe(
   mark = tuning.overflow_mark.units
   @fill = Hundredths.units(Int(min(i128(queue) * 10_000 / limit, mark)))
 
-  @is_filling = queue > 0 and (@is_filling or @fill.units * 100 >= mark * starting_fill)
-
-  least_load = if @is_appealing { lasting_load } else { starting_load }
-  @is_appealing = @is_filling and load * 100 >= tuning.target.units * least_load
+  @is_filling = queue > 0 and @fill.units * 100 >= mark * starting_fill
+  @is_appealing = if @is_appealing {
+    queue > 0 and load * 100 >= tuning.target.units * lasting_load
+  } else {
+    @is_filling and load * 100 >= tuning.target.units * starting_load
+  }
 
   // When the queue is empty, `arrivals` is only an upper limit, so it mustn't raise the mean.
   gap = i128(arrivals) * parts_per_item - @mean_arrivals
