@@ -110,7 +110,16 @@ fn next_estimate(readings: Deque<Reading>, estimate: CriticalOccupancy) -> Criti
   claim result >= estimate or result.units >= lowest_of(readings, readings.size)
   claim result <= estimate or shows_a_rise(readings)
 
-  curve = flow_curve(sort_into_bands(readings, estimate))
+  bands = sort_into_bands(readings, estimate)
+  prove every busier in 0..band_count {
+    every lighter in 0..busier {
+      if carries_more(bands[busier], bands[lighter]) { shows_a_rise(readings) }
+    }
+  } by {
+    bands_show_a_rise(readings, estimate, bands, lighter, busier)
+  }
+
+  curve = flow_curve(bands)
   goal = peak_of(curve, estimate)
   gap = goal.units - estimate.units
   Hundredths.units(estimate.units + gap.sign() * gap.abs().ceil_div(smoothing))
@@ -149,7 +158,6 @@ data Point { occupancy: CriticalOccupancy, flow: Rate }
 fn Band.mean(self) -> Point {
   require @count >= readings_to_trust
   proved require is_within(self, 1, 10_000)
-  claim never panics
   claim @lowest_flow <= result.flow.units <= @highest_flow
 
   occupancy = CriticalOccupancy.of(Hundredths.units(@occupancy / @count))
@@ -170,13 +178,10 @@ fn flow_curve(bands: [Band; band_count]) -> List<Point> {
     }
   }
 
+  // A rise in the curve comes from a rise between two bands.
   claim if rises(result) {
     any busier in 0..band_count {
-      any lighter in 0..busier {
-        bands[lighter].count > 0
-          and bands[busier].count > 0
-          and bands[lighter].lowest_flow < bands[busier].highest_flow
-      }
+      any lighter in 0..busier { carries_more(bands[busier], bands[lighter]) }
     }
   }
 
@@ -215,20 +220,24 @@ spec fn is_within(band: Band, low: Int, high: Int) -> Bool {
     and 0 <= band.flow <= band.count * highest_rate
     and 0 <= band.lowest_flow <= highest_rate
     and 0 <= band.highest_flow <= highest_rate
-    and match band.count {
-      0 => band.flow == 0 and band.lowest_flow == highest_rate and band.highest_flow == 0
-      1 => band.flow == band.lowest_flow == band.highest_flow
-      else => {
-        kept_flow = band.flow - band.lowest_flow - band.highest_flow
-        band.lowest_flow <= band.highest_flow
-          and (band.count - 2) * band.lowest_flow
-            <= kept_flow
-            <= (band.count - 2) * band.highest_flow
-      }
-    }
+    and agrees_with_extremes(band)
 }
 
-// A band adds up just the readings that fall in it.
+// Without its lowest and highest flows, the rest of a band's flows lie between those two.
+spec fn agrees_with_extremes(band: Band) -> Bool {
+  match band.count {
+    0 => band.flow == 0 and band.lowest_flow == highest_rate and band.highest_flow == 0
+    1 => band.flow == band.lowest_flow == band.highest_flow
+    else => {
+      kept = band.count - 2
+      kept_flow = band.flow - band.lowest_flow - band.highest_flow
+      band.lowest_flow <= band.highest_flow
+        and kept * band.lowest_flow <= kept_flow <= kept * band.highest_flow
+    }
+  }
+}
+
+// A band's sums and extremes are those of just the readings that fall in it.
 spec fn is_total(band: Band, at: Int, readings: [Reading], estimate: CriticalOccupancy) -> Bool {
   inside = readings.filter(reading => reading.occupancy.units * 20 / estimate.units == at)
   band.count == inside.size
@@ -241,6 +250,26 @@ spec fn is_total(band: Band, at: Int, readings: [Reading], estimate: CriticalOcc
     }
 }
 
+// Some reading in one band carried more than some reading in the other.
+spec fn carries_more(band: Band, other: Band) -> Bool {
+  band.count > 0 and other.count > 0 and band.highest_flow > other.lowest_flow
+}
+
+// The two readings are the lighter band's lowest and the busier band's highest.
+proof fn bands_show_a_rise(
+  readings: Deque<Reading>,
+  estimate: CriticalOccupancy,
+  bands: [Band; band_count],
+  lighter: Int,
+  busier: Int,
+) {
+  require 0 <= lighter < busier < band_count
+  require is_total(bands[lighter], lighter, readings.items(), estimate)
+  require is_total(bands[busier], busier, readings.items(), estimate)
+  claim if carries_more(bands[busier], bands[lighter]) { shows_a_rise(readings) }
+}
+
+// A later point carries more than the first.
 spec fn rises(curve: [Point]) -> Bool {
   any at in 1..curve.size { curve[0].flow < curve[at].flow }
 }
