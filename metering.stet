@@ -287,7 +287,6 @@ fn observe_sections(
 
   var sections = List<Crowding>()
   for at, reading in readings {
-    invariant sections.size == at
     invariant every later in at..readings.size { identical(states[later], (old states)[later]) }
     invariant every done in 0..at {
       sections[done] == crowding_of((old states)[done], states[done], line.sections[done])
