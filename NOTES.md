@@ -1,7 +1,13 @@
 # Notes
 
 ## Open questions
-The spec is a short brief, and these were decided without the owner.
+The spec is a short brief, and these were decided without the owner. Figures in hours are time spent on the simulated road.
+- **Should `capacity` limit what's learned?** It doesn't, so a peak that rain has lowered can be found. But steady traffic with noisy occupancies then looks like a flat peak. With sensors up to 5% out, estimates held. At 7%, some fell from 20% to 12.4%, and at 15%, a day of free flow took 5,388 hours against 3,722 with no meter. The alternative is to refuse a flat peak that's well under `capacity`, which would then have to be accurate.
+- **Should an inlet with no queue appeal for a jam that it can't relieve?** No, since the spec only recruits for a queue. So a jam past an unused or closed inlet isn't metered until it backs up past that inlet. Listing an unused ramp at the narrows took a rush hour from 1,053 hours to 1,331. The alternative is to appeal from the lowest rate too.
+- **May one appeal recruit every inlet at once?** Yes. A recruit that has had no queue drops to its lowest rate, and so passes the appeal on in the same period. On a line of 50 inlets, one queue took the other 49 to their lowest rates. Waiting for each recruit's queue to fill takes the demo from 511 hours to 506, but an unused inlet would then stop the appeal.
+- **Should the meter explore above a guess that's too low?** No, since that could congest the line. But where the queue has room, the guess then stands for good: 12% for a true 18% held a ramp to 721 an hour, when the road had room for all of its 1,500.
+- **May a rate rise while its section is still jammed?** Yes, if the jam is easing fast. A fall in occupancy from 60% to 45%, with a peak at 20%, takes a rate from 240 to 1,620. Forbidding that takes the demo from 511 hours to 519.
+- **Should an overflow mark of no items, or of the whole limit, be refused?** Both are accepted. With no items, as when `queue_limit` is 1, the inlet is hardly metered. With the whole limit, a queue whose count stops at its limit can turn items away for good without its rate rising.
 - **What if a nearly overflowing queue needs more than its inlet's highest rate?** The bounds win, and the queue may overflow.
 - **What is "nearly overflowing"?** A queue that is expected to be over 80% of its limit when the coming period ends. The caller can change the figure.
 - **Is a release that finds no item waiting kept for later?** No. Only the fraction of an item is carried, since saved-up releases would let a burst onto the line.
@@ -16,18 +22,19 @@ The spec is a short brief, and these were decided without the owner.
 6. A report that is refused changes nothing.
 7. An appeal only ever slows an inlet, and only one whose plan says that it's recruited.
 8. Nothing upstream of an inlet changes its plan.
-9. Light traffic never moves an estimate, nor pushes out what busier periods taught.
+9. A reading under half of an estimate never moves it, nor pushes out what busier periods taught.
+10. An estimate never rises unless flow has been seen to rise with occupancy.
 
 ## Other rules
 - An inlet starts from its highest rate, and the first report is read as if items had been arriving at that rate.
 - Arrivals are inferred by assuming that every release was used. So while a queue is empty, its inlet's releases fall by at most the overflow mark's worth of items in each period.
 - Inlets that feed the same section share its correction equally, and the one that's listed first counts as upstream. Sections before the first inlet are estimated, but steer nothing.
-- An inlet appeals for help when its queue reaches half of its overflow mark and its worst section is at 95% of the target. The appeal ends when the queue is empty or the section is under 80% of the target.
+- An inlet appeals for help when, in the same report, its queue is at half of its overflow mark and its worst section is at 95% of the target. The appeal ends when the queue is empty or the section is under 80% of the target.
 - The bottleneck that a recruit is told of is the most crowded section, relative to its peak, among those that the appealing inlet looks after. If two sections tie, it's the one downstream. If two appeals meet, the one from the fuller queue goes on upstream, and queues past their marks count as equally full. If those tie, it's the one from downstream.
-- The next inlet is recruited when a recruit's queue reaches half of its overflow mark, or when the recruit is down to its lowest rate. Recruits stay until the appeal ends, and don't drain their queues meanwhile unless they're nearly overflowing.
+- The next inlet is recruited when a recruit's queue is at half of its overflow mark, or when the recruit is down to its lowest rate. Recruits stay for as long as an appeal reaches them. They aren't asked to drain their queues meanwhile, though a queue shrinks for a while if its arrivals fall.
 - A recruit lets out no more than the recent mean of its arrivals, unless its lowest rate or its queue needs more. That mean starts at 0 and a period that ends with an empty queue never raises it, so a recruit that has had no queue drops to its lowest rate at first.
 - `is_relieving_queue` isn't set if the queue needs exactly the rate that the inlet was getting anyway.
 - A reading under half of a section's estimate is ignored, and one at 130% or more doesn't count toward it, though it takes a place in the memory and counts later if the estimate rises far enough. The estimate only falls once flow has been seen to stop rising, and only rises toward an occupancy at which flow has been seen to be higher than at a lower one. So the meter never crowds the line just to explore.
 - Readings are grouped by occupancy, in bands a twentieth of the estimate wide. A band needs three readings to count, and its highest and lowest flows are left out. So one wrong count is ignored, but two in the same band aren't.
 - A section learns nothing from a period in which the next section is over its own estimate, since a jam that backs up holds its flow down. It's still metered.
-- Every report needs a reading for every section, and periods are all the same length. The caller has to stand in for a failed sensor.
+- Every report needs a reading for every section, and periods are all the same length. The caller has to stand in for a failed sensor, since one that reads 0 opens its inlet.

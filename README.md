@@ -51,7 +51,7 @@ A `Rate` is an exact decimal with three places, up to one item a microsecond, an
 ## How a rate is chosen
 1. **The peak.** Each section's estimate starts at your `critical_occupancy`, and moves toward the occupancy at which recent flow was highest. Light traffic is left out, and so is a jam that backs up from the next section.
 2. **Crowding.** An inlet looks after the sections from its own up to the next inlet's, and steers the most crowded of them toward a target just under its peak.
-3. **Recruiting.** If its queue fills while that section is crowded, the next inlet upstream holds items back until its own queue is as full. More are recruited as each runs out of room.
+3. **Recruiting.** If its queue fills while that section is crowded, the next inlet upstream holds items back until its own queue is as full. More are recruited as each runs out of room or is down to `min_rate`. One that has had no queue starts at `min_rate`, so many can be recruited at once. An inlet with no queue recruits nobody, so leave one that's never used out of the line.
 4. **Overflow.** A queue that's on course to pass its overflow mark is let out fast enough to stay under it, whatever 2 and 3 ask for.
 5. **Bounds.** The rate stays between `min_rate` and `max_rate`, whatever else asks.
 
@@ -63,7 +63,9 @@ A `Rate` is an exact decimal with three places, up to one item a microsecond, an
 | `overflow_mark` | 80 | The percentage of `queue_limit` that a queue is kept under |
 | `recruits_upstream` | true | Whether inlets help each other |
 
-Choose a period in which an item crosses about one section, and in which fewer items arrive at an inlet than its queue can hold. Leave room above the overflow mark for one period's surge, since a surge is only seen after it has happened.
+Choose a period in which an item crosses about one section, and in which fewer items arrive at an inlet than its queue can hold. Leave room above the overflow mark for one period's surge, since a surge is only seen after it has happened. If a queue spills past its limit, count the spilled items too where you can.
+
+Estimates need readings that are good to about 5%. With more noise, steady traffic can pass for a peak, and inlets are held back for nothing, so smooth the readings or set `memory` to 0. A guess that's too low is only corrected if the line is seen to run busier than it.
 
 An update takes about 2.5 microseconds for each section, and a section keeps about 9 KB, as measured on a line of 10,000.
 
@@ -72,14 +74,14 @@ These hold for every line, tuning and report.
 
 **Rates**
 - Every rate is within its inlet's bounds.
-- Unless an inlet is at its highest rate, it gets enough releases to end the period at or under its overflow mark, provided that no more items arrive than in the last period. Those are counted as the queue's growth plus the releases that it was given.
+- Unless an inlet is at its highest rate, it gets enough releases to end the period at or under its overflow mark, provided that each release finds an item waiting, and that no more arrive than in the last period. Those are counted as the queue's growth plus the releases that it was given.
 - Within its bounds, a rate is the last one plus the inlet's share of the change that the tuning asks for at its most crowded section, judged by that section's own estimate and capacity. Only being recruited lowers it from there, and only the inlet's own queue raises it.
 - `is_relieving_queue` is set just when the rate would otherwise have been too slow for the queue. The rate is then no higher than the queue needs.
 - Readings from upstream of an inlet's section, and the queues of earlier inlets, never change its plan, then or later.
 
 **Recruiting**
 - An inlet is only recruited for a section that its items pass through and that's at 80% of the target or more, and only while a later inlet, also upstream of that section, has a queue. With `recruits_upstream` off, none is.
-- With it on, a queue that isn't empty and is at half of its overflow mark, at an inlet whose worst section is at 95% of the target, always recruits the inlet before it, if there is one.
+- With it on, a queue that isn't empty and is at half of its overflow mark, at an inlet whose worst section is at 95% of the target, always recruits the inlet before it, if there is one. Nothing less starts an appeal.
 - An appeal never raises the rate that an inlet is given in that period, and does nothing to the plan of one that isn't recruited.
 
 **Releases**
@@ -98,7 +100,7 @@ These hold for every line, tuning and report.
 - That a section or a release that you name exists, and that a number fits its type, such as `Rate` or `Percent`. A call that breaks one of these panics.
 
 ## What's only tested
-- That the estimate finds the peak. It's tested on four shapes of flow curve with noise, and on the simulated road, both at the narrows and in the sections that its jam backs up into. A jam is only recognized as backing up while the next section reads over its own estimate, and the last section has no next one. Otherwise the flow that the jam lets through can pass for the peak.
+- That the estimate finds the peak. It's tested on four shapes of flow curve with noise in the flow, with one wild count among good ones, and on the simulated road, both at the narrows and in the sections that its jam backs up into. A jam is only recognized as backing up while the next section reads over its own estimate, and the last section has no next one. Otherwise the flow that the jam lets through can pass for the peak.
 - That the rates hold the line near its target.
 - How far a recruit is slowed, when the one after it is recruited, that recruits stay while an appeal lasts, and which of two appeals goes on.
 - That a queue doesn't overflow when arrivals surge. The proof stops at arrivals that don't rise.
