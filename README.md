@@ -51,7 +51,7 @@ A `Rate` is an exact decimal with three places, up to one item a microsecond, an
 ## How a rate is chosen
 1. **The peak.** Each section's estimate starts at your `critical_occupancy`, and moves toward the occupancy at which recent flow was highest. Light traffic is left out, and so is a jam that backs up from the next section.
 2. **Crowding.** An inlet looks after the sections from its own up to the next inlet's, and steers the most crowded of them toward a target just under its peak.
-3. **Recruiting.** If its queue fills while that section is crowded, the next inlet upstream holds items back until its own queue is as full. More are recruited as each runs out of room or is down to `min_rate`. One that has had no queue starts at `min_rate`, so many can be recruited at once. An inlet with no queue recruits nobody, so leave one that's never used out of the line.
+3. **Recruiting.** If its queue fills while that section is crowded, the next inlet upstream holds items back until its own queue is as full. More are recruited as each runs out of room or is down to `min_rate`. A recruit that has had no queue drops straight to `min_rate`, so many can be recruited at once. An inlet with no queue starts no appeal, so leave one that's never used out of the line.
 4. **Overflow.** A queue that's on course to pass its overflow mark is let out fast enough to stay under it, whatever 2 and 3 ask for.
 5. **Bounds.** The rate stays between `min_rate` and `max_rate`, whatever else asks.
 
