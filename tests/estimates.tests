@@ -1,5 +1,5 @@
 // Checks which readings reach each section's estimate. peak.tests checks what it makes of them.
-import metering { Hundredths, Meter, PerHour, Percent, Reading, Tuning }
+import metering { Hundredths, Meter, PerHour, Percent, Rate, Reading, Tuning }
 import ./helpers { inlet_at, meter_for }
 
 // The first of two sections carries less at 24% than at 15%, while the second stays as it's given.
@@ -65,4 +65,20 @@ test "a jam that slowly gets worse doesn't drag the estimate up with it" {
   }
 
   expect meter.update([Reading { occupancy: 30, flow: 5250 }], [0])[0].rate == 240
+}
+
+// Gives a lone section 120 reports of one flow, at occupancies that a noisy sensor might read.
+fn show_steady_traffic(edit meter: Meter, flow: Rate) {
+  occupancies: [Percent; 3] = [12.5, 14, 15.5]
+  for now in 0..120 {
+    _ = meter.update([Reading { occupancy: occupancies[now % 3], flow }], [0])
+  }
+}
+
+test "steady traffic with noisy occupancies doesn't pass for a peak" {
+  var meter = meter_for(1, [inlet_at(0)])
+  flow: Rate = each(4200, 5099.999)
+  show_steady_traffic(edit meter, flow)
+  expect meter.critical_occupancy(0) == 20
+  expect meter.update([Reading { occupancy: 14, flow }], [0])[0].rate == 1800
 }
