@@ -95,6 +95,8 @@ pub data Tuning {
   damping: Percent = 75,
   // How many busy readings each section's estimate is made from. With 0, the first guess stands.
   memory: Size = 480,
+  // An estimate only falls toward a peak that carries this share of the section's capacity.
+  min_peak_flow: Percent = 85,
   // A queue is nearly overflowing if it's on course to pass this share of its limit.
   overflow_mark: Percent = 80,
   // Whether upstream inlets are recruited. If not, each inlet looks after its own stretch alone.

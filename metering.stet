@@ -129,6 +129,13 @@ pub fn Meter.update(edit self, readings: [Reading], queues: [Size]) -> List<Plan
     }
   }
 
+  // Traffic that's well under capacity never lowers an estimate, however its occupancy reads.
+  claim every at, section in @line.sections {
+    if @critical_occupancy(at) < (old self).critical_occupancy(at) {
+      peak.has_carried(@sections[at].estimator, section.capacity, @tuning.min_peak_flow)
+    }
+  }
+
   claim if succeeds {
     crowded = crowdings(old @sections, @sections, @line)
     every at, after in @gates {

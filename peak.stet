@@ -4,8 +4,8 @@
 // with the highest mean flow. It only moves down once flow has been seen to stop rising, or a quiet
 // day would teach it that the line is full at whatever it happened to carry. And it only moves up
 // once flow has been seen to rise, or a long jam would teach it that the line has room.
-import ./line { CriticalOccupancy, Reading }
-import ./units { Hundredths, PerHour, Rate }
+import ./line { Capacity, CriticalOccupancy, Reading }
+import ./units { Hundredths, PerHour, Percent, Rate }
 
 // A band is a twentieth of the estimate wide, and the bands stop at 130% of it. Deep in a jam, the
 // flow says more about what's blocking the line than about this section.
@@ -76,6 +76,11 @@ spec fn shows_a_rise(readings: Deque<Reading>) -> Bool {
       lighter.occupancy < busier.occupancy and lighter.flow < busier.flow
     }
   }
+}
+
+// One of the readings that it remembers carried this share of the capacity.
+pub spec fn has_carried(estimator: Estimator, capacity: Capacity, share: Percent) -> Bool {
+  any reading in estimator.recent { reading.flow.units * 10_000 >= capacity.units * share.units }
 }
 
 // Two estimators with the same estimate and readings stay that way if they see the same.
