@@ -2,7 +2,6 @@
 
 ## Open questions
 The spec is a short brief, and these were decided without the owner. Figures in hours are time spent on the simulated road.
-- **Should `capacity` limit what's learned?** It doesn't, so a peak that rain has lowered can be found. But steady traffic with noisy occupancies then looks like a flat peak. With sensors up to 5% out, estimates held. At 7%, some fell from 20% to 12.4%, and at 15%, a day of free flow took 5,388 hours against 3,722 with no meter. The alternative is to refuse a flat peak that's well under `capacity`, which would then have to be accurate.
 - **Should an inlet with no queue appeal for a jam that it can't relieve?** No, since the spec only recruits for a queue. So a jam past an unused or closed inlet isn't metered until it backs up past that inlet. Listing an unused ramp at the narrows took a rush hour from 1,053 hours to 1,331. The alternative is to appeal from the lowest rate too.
 - **May one appeal recruit every inlet at once?** Yes. A recruit that has had no queue drops to its lowest rate, and so passes the appeal on in the same period. On a line of 50 inlets, one queue took the other 49 to their lowest rates. Waiting for each recruit's queue to fill takes the demo from 511 hours to 506, but an unused inlet would then stop the appeal.
 - **Should the meter explore above a guess that's too low?** No, since that could congest the line. But where the queue has room, the guess then stands for good: 12% for a true 18% held a ramp to 721 an hour, when the road had room for all of its 1,500.
@@ -24,6 +23,7 @@ The spec is a short brief, and these were decided without the owner. Figures in 
 8. Nothing upstream of an inlet changes its plan.
 9. A reading under half of an estimate never moves it, nor pushes out what busier periods taught.
 10. An estimate never rises unless flow has been seen to rise with occupancy.
+11. An estimate never falls unless the section is remembered to have carried the tuned share of its capacity.
 
 ## Other rules
 - An inlet starts from its highest rate, and the first report is read as if items had been arriving at that rate.
@@ -36,5 +36,6 @@ The spec is a short brief, and these were decided without the owner. Figures in 
 - `is_relieving_queue` isn't set if the queue needs exactly the rate that the inlet was getting anyway.
 - A reading under half of a section's estimate is ignored, and one at 130% or more doesn't count toward it, though it takes a place in the memory and counts later if the estimate rises far enough. The estimate only falls once flow has been seen to stop rising, and only rises toward an occupancy at which flow has been seen to be higher than at a lower one. So the meter never crowds the line just to explore.
 - Readings are grouped by occupancy, in bands a twentieth of the estimate wide. A band needs three readings to count, and its highest and lowest flows are left out. So one wrong count is ignored, but two in the same band aren't.
+- An estimate only falls if the highest mean flow among the bands that count is at least `min_peak_flow` of the section's capacity. A rise needs no such flow.
 - A section learns nothing from a period in which the next section is over its own estimate, since a jam that backs up holds its flow down. It's still metered.
 - Every report needs a reading for every section, and periods are all the same length. The caller has to stand in for a failed sensor, since one that reads 0 opens its inlet.

@@ -49,7 +49,7 @@ demo/main.stet runs this loop through rush hours on a simulated road. There, the
 A `Rate` is an exact decimal with three places, up to one item a microsecond, and a `Percent` has two places. Convert a sensor's float with `PerHour.from_float(x, :half_even)` or `Hundredths.from_float(x, :half_even)`, and check its range with `Rate.of` or `Percent.of`, since a value that's out of range panics where it's stored.
 
 ## How a rate is chosen
-1. **The peak.** Each section's estimate starts at your `critical_occupancy`, and moves toward the occupancy at which recent flow was highest. Light traffic is left out, and so is a jam that backs up from the next section.
+1. **The peak.** Each section's estimate starts at your `critical_occupancy`, and moves toward the occupancy at which recent flow was highest. Light traffic is left out, and so is a jam that backs up from the next section. It only falls if that flow was at least `min_peak_flow` percent of the section's `capacity`.
 2. **Crowding.** An inlet looks after the sections from its own up to the next inlet's, and steers the most crowded of them toward a target just under its peak.
 3. **Recruiting.** If its queue fills while that section is crowded, the next inlet upstream holds items back until its own queue is as full. More are recruited as each runs out of room or is down to `min_rate`. A recruit that has had no queue drops straight to `min_rate`, so many can be recruited at once. An inlet with no queue starts no appeal, so leave one that's never used out of the line.
 4. **Overflow.** A queue that's on course to pass its overflow mark is let out fast enough to stay under it, whatever 2 and 3 ask for.
@@ -60,12 +60,13 @@ A `Rate` is an exact decimal with three places, up to one item a microsecond, an
 | `target` | 92 | The occupancy to hold, as a percentage of the peak's |
 | `gain`, `damping` | 25, 75 | How hard a rate reacts to the gap from the target, and to a change in occupancy |
 | `memory` | 480 | How many busy readings an estimate is made from. With 0, your guess stands |
+| `min_peak_flow` | 85 | The percentage of `capacity` that a peak has to carry to lower an estimate. With 0, any flow may |
 | `overflow_mark` | 80 | The percentage of `queue_limit` that a queue is kept under |
 | `recruits_upstream` | true | Whether inlets help each other |
 
 Choose a period in which an item crosses about one section, and in which fewer items arrive at an inlet than its queue can hold. Leave room above the overflow mark for one period's surge, since a surge is only seen after it has happened. If a queue spills past its limit, count the spilled items too where you can.
 
-Estimates need readings that are good to about 5%. With more noise, steady traffic can pass for a peak, and inlets are held back for nothing, so smooth the readings or set `memory` to 0. A guess that's too low is only corrected if the line is seen to run busier than it.
+`capacity` has to be about right, since a peak that carries less than `min_peak_flow` of it, as one might in heavy rain, isn't learned: it can't bring an estimate down. Noise near capacity can still mislead. If occupancies are more than about 5% out, steady traffic above that share can pass for a peak, and inlets are held back for nothing, so smooth the readings or set `memory` to 0. A guess that's too low is only corrected if the line is seen to run busier than it.
 
 An update takes about 2.5 microseconds for each section, and a section keeps about 9 KB, as measured on a line of 10,000.
 
@@ -90,7 +91,8 @@ These hold for every line, tuning and report.
 
 **Estimates**
 - A reading under half of a section's estimate, or one that's taken while the next section is over its own, changes neither the estimate nor what's remembered.
-- An estimate starts at your guess, never rises past the highest occupancy that it remembers, and never falls past the lowest. It only rises if one of the readings that it remembers carried more than another did at a lower occupancy, which in a jam only sensor noise can cause. The rest of where it goes is only tested.
+- An estimate starts at your guess, never rises past the highest occupancy that it remembers, and never falls past the lowest. It only rises if one of the readings that it remembers carried more than another did at a lower occupancy, which in a jam only sensor noise can cause.
+- An estimate only falls if one of the readings that it remembers carried at least `min_peak_flow` of the section's capacity. That one wild count isn't enough is only tested, like the rest of where an estimate goes.
 
 **Refusals and crashes**
 - A line or a report is refused just for the reasons above, and a refused report changes nothing.

@@ -6,7 +6,8 @@ pub type CriticalOccupancy = Percent where it > 0
 pub type QueueLimit = Size where it >= 1
 
 pub data Section {
-  // Roughly the most that the section can carry. It only scales how hard the inlets react.
+  // The most that the section can carry, which has to be about right. It scales how hard the
+  // inlets react, and says how much a peak has to carry to lower the estimate.
   capacity: Capacity,
   // A first guess at the occupancy at which its flow peaks.
   critical_occupancy: CriticalOccupancy,

@@ -125,7 +125,7 @@ pub fn Meter.update(edit self, readings: [Reading], queues: [Size]) -> List<Plan
   claim if succeeds {
     every at, reading in readings {
       @sections[at].occupancy == reading.occupancy
-        and has_learned(at, old @sections, @sections[at].estimator, readings, @tuning.memory)
+        and has_learned(at, old @sections, @sections[at].estimator, readings, @line, @tuning)
     }
   }
 
@@ -151,7 +151,7 @@ pub fn Meter.update(edit self, readings: [Reading], queues: [Size]) -> List<Plan
     fail :queue_count(Mismatch { expected: @gates.size, given: queues.size })
   }
 
-  sections = observe_sections(edit @sections, @line, readings, @tuning.memory)
+  sections = observe_sections(edit @sections, @line, readings, @tuning)
   prove sections == crowdings(old @sections, @sections, @line)
 
   // Appeals travel upstream, so the last inlet is planned first.
@@ -282,13 +282,13 @@ fn observe_sections(
   edit states: [SectionState],
   line: Line,
   readings: [Reading],
-  memory: Size,
+  tuning: Tuning,
 ) -> List<Crowding> {
   require states.size == readings.size == line.sections.size
   claim result.size == readings.size
   claim every at, reading in readings {
     states[at].occupancy == reading.occupancy
-      and has_learned(at, old states, states[at].estimator, readings, memory)
+      and has_learned(at, old states, states[at].estimator, readings, line, tuning)
       and result[at] == crowding_of((old states)[at], states[at], line.sections[at])
   }
 
@@ -304,12 +304,14 @@ fn observe_sections(
       at + 1 < readings.size and readings[at + 1].occupancy > states[at + 1].estimator.critical
 
     edit state = states[at]
-    if not is_blocked { state.estimator.observe(reading, memory) }
+    capacity = line.sections[at].capacity
+    min_flow = peak.least_flow(capacity, tuning.min_peak_flow)
+    if not is_blocked { state.estimator.observe(reading, tuning.memory, min_flow) }
     critical = state.estimator.critical
     sections.push(Crowding {
       load: crowding.load_of(reading.occupancy, critical),
       previous_load: crowding.load_of(state.occupancy else reading.occupancy, critical),
-      capacity: line.sections[at].capacity,
+      capacity,
     })
 
     state.occupancy = reading.occupancy

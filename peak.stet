@@ -4,6 +4,9 @@
 // with the highest mean flow. It only moves down once flow has been seen to stop rising, or a quiet
 // day would teach it that the line is full at whatever it happened to carry. And it only moves up
 // once flow has been seen to rise, or a long jam would teach it that the line has room.
+//
+// Steady traffic with noisy occupancies gives the same readings as a flat peak. So the estimate
+// also only moves down if the highest flow is a fair share of what the section can carry.
 import ./line { Capacity, CriticalOccupancy, Reading }
 import ./units { Hundredths, PerHour, Percent, Rate }
 
@@ -37,10 +40,18 @@ pub fn Estimator.new(guess: CriticalOccupancy) -> Estimator {
   Estimator { critical: guess, recent: Deque() }
 }
 
-// Learns from a reading, and keeps at most `memory` of them.
-pub fn Estimator.observe(edit self, reading: Reading, memory: Size) {
+// The lowest flow that's at least this share of the capacity.
+pub fn least_flow(capacity: Capacity, share: Percent) -> Rate {
+  claim (result.units - 1) * 10_000 < capacity.units * share.units <= result.units * 10_000
+
+  PerHour.units((capacity.units * share.units).ceil_div(10_000))
+}
+
+// Learns from a reading, and keeps at most `memory` of them. A peak has to carry `min_flow` to
+// lower the estimate.
+pub fn Estimator.observe(edit self, reading: Reading, memory: Size, min_flow: Rate) {
   claim never panics
-  claim learns(old self, self, reading, memory)
+  claim learns(old self, self, reading, memory, min_flow)
 
   // The estimate never moves past every occupancy that it remembers.
   claim @critical <= old @critical or @critical.units <= highest_of(@recent, @recent.size)
@@ -48,6 +59,7 @@ pub fn Estimator.observe(edit self, reading: Reading, memory: Size) {
 
   // In a jam, flow only falls as occupancy rises, and that never raises the estimate.
   claim @critical <= old @critical or shows_a_rise(@recent)
+  claim @critical >= old @critical or any kept in @recent { kept.flow >= min_flow }
 
   // Light traffic says nothing about the peak, and a night of it would push out all that does.
   if reading.occupancy * 2 < @critical { return }
@@ -55,18 +67,24 @@ pub fn Estimator.observe(edit self, reading: Reading, memory: Size) {
   @recent.push_back(reading)
   if @recent.size > memory { @recent.pop_front() }
 
-  @critical = next_estimate(@recent, @critical)
+  @critical = next_estimate(@recent, @critical, min_flow)
 }
 
 // A light reading changes nothing. Any other is remembered, in place of the oldest if there's no
 // room.
-pub spec fn learns(before: Estimator, after: Estimator, reading: Reading, memory: Size) -> Bool {
+pub spec fn learns(
+  before: Estimator,
+  after: Estimator,
+  reading: Reading,
+  memory: Size,
+  min_flow: Rate,
+) -> Bool {
   if reading.occupancy.units * 2 < before.critical.units { return identical(after, before) }
 
   dropped = if before.recent.size >= memory { 1 } else { 0 }
   after.recent.size == before.recent.size + 1 - dropped
     and (every at, kept in after.recent { kept == (before.recent.get(at + dropped) else reading) })
-    and after.critical == next_estimate(after.recent, before.critical)
+    and after.critical == next_estimate(after.recent, before.critical, min_flow)
 }
 
 // One of the readings carried more than another did at a lower occupancy.
@@ -91,12 +109,17 @@ pub proof fn learns_alike(
   next_b: Estimator,
   reading: Reading,
   memory: Size,
+  min_flow: Rate,
 ) {
-  claim if a == b and learns(a, next_a, reading, memory) and learns(b, next_b, reading, memory) {
+  claim if a == b
+      and learns(a, next_a, reading, memory, min_flow)
+      and learns(b, next_b, reading, memory, min_flow) {
     next_a == next_b
   }
 
-  if not (a == b and learns(a, next_a, reading, memory) and learns(b, next_b, reading, memory)) {
+  if not (a == b
+      and learns(a, next_a, reading, memory, min_flow)
+      and learns(b, next_b, reading, memory, min_flow)) {
     return
   }
 
@@ -107,13 +130,18 @@ pub proof fn learns_alike(
   )
 }
 
-fn next_estimate(readings: Deque<Reading>, estimate: CriticalOccupancy) -> CriticalOccupancy {
+fn next_estimate(
+  readings: Deque<Reading>,
+  estimate: CriticalOccupancy,
+  min_flow: Rate,
+) -> CriticalOccupancy {
   proved require every reading in readings { reading.occupancy > 0 }
   claim never panics
   claim terminates
   claim result <= estimate or result.units <= highest_of(readings, readings.size)
   claim result >= estimate or result.units >= lowest_of(readings, readings.size)
   claim result <= estimate or shows_a_rise(readings)
+  claim result >= estimate or any reading in readings { reading.flow >= min_flow }
 
   bands = sort_into_bands(readings, estimate)
   prove every busier in 0..band_count {
@@ -125,7 +153,7 @@ fn next_estimate(readings: Deque<Reading>, estimate: CriticalOccupancy) -> Criti
   }
 
   curve = flow_curve(bands)
-  goal = peak_of(curve, estimate)
+  goal = peak_of(curve, estimate, min_flow)
   gap = goal.units - estimate.units
   Hundredths.units(estimate.units + gap.sign() * gap.abs().ceil_div(smoothing))
 }
@@ -179,7 +207,9 @@ fn flow_curve(bands: [Band; band_count]) -> List<Point> {
   claim never panics
   claim every point in result {
     any band in bands {
-      band.count >= 1 and point.occupancy.units == band.occupancy / band.count
+      band.count >= 1
+        and point.occupancy.units == band.occupancy / band.count
+        and point.flow.units <= band.highest_flow
     }
   }
 
@@ -280,9 +310,10 @@ spec fn rises(curve: [Point]) -> Bool {
 }
 
 // Returns the occupancy at which the curve peaks, or the present estimate if it doesn't say.
-fn peak_of(curve: [Point], estimate: CriticalOccupancy) -> CriticalOccupancy {
+fn peak_of(curve: [Point], estimate: CriticalOccupancy, min_flow: Rate) -> CriticalOccupancy {
   claim result == estimate or curve.any(point => point.occupancy == result)
   claim result <= estimate or rises(curve)
+  claim result >= estimate or curve.any(point => point.flow >= min_flow)
 
   highest = curve.max_by(point => point.flow) else return estimate
   if highest.flow == 0 { return estimate }
@@ -291,8 +322,9 @@ fn peak_of(curve: [Point], estimate: CriticalOccupancy) -> CriticalOccupancy {
     else panic("the highest point is close to itself")
   peak = curve[at].occupancy
   has_stopped_rising = curve[curve.size - 1].occupancy * 100 > peak * past_peak_percent
+  is_near_capacity = highest.flow >= min_flow
   has_risen = at > 0
 
-  is_borne_out = if peak > estimate { has_risen } else { has_stopped_rising }
+  is_borne_out = if peak > estimate { has_risen } else { has_stopped_rising and is_near_capacity }
   if is_borne_out { peak } else { estimate }
 }

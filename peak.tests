@@ -1,6 +1,9 @@
 import random
 import ./units { PerHour, Percent, Rate }
 
+// With this, a peak may carry any flow, so only the shape of the readings holds an estimate up.
+const any_flow: Rate = 0
+
 type Shape = triangle | parabola | drop | plateau
 
 // The flow at an occupancy, on a curve that first reaches 6,000 an hour at `peak`.
@@ -25,10 +28,11 @@ fn reading_of(occupancy: F64, flow: F64) -> Reading {
 // Shows the estimator occupancies from 0 up to `busiest`, with flows that are up to 5% out.
 fn watch(edit estimator: Estimator, shape: Shape, peak: F64, busiest: F64, count: Int = 1500) {
   var rng = random.new(7)
+  min_flow = least_flow(6000, each(0, 85))
   for _ in 0..count {
     occupancy = rng.float() * busiest
     flow = flow_at(shape, peak, occupancy) * (0.95 + 0.1 * rng.float())
-    estimator.observe(reading_of(occupancy, flow), 480)
+    estimator.observe(reading_of(occupancy, flow), 480, min_flow)
   }
 }
 
@@ -64,7 +68,7 @@ test "traffic that stays well under the peak doesn't lower the estimate" {
   var estimator = Estimator.new(20)
   for _ in 0..30 {
     for occupancy in 0..=15 {
-      estimator.observe(reading_of(F64(occupancy), F64(occupancy * 300)), 480)
+      estimator.observe(reading_of(F64(occupancy), F64(occupancy * 300)), 480, any_flow)
     }
   }
 
@@ -74,17 +78,20 @@ test "traffic that stays well under the peak doesn't lower the estimate" {
 test "a blockage on a quiet day doesn't move the estimate" {
   var estimator = Estimator.new(20)
   for _ in 0..50 {
-    estimator.observe(Reading { occupancy: 11, flow: 3300 }, 480)
+    estimator.observe(Reading { occupancy: 11, flow: 3300 }, 480, any_flow)
   }
 
-  for _ in 0..600 { estimator.observe(Reading { occupancy: 70, flow: 500 }, 480) }
+  for _ in 0..600 {
+    estimator.observe(Reading { occupancy: 70, flow: 500 }, 480, any_flow)
+  }
+
   expect estimator.critical == 20
 }
 
 test "a jam that sits just over the estimate doesn't raise it" {
   var estimator = Estimator.new(20)
   for _ in 0..600 {
-    estimator.observe(Reading { occupancy: 24, flow: 4000 }, 480)
+    estimator.observe(Reading { occupancy: 24, flow: 4000 }, 480, any_flow)
   }
 
   expect estimator.critical == 20
@@ -93,10 +100,10 @@ test "a jam that sits just over the estimate doesn't raise it" {
 test "one wild reading isn't taken for the peak" {
   var estimator = Estimator.new(20)
   for _ in 0..50 {
-    estimator.observe(Reading { occupancy: 18, flow: 5400 }, 480)
+    estimator.observe(Reading { occupancy: 18, flow: 5400 }, 480, any_flow)
   }
 
-  estimator.observe(Reading { occupancy: 12, flow: 90_000 }, 480)
+  estimator.observe(Reading { occupancy: 12, flow: 90_000 }, 480, any_flow)
   expect estimator.critical == 20
 }
 
@@ -116,13 +123,16 @@ test "no one reading takes the estimate more than a band from the peak" (
     estimator.observe(
       if now == turn { Reading { ..reading, flow: wild_flow } } else { reading },
       480,
+      any_flow,
     )
     expect 19 <= estimator.critical <= 21
   }
 }
 
 fn repeat(edit estimator: Estimator, count: Int, occupancy: Percent, flow: Rate) {
-  for _ in 0..count { estimator.observe(Reading { occupancy, flow }, 480) }
+  for _ in 0..count {
+    estimator.observe(Reading { occupancy, flow }, 480, any_flow)
+  }
 }
 
 test "a quiet night doesn't push out what the rush hour taught" {
@@ -176,7 +186,7 @@ test "a sensor that counts no flow doesn't move the estimate" {
 
 test "with no memory, the guess stands" (guess: CriticalOccupancy, readings: List<Reading>) {
   var estimator = Estimator.new(guess)
-  for reading in readings { estimator.observe(reading, 0) }
+  for reading in readings { estimator.observe(reading, 0, any_flow) }
   expect estimator.critical == guess
 }
 
@@ -188,8 +198,19 @@ test "the estimate stays between the guess and the occupancies seen" (
   for reading in readings {
     low = min(low, reading.occupancy)
     high = max(high, reading.occupancy)
-    for _ in 0..4 { estimator.observe(reading, 20) }
+    for _ in 0..4 { estimator.observe(reading, 20, any_flow) }
     expect low <= estimator.critical <= high
     expect estimator.recent.size <= 20
   }
+}
+
+test "it's the highest band that has to carry enough, and not the start of a flat top" {
+  min_flow: Rate = each(5000, 5000.001)
+  var estimator = Estimator.new(20)
+  for _ in 0..3 {
+    estimator.observe(Reading { occupancy: 16, flow: 4900 }, 480, min_flow)
+    estimator.observe(Reading { occupancy: 20, flow: 5000 }, 480, min_flow)
+  }
+
+  expect (estimator.critical < 20) == (min_flow == 5000)
 }

@@ -51,6 +51,7 @@ internal fn plans_despite_upstream(
       b.sections[at].estimator,
       for_a.readings[at],
       a.tuning.memory,
+      peak.least_flow(line.sections[at].capacity, a.tuning.min_peak_flow),
     )
   }
 
@@ -159,11 +160,13 @@ spec fn has_learned(
   before: [SectionState],
   after: Estimator,
   readings: [Reading],
-  memory: Size,
+  line: Line,
+  tuning: Tuning,
 ) -> Bool {
   if at + 1 < readings.size and readings[at + 1].occupancy > before[at + 1].estimator.critical {
     identical(after, before[at].estimator)
   } else {
-    peak.learns(before[at].estimator, after, readings[at], memory)
+    min_flow = peak.least_flow(line.sections[at].capacity, tuning.min_peak_flow)
+    peak.learns(before[at].estimator, after, readings[at], tuning.memory, min_flow)
   }
 }

@@ -58,7 +58,7 @@ test "an estimate that moves isn't taken for a change in occupancy" {
   line = Line { period: 30s, sections: [section], inlets: [inlet_at(0)] }
   var meter = Meter.new(line, Tuning { gain: 0 })
   for _ in 0..3 {
-    _ = meter.update([Reading { occupancy: 15, flow: 4500 }], [0])
+    _ = meter.update([Reading { occupancy: 15, flow: 5400 }], [0])
   }
 
   // The step up cuts the rate once, and then the estimate slides down under a steady occupancy.

@@ -1,12 +1,12 @@
 // Checks which readings reach each section's estimate. peak.tests checks what it makes of them.
-import metering { Hundredths, Meter, PerHour, Percent, Rate, Reading, Tuning }
-import ./helpers { inlet_at, meter_for }
+import metering { Hundredths, Line, Meter, PerHour, Percent, Rate, Reading, Section, Tuning }
+import ./helpers { inlet_at, meter_for, section }
 
 // The first of two sections carries less at 24% than at 15%, while the second stays as it's given.
 fn show_early_peak(edit meter: Meter, next_occupancy: Percent) {
   next = Reading { occupancy: next_occupancy, flow: 4000 }
   for _ in 0..40 {
-    _ = meter.update([Reading { occupancy: 15, flow: 4500 }, next], [0])
+    _ = meter.update([Reading { occupancy: 15, flow: 5400 }, next], [0])
     _ = meter.update([Reading { occupancy: 24, flow: 4000 }, next], [0])
   }
 }
@@ -81,4 +81,51 @@ test "steady traffic with noisy occupancies doesn't pass for a peak" {
   show_steady_traffic(edit meter, flow)
   expect meter.critical_occupancy(0) == 20
   expect meter.update([Reading { occupancy: 14, flow }], [0])[0].rate == 1800
+}
+
+test "a flat top is a peak once it carries the tuned share of the capacity" {
+  (min_peak_flow, flow): (Percent, Rate) = each((85, 5100), (70, 4200), (0, 4200))
+  var meter = Meter.new(meter_for(1, [inlet_at(0)]).line, Tuning { min_peak_flow })
+  show_steady_traffic(edit meter, flow)
+  expect meter.critical_occupancy(0) == 12.5
+}
+
+test "by default a peak has to carry 85% of its own section's capacity, unrounded" {
+  sections: List<Section> = [section, Section { ..section, capacity: 6000.001 }]
+  var meter = Meter.new(Line { period: 30s, sections, inlets: [] })
+  occupancies: [Percent; 3] = [12.5, 14, 15.5]
+  for now in 0..120 {
+    steady = Reading { occupancy: occupancies[now % 3], flow: 5100 }
+    _ = meter.update([steady, steady], [])
+  }
+
+  expect meter.critical_occupancy(0) == 12.5 and meter.critical_occupancy(1) == 20
+}
+
+test "one wild count doesn't make steady traffic a peak" {
+  var meter = meter_for(1, [inlet_at(0)])
+  _ = meter.update([Reading { occupancy: 12.5, flow: 65_535 }], [0])
+  show_steady_traffic(edit meter, 4200)
+  expect meter.critical_occupancy(0) == 20
+}
+
+test "a peak that has been forgotten doesn't let steady traffic lower the estimate" {
+  var meter = Meter.new(meter_for(1, [inlet_at(0)]).line, Tuning { memory: 30 })
+  for _ in 0..30 {
+    _ = meter.update([Reading { occupancy: 20, flow: 6000 }], [0])
+  }
+
+  show_steady_traffic(edit meter, 4200)
+  expect meter.critical_occupancy(0) == 20
+}
+
+test "an estimate rises on flows that are far under capacity" {
+  sections: List<Section> = [Section { capacity: 6000, critical_occupancy: 14 }]
+  var meter = Meter.new(Line { period: 30s, sections, inlets: [] })
+  for _ in 0..60 {
+    _ = meter.update([Reading { occupancy: 14, flow: 3000 }], [])
+    _ = meter.update([Reading { occupancy: 16, flow: 3400 }], [])
+  }
+
+  expect meter.critical_occupancy(0) == 16
 }
