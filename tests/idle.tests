@@ -1,6 +1,7 @@
 // Checks that an inlet that stands unused doesn't hide the sections after it.
-import metering { Inlet, Line, Meter, Plan, Rate, Section, Tuning }
-import ./helpers { readings, section }
+import metering { Hundredths, Inlet, Line, Meter, Percent, Plan, Rate, Section, Tuning }
+import random
+import ./helpers { inlet_at, readings, section }
 
 const narrows = Section { capacity: 5400, critical_occupancy: 18 }
 
@@ -33,5 +34,72 @@ test "from its tenth empty report, an inlet's sections are looked after by the o
   for rate in rates {
     plan = step(edit meter, [10, 0])[0]
     expect plan.rate == rate and plan.recruited_for is none
+  }
+}
+
+// The rest is a slow model of who looks after what. `history` has the queues of every report.
+fn is_idle(inlet: Int, history: [List<Size>]) -> Bool {
+  history.size >= 10 and history.last_items(10).all(queues => queues[inlet] == 0)
+}
+
+// The most crowded section that an inlet looks after, on a line whose sections are all alike.
+fn worst_section(inlet: Int, meter: Meter, occupancies: [Percent], history: [List<Size>]) -> Int {
+  inlets = meter.line.inlets
+  var worst = inlets[inlet].section
+  for at in inlets[inlet].section + 1..occupancies.size {
+    for other, each in inlets {
+      if each.section != at { continue }
+      if not meter.tuning.recruits_upstream or not is_idle(other, history) { return worst }
+    }
+
+    if occupancies[at] >= occupancies[worst] { worst = at }
+  }
+
+  worst
+}
+
+type Position = Int where 0 <= it < 6
+
+test "each inlet steers by, and appeals for, the worst section up to the next inlet in use" (
+  seed: Int,
+  positions: [Position; 5],
+  recruits_upstream: Bool,
+) {
+  inlets = positions.sorted().map(position => Inlet { ..inlet_at(position), queue_limit: 1000 })
+  line = Line { period: 30s, sections: List.filled(6, section), inlets }
+  var meter = Meter.new(line, Tuning { memory: 0, damping: 0, recruits_upstream })
+  var rng = random.new(seed)
+  var history = List<List<Size>>()
+  var rates = inlets.map(each => each.max_rate)
+  var queues = List.filled<Size>(5, 0)
+  for _ in 0..80 {
+    // A queue stays empty for about ten reports at a time. At 400 it appeals.
+    for edit queue in queues {
+      if queue > 0 or rng.below(5) == 0 { queue = [0, 0, 1, 400][rng.below(4)] }
+    }
+
+    history.push(queues)
+    occupancies = List.filled_by<Percent>(6, _ => Hundredths(15 + rng.below(6)))
+    plans = meter.update(readings(occupancies), queues)
+    for at, plan in plans {
+      worst = worst_section(at, meter, occupancies, history)
+      sharers = inlets.count(other => other.section == inlets[at].section)
+
+      // The target is 18.4%, and each point from it is worth 75 an hour.
+      change = (1840 - occupancies[worst].units) * 750 / sharers
+      alone = (rates[at].units + change).clamp(240_000, 1_800_000)
+      if plan.recruited_for is some(bottleneck) {
+        expect bottleneck >= inlets[at].section and queues[at + 1..].any(queue => queue > 0)
+      } else if not plan.is_relieving_queue {
+        expect plan.rate.units == alone
+      }
+
+      if recruits_upstream and at > 0 and queues[at] == 400 and occupancies[worst] >= 17.48 {
+        expect plans[at - 1].recruited_for is not none
+        if plan.recruited_for is none { expect plans[at - 1].recruited_for == worst }
+      }
+    }
+
+    rates = plans.map(plan => plan.rate)
   }
 }
