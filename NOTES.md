@@ -2,7 +2,6 @@
 
 ## Open questions
 The spec is a short brief, and these were decided without the owner. Figures in hours are time spent on the simulated road.
-- **Should an inlet with no queue appeal for a jam that it can't relieve?** No, since the spec only recruits for a queue. So a jam past an unused or closed inlet isn't metered until it backs up past that inlet. Listing an unused ramp at the narrows took a rush hour from 1,053 hours to 1,331. The alternative is to appeal from the lowest rate too.
 - **May one appeal recruit every inlet at once?** Yes. A recruit that has had no queue drops to its lowest rate, and so passes the appeal on in the same period. On a line of 50 inlets, one queue took the other 49 to their lowest rates. Waiting for each recruit's queue to fill takes the demo from 511 hours to 506, but an unused inlet would then stop the appeal.
 - **Should the meter explore above a guess that's too low?** No, since that could congest the line. But where the queue has room, the guess then stands for good: 12% for a true 18% held a ramp to 721 an hour, when the road had room for all of its 1,500.
 - **May a rate rise while its section is still jammed?** Yes, if the jam is easing fast. A fall in occupancy from 60% to 45%, with a peak at 20%, takes a rate from 240 to 1,620. Forbidding that takes the demo from 511 hours to 519.
@@ -15,7 +14,7 @@ The spec is a short brief, and these were decided without the owner. Figures in 
 ## What must always hold
 1. An inlet is never given a rate outside its bounds.
 2. A nearly overflowing queue is let out as fast as it needs, or else at its inlet's highest rate, however crowded the line is and whoever it is helping.
-3. An inlet is never recruited for a bottleneck that its items don't pass through.
+3. An inlet is only ever slowed, or recruited, for a section that its items pass through.
 4. Releases are whole items, and no fraction of an item is lost or made up between periods.
 5. Items are never released in a burst: each goes inside its period, as soon as the rate has earned it and no sooner.
 6. A report that is refused changes nothing.
@@ -29,6 +28,8 @@ The spec is a short brief, and these were decided without the owner. Figures in 
 - An inlet starts from its highest rate, and the first report is read as if items had been arriving at that rate.
 - Arrivals are inferred by assuming that every release was used. So while a queue is empty, its inlet's releases fall by at most the overflow mark's worth of items in each period.
 - Inlets that feed the same section share its correction equally, and the one that's listed first counts as upstream. Sections before the first inlet are estimated, but steer nothing.
+- An inlet is idle when its queue was 0 in each of the last ten accepted reports, counting the present one, so none is idle before the tenth. One whose items never have to wait is idle too.
+- An inlet, idle or not, looks after the sections from its own up to the first later one that's fed by an inlet that isn't idle, or else to the end of the line. With recruiting off, it stops at any inlet. Several inlets can so steer by one section, and each only shares its correction with those that feed its own section.
 - An inlet appeals for help when, in the same report, its queue is at half of its overflow mark and its worst section is at 95% of the target. The appeal ends when the queue is empty or the section is under 80% of the target.
 - The bottleneck that a recruit is told of is the most crowded section, relative to its peak, among those that the appealing inlet looks after. If two sections tie, it's the one downstream. If two appeals meet, the one from the fuller queue goes on upstream, and queues past their marks count as equally full. If those tie, it's the one from downstream.
 - The next inlet is recruited when a recruit's queue is at half of its overflow mark, or when the recruit is down to its lowest rate. Recruits stay for as long as an appeal reaches them. They aren't asked to drain their queues meanwhile, though a queue shrinks for a while if its arrivals fall.

@@ -35,7 +35,7 @@ inlet 1: 567.090 an hour, at [6.348199s, 12.696398s, 19.044597s, 25.392795s]
 ```
 Times count from the start of the coming period. At each one, let an item in if one is waiting.
 
-demo/main.stet runs this loop through rush hours on a simulated road. There, the time that people spend is 694 hours with the ramps open, 629 with each metered alone, and 511 with recruiting.
+demo/main.stet runs this loop through rush hours on a simulated road. There, the time that people spend is 694 hours with the ramps open, 629 with each metered alone, and 510 with recruiting.
 
 ## Calls
 | Call | What it does |
@@ -50,8 +50,8 @@ A `Rate` is an exact decimal with three places, up to one item a microsecond, an
 
 ## How a rate is chosen
 1. **The peak.** Each section's estimate starts at your `critical_occupancy`, and moves toward the occupancy at which recent flow was highest. Light traffic is left out, and so is a jam that backs up from the next section. It only falls if that flow was at least `min_peak_flow` percent of the section's `capacity`.
-2. **Crowding.** An inlet looks after the sections from its own up to the next inlet's, and steers the most crowded of them toward a target just under its peak.
-3. **Recruiting.** If its queue fills while that section is crowded, the next inlet upstream holds items back until its own queue is as full. More are recruited as each runs out of room or is down to `min_rate`. A recruit that has had no queue drops straight to `min_rate`, so many can be recruited at once. An inlet with no queue starts no appeal, so leave one that's never used out of the line.
+2. **Crowding.** An inlet looks after the sections from its own up to the next one that's fed by an inlet in use, and steers the most crowded of them toward a target just under its peak. An inlet is idle, and not in use, when its queue was 0 in each of the last ten reports. Looking after its sections isn't being recruited, and `recruited_for` doesn't show it.
+3. **Recruiting.** If its queue fills while that section is crowded, the next inlet upstream holds items back until its own queue is as full. More are recruited as each runs out of room or is down to `min_rate`. A recruit that has had no queue drops straight to `min_rate`, so many can be recruited at once. An inlet with no queue starts no appeal.
 4. **Overflow.** A queue that's on course to pass its overflow mark is let out fast enough to stay under it, whatever 2 and 3 ask for.
 5. **Bounds.** The rate stays between `min_rate` and `max_rate`, whatever else asks.
 
@@ -62,7 +62,7 @@ A `Rate` is an exact decimal with three places, up to one item a microsecond, an
 | `memory` | 480 | How many busy readings an estimate is made from. With 0, your guess stands |
 | `min_peak_flow` | 85 | The percentage of `capacity` that a peak has to carry to lower an estimate. With 0, any flow may |
 | `overflow_mark` | 80 | The percentage of `queue_limit` that a queue is kept under |
-| `recruits_upstream` | true | Whether inlets help each other |
+| `recruits_upstream` | true | Whether inlets help each other. If not, nobody looks after an idle inlet's sections either |
 
 Choose a period in which an item crosses about one section, and in which fewer items arrive at an inlet than its queue can hold. Leave room above the overflow mark for one period's surge, since a surge is only seen after it has happened. If a queue spills past its limit, count the spilled items too where you can.
 
@@ -76,6 +76,7 @@ These hold for every line, tuning and report.
 **Rates**
 - Every rate is within its inlet's bounds.
 - Unless an inlet is at its highest rate, it gets enough releases to end the period at or under its overflow mark, provided that each release finds an item waiting, and that no more arrive than in the last period. Those are counted as the queue's growth plus the releases that it was given.
+- An inlet is idle just when its queue was 0 in each of the last ten accepted reports. Each inlet's most crowded section is the worst from its own up to the first later one that's fed by an inlet that isn't idle, or with `recruits_upstream` off, by any inlet. So an inlet is only ever slowed for a section that its items pass through.
 - Within its bounds, a rate is the last one plus the inlet's share of the change that the tuning asks for at its most crowded section, judged by that section's own estimate and capacity. Only being recruited lowers it from there, and only the inlet's own queue raises it.
 - `is_relieving_queue` is set just when the rate would otherwise have been too slow for the queue. The rate is then no higher than the queue needs.
 - Readings from upstream of an inlet's section, and the queues of earlier inlets, never change its plan, then or later.

@@ -1,6 +1,6 @@
 // Steers a rate so that the most crowded section stays at its target. This is the
 // proportional-integral form of the ALINEA ramp metering law.
-import ./line { Capacity, CriticalOccupancy, Stretch, Tuning }
+import ./line { Capacity, CriticalOccupancy, Tuning }
 import ./units { Percent }
 
 // An occupancy as a share of the critical one, in the units of a Percent, so 10,000 is critical.
@@ -19,19 +19,39 @@ pub fn load_of(occupancy: Percent, critical: CriticalOccupancy) -> Load {
   occupancy.units * whole / critical.units
 }
 
-// Returns the position of the stretch's most crowded section, or of the last of those that tie.
-pub fn bottleneck(sections: [Crowding], stretch: Stretch) -> Int {
-  require 0 <= stretch.start < stretch.end <= sections.size
-  claim stretch.start <= result < stretch.end
-  claim every at in stretch.start..stretch.end { sections[at].load <= sections[result].load }
-  claim every at in result + 1..stretch.end { sections[at].load < sections[result].load }
+// Returns, for each section, the position of the most crowded one from there up to the next start
+// of a stretch. Stretches overlap where inlets are idle, so they're all searched in one pass.
+pub fn bottlenecks(sections: [Crowding], starts: [Bool]) -> List<Int> {
+  require starts.size == sections.size
+  claim result.size == sections.size
+  claim every from, worst in result { is_bottleneck(worst, from, sections, starts) }
 
-  var worst = stretch.start
-  for at in stretch.start..stretch.end {
-    if sections[at].load >= sections[worst].load { worst = at }
+  var worst = List.filled_by(sections.size, at => at)
+  for at in reverse 0..sections.size {
+    invariant every done in at..sections.size { is_bottleneck(worst[done], done, sections, starts) }
+    invariant every left in 0..at { worst[left] == left }
+
+    if at + 1 == sections.size or starts[at + 1] { continue }
+    beyond = worst[at + 1]
+    if sections[beyond].load >= sections[at].load { worst[at] = beyond }
   }
 
   worst
+}
+
+// It's the most crowded section of the stretch, or the last of those that tie.
+pub spec fn is_bottleneck(worst: Int, from: Int, sections: [Crowding], starts: [Bool]) -> Bool {
+  starts.size == sections.size
+    and is_in_stretch(worst, from, starts)
+    and every at, each in sections {
+      if is_in_stretch(at, from, starts) {
+        each.load < sections[worst].load or (each.load == sections[worst].load and at <= worst)
+      }
+    }
+}
+
+pub spec fn is_in_stretch(section: Int, from: Int, starts: [Bool]) -> Bool {
+  0 <= from <= section < starts.size and every at in from + 1..section + 1 { not starts[at] }
 }
 
 // Returns the change of rate for each of the inlets that share a section.

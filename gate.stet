@@ -19,11 +19,18 @@ pub data Plan {
 // The most crowded section of an inlet's stretch, and what it asks of the inlet.
 pub data Bottleneck { section: Int, load: Load, rate_change: RateChange }
 
+// An inlet is idle once its queue has been empty in this many reports in a row.
+const reports_to_idle = 10
+
+pub type EmptyReports = Int where 0 <= it <= reports_to_idle
+
 pub type Gate {
   // The latest plan, and the queue length that it was made for.
   pub readonly plan: Plan,
   pub readonly queue: Size? = none,
   pub readonly carry: Fraction = 0,
+  // How many of the latest reports found the queue empty. The count stops once the inlet is idle.
+  pub readonly empty_reports: EmptyReports = 0,
   member: Member,
 }
 
@@ -39,9 +46,15 @@ pub fn Gate.new(inlet: Inlet, period: Period) -> Gate {
 pub spec fn is_fresh(gate: Gate, inlet: Inlet, period: Period) -> Bool {
   gate.carry == 0
     and gate.queue is none
+    and gate.empty_reports == 0
     and gate.plan.rate == inlet.max_rate
     and gate.plan.releases.count == inlet.max_rate.units * period.micros() / parts_per_item
     and gate.plan.recruited_for is none
+}
+
+// Whether the inlet is idle, counting a report of this queue that it hasn't yet advanced for.
+pub fn Gate.is_idle(self, queue: Size) -> Bool {
+  queue == 0 and @empty_reports + 1 >= reports_to_idle
 }
 
 // The rules that tie an inlet's new plan to its last one.
@@ -54,6 +67,7 @@ pub spec fn follows(
   queue: Size,
 ) -> Bool {
   after.queue == queue
+    and after.empty_reports == (if queue == 0 { min(before.empty_reports + 1, 10) } else { 0 })
     and inlet.min_rate <= after.plan.rate <= inlet.max_rate
     and protects_queue(before, after.plan, inlet, tuning, queue)
     and carries_exactly(before, after, period)
@@ -172,6 +186,7 @@ pub fn Gate.advance(
   rate = if is_relieving_queue { within_bounds(needed, inlet) } else { preferred }
 
   @queue = queue
+  @empty_reports = if queue == 0 { min(@empty_reports + 1, reports_to_idle) } else { 0 }
   releases = pacing.pace(edit @carry, rate, period)
   @plan = Plan { rate, releases, is_relieving_queue, recruited_for: answered?.bottleneck }
 

@@ -60,30 +60,39 @@ pub fn check(line: Line) fails LineError {
   }
 }
 
-// The sections in start..end, which an inlet looks after. They run up to the next inlet's.
-pub data Stretch {
-  start: Int,
-  end: Int,
-  // How many inlets feed the first section, and so share the stretch.
-  inlet_count: Int,
+// Says of each section whether an inlet that's in use feeds it. An inlet looks after a stretch of
+// the line, from its own section up to the next of those.
+pub fn stretch_starts(line: Line, in_use: [Bool]) -> List<Bool> {
+  require in_use.size == line.inlets.size
+  proved require is_sound(line)
+  claim result.size == line.sections.size
+  claim every section, is_start in result {
+    is_start == any at, inlet in line.inlets { inlet.section == section and in_use[at] }
+  }
+
+  var starts = List.filled(line.sections.size, false)
+  for at, inlet in line.inlets {
+    invariant every section, is_start in starts {
+      is_start == any done in 0..at { line.inlets[done].section == section and in_use[done] }
+    }
+
+    if in_use[at] { starts[inlet.section] = true }
+  }
+
+  starts
 }
 
-pub fn stretch_of(line: Line, inlet: Int) -> Stretch {
+// How many inlets feed the same section as this one, which is counted too.
+pub fn sharers_of(line: Line, inlet: Int) -> Int {
   require 0 <= inlet < line.inlets.size
   proved require is_sound(line)
-  claim line.inlets[inlet].section == result.start < result.end <= line.sections.size
-  claim result.inlet_count >= 1
-  claim result.inlet_count == line.inlets.count(other => other.section == result.start)
+  claim result >= 1
+  claim result == line.inlets.count(other => other.section == line.inlets[inlet].section)
 
-  // It stops at the next section that has an inlet, and no sooner.
-  claim every other in line.inlets { other.section <= result.start or other.section >= result.end }
-  claim result.end == line.sections.size or line.inlets.any(other => other.section == result.end)
-
-  start = line.inlets[inlet].section
-  first = line.inlets.partition_point(other => other.section < start)
-  next = line.inlets.partition_point(other => other.section <= start)
-  end = line.inlets.get(next)?.section else line.sections.size
-  Stretch { start, end, inlet_count: next - first }
+  section = line.inlets[inlet].section
+  first = line.inlets.partition_point(other => other.section < section)
+  next = line.inlets.partition_point(other => other.section <= section)
+  next - first
 }
 
 // How the meter behaves. The defaults suit a period in which an item crosses about one section.
@@ -100,6 +109,6 @@ pub data Tuning {
   min_peak_flow: Percent = 85,
   // A queue is nearly overflowing if it's on course to pass this share of its limit.
   overflow_mark: Percent = 80,
-  // Whether upstream inlets are recruited. If not, each inlet looks after its own stretch alone.
+  // Whether upstream inlets are recruited. If not, none helps another, or covers an idle one.
   recruits_upstream: Bool = true,
 }

@@ -11,9 +11,16 @@ expect check(five_sections([inlet_at(0), inlet_at(5)])) fails :no_such_section(1
 expect check(five_sections([inlet_at(2), inlet_at(1)])) fails :out_of_order(1)
 expect check(five_sections([Inlet { ..inlet_at(0), min_rate: 1801 }])) fails :min_above_max(0)
 
-test "a stretch runs to the next section that has an inlet, or to the end" {
+test "a stretch starts at each section that an inlet in use feeds" {
   line = five_sections([inlet_at(1), inlet_at(1), inlet_at(3)])
   check(line)
-  expect stretch_of(line, each(0, 1)) == Stretch { start: 1, end: 3, inlet_count: 2 }
-  expect stretch_of(line, 2) == Stretch { start: 3, end: 5, inlet_count: 1 }
+  expect stretch_starts(line, [true, true, true]) == [false, true, false, true, false]
+  expect stretch_starts(line, [true, false, false]) == [false, true, false, false, false]
+}
+
+test "an inlet shares its correction with those that feed the same section" {
+  line = five_sections([inlet_at(1), inlet_at(1), inlet_at(3)])
+  check(line)
+  expect sharers_of(line, each(0, 1)) == 2
+  expect sharers_of(line, 2) == 1
 }

@@ -114,9 +114,19 @@ pub fn Meter.update(edit self, readings: [Reading], queues: [Size]) -> List<Plan
 
   claim if succeeds {
     crowded = crowdings(old @sections, @sections, @line)
+    worst = bottlenecks_of(old @gates, @line, @tuning, crowded, queues)
     every at in 0..@gates.size {
-      answers_to_crowding((old @gates)[at], result[at], at, @line, @tuning, crowded, queues)
-        and if at > 0 and needs_help(at, @line, @tuning, crowded, queues) {
+      answers_to_crowding(
+        (old @gates)[at],
+        result[at],
+        at,
+        @line,
+        @tuning,
+        worst[at],
+        crowded,
+        queues,
+      )
+        and if at > 0 and needs_help(at, @line, @tuning, worst[at], queues) {
           result[at - 1].recruited_for is not none
         }
     }
@@ -138,8 +148,9 @@ pub fn Meter.update(edit self, readings: [Reading], queues: [Size]) -> List<Plan
 
   claim if succeeds {
     crowded = crowdings(old @sections, @sections, @line)
+    worst = bottlenecks_of(old @gates, @line, @tuning, crowded, queues)
     every at, after in @gates {
-      identical(after, turn_of(at, old @gates, @line, @tuning, crowded, queues).0)
+      identical(after, turn_of(at, old @gates, @line, @tuning, worst, queues).0)
     }
   }
 
@@ -153,6 +164,7 @@ pub fn Meter.update(edit self, readings: [Reading], queues: [Size]) -> List<Plan
 
   sections = observe_sections(edit @sections, @line, readings, @tuning)
   prove sections == crowdings(old @sections, @sections, @line)
+  bottlenecks = bottlenecks_of(@gates, @line, @tuning, sections, queues)
 
   // Appeals travel upstream, so the last inlet is planned first.
   var appeal: Appeal? = none
@@ -177,58 +189,107 @@ pub fn Meter.update(edit self, readings: [Reading], queues: [Size]) -> List<Plan
         done,
         @line,
         @tuning,
+        bottlenecks[done],
         sections,
         queues,
       )
     }
 
     invariant every done in at + 1..@gates.size {
-      if needs_help(done, @line, @tuning, sections, queues) {
+      if needs_help(done, @line, @tuning, bottlenecks[done], queues) {
         @gates[done - 1].plan.recruited_for is not none
       }
     }
 
-    invariant if at < @gates.size and needs_help(at, @line, @tuning, sections, queues) {
+    invariant if at < @gates.size and needs_help(at, @line, @tuning, bottlenecks[at], queues) {
       appeal?.needs_another == true
     }
 
     invariant if appeal is some(heard) { is_worth_helping(heard.bottleneck, @tuning, sections) }
 
     invariant every done in at..@gates.size {
-      identical(@gates[done], turn_of(done, old @gates, @line, @tuning, sections, queues).0)
+      identical(@gates[done], turn_of(done, old @gates, @line, @tuning, bottlenecks, queues).0)
     }
 
     invariant appeal
       == if at < @gates.size {
-        turn_of(at, old @gates, @line, @tuning, sections, queues).1
+        turn_of(at, old @gates, @line, @tuning, bottlenecks, queues).1
       } else {
         none
       }
 
-    bottleneck = bottleneck_of(at, @line, @tuning, sections)
     inlet = @line.inlets[at]
-    appeal = @gates[at].advance(inlet, @line.period, @tuning, bottleneck, queues[at], appeal)
+    appeal = @gates[at].advance(inlet, @line.period, @tuning, bottlenecks[at], queues[at], appeal)
   }
 
   @gates.map(each => each.plan)
 }
 
-fn bottleneck_of(inlet: Int, line: Line, tuning: Tuning, sections: [Crowding]) -> Bottleneck {
-  require 0 <= inlet < line.inlets.size and sections.size == line.sections.size
+// Returns the most crowded of the sections that each inlet looks after, given the present queues.
+fn bottlenecks_of(
+  gates: [Gate],
+  line: Line,
+  tuning: Tuning,
+  sections: [Crowding],
+  queues: [Size],
+) -> List<Bottleneck> {
+  require gates.size == queues.size == line.inlets.size and sections.size == line.sections.size
   proved require description.is_sound(line)
   claim terminates
-  spec stretch = description.stretch_of(line, inlet)
   claim never panics
-  claim stretch.start <= result.section < stretch.end
-  claim result.load == sections[result.section].load
-  claim every at in stretch.start..stretch.end { sections[at].load <= result.load }
-  claim result.rate_change
-    == crowding.rate_change(sections[result.section], stretch.inlet_count, tuning)
+  claim result.size == line.inlets.size
+  claim every inlet, worst in result {
+    looks_after(inlet, worst.section, gates, line, tuning, queues)
+      and worst.load == sections[worst.section].load
+      and worst.rate_change == crowding.rate_change(
+        sections[worst.section],
+        description.sharers_of(line, inlet),
+        tuning,
+      )
+  }
 
-  own = description.stretch_of(line, inlet)
-  section = crowding.bottleneck(sections, own)
-  rate_change = crowding.rate_change(sections[section], own.inlet_count, tuning)
-  Bottleneck { section, load: sections[section].load, rate_change }
+  claim every inlet, worst in result {
+    every at, each in sections {
+      if looks_after(inlet, at, gates, line, tuning, queues) {
+        each.load < worst.load or (each.load == worst.load and at <= worst.section)
+      }
+    }
+  }
+
+  in_use = List.filled_by(
+    gates.size,
+    at => not (tuning.recruits_upstream and gates[at].is_idle(queues[at])),
+  )
+  starts = description.stretch_starts(line, in_use)
+  prove every inlet, fed in line.inlets {
+    every at in 0..sections.size {
+      looks_after(inlet, at, gates, line, tuning, queues)
+        == crowding.is_in_stretch(at, fed.section, starts)
+    }
+  }
+
+  worst_from = crowding.bottlenecks(sections, starts)
+  List.filled_by(gates.size, at => {
+    section = worst_from[line.inlets[at].section]
+    rate_change = crowding.rate_change(sections[section], description.sharers_of(line, at), tuning)
+    Bottleneck { section, load: sections[section].load, rate_change }
+  })
+}
+
+// An inlet's items pass through the section, and any inlets that feed a section in between, or that
+// one, are idle. With recruiting off, there are no such inlets.
+spec fn looks_after(
+  inlet: Int,
+  section: Int,
+  gates: [Gate],
+  line: Line,
+  tuning: Tuning,
+  queues: [Size],
+) -> Bool {
+  own = line.inlets[inlet].section
+  own <= section < line.sections.size and every at, other in line.inlets {
+    if own < other.section <= section { tuning.recruits_upstream and gates[at].is_idle(queues[at]) }
+  }
 }
 
 // An inlet is steered by the worst of its own sections, and only holds back for one that's crowded.
@@ -238,10 +299,11 @@ spec fn answers_to_crowding(
   inlet: Int,
   line: Line,
   tuning: Tuning,
+  bottleneck: Bottleneck,
   sections: [Crowding],
   queues: [Size],
 ) -> Bool {
-  change = bottleneck_of(inlet, line, tuning, sections).rate_change
+  change = bottleneck.rate_change
   gate.is_steered(before, plan, line.inlets[inlet], line.period, tuning, change, queues[inlet])
     and if plan.recruited_for is some(section) { is_worth_helping(section, tuning, sections) }
 }
@@ -256,10 +318,10 @@ spec fn needs_help(
   inlet: Int,
   line: Line,
   tuning: Tuning,
-  sections: [Crowding],
+  bottleneck: Bottleneck,
   queues: [Size],
 ) -> Bool {
-  load = bottleneck_of(inlet, line, tuning, sections).load
+  load = bottleneck.load
   tuning.recruits_upstream
     and recruiting.calls_for_help(queues[inlet], line.inlets[inlet].queue_limit, load, tuning)
 }

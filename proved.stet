@@ -81,3 +81,32 @@ pub fn plans_with_and_without(
   _ = left_alone.advance(inlet, period, tuning, bottleneck, queue, none)
   (asked.plan, left_alone.plan)
 }
+
+// Runs a new inlet through its earlier reports, and returns whether the present one finds it idle.
+pub fn is_idle_after(
+  earlier: [Size],
+  present: Size,
+  inlet: Inlet,
+  period: Period,
+  tuning: Tuning,
+  bottleneck: Bottleneck,
+) -> Bool {
+  require inlet.min_rate <= inlet.max_rate
+
+  // It's idle just when its queue was 0 in each of the last ten reports, counting the present one.
+  claim result
+    == (present == 0
+      and earlier.size >= 9
+      and every at in earlier.size - 9..earlier.size { earlier[at] == 0 })
+
+  var state = Gate.new(inlet, period)
+  for done, queue in earlier {
+    invariant state.empty_reports <= done
+    invariant every at in done - state.empty_reports..done { earlier[at] == 0 }
+    invariant if state.empty_reports < min(done, 10) { earlier[done - state.empty_reports - 1] > 0 }
+
+    _ = state.advance(inlet, period, tuning, bottleneck, queue, none)
+  }
+
+  state.is_idle(present)
+}

@@ -91,6 +91,25 @@ test "with room to queue, the narrows are held just below congestion" {
   expect total / 500.0 > 16.0
 }
 
+test "the ramp before an unused one holds the narrows just below congestion" {
+  var line = describe_line(18)
+  line.inlets[1] = Inlet { ..line.inlets[1], section: 5, queue_limit: 100_000 }
+  var meter = Meter.new(line)
+  var street = Road.new([6000, 6000, 6000, 6000, 6000, 6000, 5400, 6000], [1, 5, 6], each(0..5))
+
+  demand = Demand { upstream: 4000, inlets: [0, 2000, 0] }
+  var plans = List<Plan>(), total = 0.0
+  for period in 0..600 {
+    plans = meter.update(street.run(demand, plans), street.queues)
+    if period >= 100 {
+      expect street.occupancies[narrows] < 18.0
+      total += street.occupancies[narrows]
+    }
+  }
+
+  expect total / 500.0 > 16.0
+}
+
 test "the demo prints its comparison" {
   var stdout = FakeStdout.new()
   code = with Console = edit stdout, Log = FakeLog.new() { main() }

@@ -59,6 +59,10 @@ internal fn plans_despite_upstream(
     crowded_a[at] == crowded_b[at]
   }
 
+  spec worst_a = bottlenecks_of((old a).gates, line, a.tuning, crowded_a, for_a.queues)
+  spec worst_b = bottlenecks_of((old b).gates, line, a.tuning, crowded_b, for_b.queues)
+  prove every at in inlet..line.inlets.size { worst_a[at] == worst_b[at] }
+
   prove every at in inlet..line.inlets.size { identical(a.gates[at], b.gates[at]) } by {
     same_turn(
       at,
@@ -66,8 +70,8 @@ internal fn plans_despite_upstream(
       (old b).gates,
       line,
       a.tuning,
-      crowded_a,
-      crowded_b,
+      worst_a,
+      worst_b,
       for_a.queues,
       for_b.queues,
     )
@@ -82,33 +86,28 @@ proof fn same_turn(
   gates_b: [Gate],
   line: Line,
   tuning: Tuning,
-  sections_a: [Crowding],
-  sections_b: [Crowding],
+  worst_a: [Bottleneck],
+  worst_b: [Bottleneck],
   queues_a: [Size],
   queues_b: [Size],
 ) {
   require description.is_sound(line) and 0 <= inlet < line.inlets.size
   require gates_a.size == gates_b.size == queues_a.size == queues_b.size == line.inlets.size
-  require sections_a.size == sections_b.size == line.sections.size
+  require worst_a.size == worst_b.size == line.inlets.size
   require every at in inlet..line.inlets.size {
-    identical(gates_a[at], gates_b[at]) and queues_a[at] == queues_b[at]
-  }
-
-  require every at in line.inlets[inlet].section..line.sections.size {
-    sections_a[at] == sections_b[at]
+    identical(gates_a[at], gates_b[at])
+      and queues_a[at] == queues_b[at]
+      and worst_a[at] == worst_b[at]
   }
 
   claim identical(
-    turn_of(inlet, gates_a, line, tuning, sections_a, queues_a),
-    turn_of(inlet, gates_b, line, tuning, sections_b, queues_b),
+    turn_of(inlet, gates_a, line, tuning, worst_a, queues_a),
+    turn_of(inlet, gates_b, line, tuning, worst_b, queues_b),
   )
   decreases line.inlets.size - inlet
 
-  prove bottleneck_of(inlet, line, tuning, sections_a)
-    == bottleneck_of(inlet, line, tuning, sections_b)
-
   if inlet + 1 < line.inlets.size {
-    same_turn(inlet + 1, gates_a, gates_b, line, tuning, sections_a, sections_b, queues_a, queues_b)
+    same_turn(inlet + 1, gates_a, gates_b, line, tuning, worst_a, worst_b, queues_a, queues_b)
   }
 }
 
@@ -118,20 +117,20 @@ spec fn turn_of(
   gates: [Gate],
   line: Line,
   tuning: Tuning,
-  sections: [Crowding],
+  bottlenecks: [Bottleneck],
   queues: [Size],
 ) -> (Gate, Appeal?) {
   require description.is_sound(line) and 0 <= inlet < line.inlets.size
-  require gates.size == queues.size == line.inlets.size and sections.size == line.sections.size
+  require gates.size == bottlenecks.size == queues.size == line.inlets.size
   decreases line.inlets.size - inlet
 
   heard: Appeal? = if inlet + 1 < line.inlets.size {
-    turn_of(inlet + 1, gates, line, tuning, sections, queues).1
+    turn_of(inlet + 1, gates, line, tuning, bottlenecks, queues).1
   } else {
     none
   }
 
-  bottleneck = bottleneck_of(inlet, line, tuning, sections)
+  bottleneck = bottlenecks[inlet]
   advanced(gates[inlet], line.inlets[inlet], line.period, tuning, bottleneck, queues[inlet], heard)
 }
 

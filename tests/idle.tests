@@ -37,6 +37,73 @@ test "from its tenth empty report, an inlet's sections are looked after by the o
   }
 }
 
+test "one item in its queue gives an inlet its sections back for ten reports" {
+  var meter = meter_before_narrows(1)
+  rates = List.filled_by(21, now => step(edit meter, [10, if now == 10 { 1 } else { 0 }])[0].rate)
+  expect rates[9..] == [567.09, 897.09, 900, 900, 900, 900, 900, 900, 900, 900, 900, 567.09]
+}
+
+test "with recruiting off, nobody looks after an idle inlet's sections" {
+  var meter = meter_before_narrows(1, tuning: Tuning { memory: 0, recruits_upstream: false })
+  for _ in 0..30 { expect step(edit meter, [10, 0])[0].rate == 900 }
+}
+
+test "a section is left to its own inlets while any of them is in use" {
+  var meter = meter_before_narrows(1, at_narrows: 2)
+  queues: [Size; 3] = each([10, 0, 1], [10, 1, 0])
+  for _ in 0..30 { expect step(edit meter, queues)[0].rate == 900 }
+}
+
+test "an inlet's own queue comes before an idle inlet's sections" {
+  var meter = meter_before_narrows(1)
+  for _ in 0..30 {
+    plan = step(edit meter, [100, 0])[0]
+    expect plan.rate == 900 and plan.is_relieving_queue
+  }
+}
+
+test "a refused report neither counts toward being idle nor ends it" {
+  var meter = meter_before_narrows(1), twin = meter_before_narrows(1)
+  refused_queue: Size = each(0, 1)
+  for now in 0..13 {
+    if now == 5 {
+      expect meter.update([], [10, refused_queue]) fails :reading_count(_)
+    }
+
+    expect step(edit meter, [10, 0]) == step(edit twin, [10, 0])
+  }
+}
+
+test "an idle inlet looks after the next one's sections too, and each makes the whole change" {
+  var meter = meter_before_narrows(2)
+  for _ in 0..9 {
+    expect step(edit meter, [10, 0, 0])[..2].all(plan => plan.rate == 900)
+  }
+
+  plans = step(edit meter, [10, 0, 0])
+  expect plans[0].rate == 567.09 and plans[1].rate == 567.09
+  expect plans.all(plan => plan.recruited_for is none)
+}
+
+test "an inlet appeals for a section that it has taken over" {
+  var meter = meter_before_narrows(2)
+  for _ in 0..9 {
+    expect step(edit meter, [10, 48, 0]).all(plan => plan.recruited_for is none)
+  }
+
+  plans = step(edit meter, [10, 48, 0])
+  expect plans[1].rate == 567.09
+  expect plans.map(plan => plan.recruited_for) == [2, none, none]
+}
+
+// Every stretch reaches the far end, so searching each one by itself would take too long.
+test "on a long line of idle inlets, all of them steer by a jam at its end" {
+  var meter = meter_before_narrows(50_000)
+  queues = List.filled<Size>(50_001, 0)
+  for _ in 0..9 { _ = step(edit meter, queues) }
+  expect step(edit meter, queues)[..50_000].all(plan => plan.rate == 567.09)
+}
+
 // The rest is a slow model of who looks after what. `history` has the queues of every report.
 fn is_idle(inlet: Int, history: [List<Size>]) -> Bool {
   history.size >= 10 and history.last_items(10).all(queues => queues[inlet] == 0)

@@ -30,21 +30,37 @@ test "what happens upstream of an inlet leaves its plan alone" (seed: Int, inlet
   }
 }
 
-test "an appeal only slows its recruits, and speeds nobody up" (seed: Int) {
-  var rng = random.new(seed), meter = busy_meter()
+fn check_appeals(seed: Int) {
+  var rng = random.new(seed), meter = busy_meter(), empty_reports = [0; 4]
   for _ in 0..60 {
     readings = List.filled_by(5, _ => draw_reading(edit rng))
     queues = List.filled_by(4, _ => draw_queue(edit rng))
+    var last_to_wake = -1
+    for at, queue in queues {
+      if queue > 0 and empty_reports[at] >= 9 { last_to_wake = at }
+      empty_reports[at] = if queue == 0 { empty_reports[at] + 1 } else { 0 }
+    }
+
     before = copy meter
     for at, plan in meter.update(readings, queues) {
       // With no queue downstream, there's no appeal.
       var unasked = copy before
       own_queues = List.filled_by<Size>(4, other => if other <= at { queues[other] } else { 0 })
       alone = unasked.update(readings, own_queues)[at]
-      expect alone.recruited_for is none and plan.rate <= alone.rate
+      expect alone.recruited_for is none
+
+      // Emptying a queue for the tenth time would do more than end its appeal: it would be idle.
+      if last_to_wake > at { continue }
+      expect plan.rate <= alone.rate
       if plan.recruited_for is none { expect plan == alone }
     }
   }
+}
+
+test "an appeal only slows its recruits, and speeds nobody up" (seed: Int) { check_appeals(seed) }
+
+test "that holds in a run where a queue comes back after nine empty reports" {
+  check_appeals(151_167)
 }
 
 test "an inlet only becomes a recruit when the next one is running out of room" (seed: Int) {
