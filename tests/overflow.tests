@@ -1,4 +1,4 @@
-import metering { Inlet, Line, Meter, Mismatch, Tuning }
+import metering { Inlet, Line, Meter, Mismatch, Rate, Tuning }
 import ./helpers { inlet_at, meter_for, readings, section }
 
 test "a nearly overflowing queue is let out into a jam" {
@@ -58,6 +58,14 @@ test "a queue with little room is still metered" {
   var meter = meter_for(1, [Inlet { ..inlet_at(0), queue_limit: 5 }])
   counts = List.filled_by(5, _ => meter.update(readings([100]), [0])[0].releases.count)
   expect counts == [11, 7, 3, 2, 2]
+}
+
+test "with the mark at 100%, a queue that stays full gets a rate that keeps rising" {
+  inlet = Inlet { section: 0, min_rate: 120, max_rate: 1200, queue_limit: 10 }
+  line = Line { period: 30s, sections: [section], inlets: [inlet] }
+  var meter = Meter.new(line, Tuning { memory: 0, overflow_mark: 100 })
+  rates = List.filled_by(18, now => meter.update(readings([40]), [min(now, 10)])[0].rate)
+  expect rates == List.filled<Rate>(9, 120) + [240, 480, 600, 720, 840, 960, 1080, 1200, 1200]
 }
 
 // The inlet can release 15 items in a period, and has 20 places above its mark.
