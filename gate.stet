@@ -70,6 +70,7 @@ pub spec fn follows(
     and after.empty_reports == (if queue == 0 { min(before.empty_reports + 1, 10) } else { 0 })
     and inlet.min_rate <= after.plan.rate <= inlet.max_rate
     and protects_queue(before, after.plan, inlet, tuning, queue)
+    and gains_on_full_queue(before, after.plan, inlet, queue)
     and carries_exactly(before, after, period)
 }
 
@@ -85,6 +86,15 @@ spec fn protects_queue(
   arrivals = max(queue - (before.queue else queue) + before.plan.releases.count, 0)
   left = queue + arrivals - plan.releases.count
   plan.rate == inlet.max_rate or left * 10_000 <= inlet.queue_limit * tuning.overflow_mark.units
+}
+
+// A full queue may be turning away items that nobody counts. So it gets more releases than were
+// seen to arrive, unless the inlet is already going as fast as it may.
+spec fn gains_on_full_queue(before: Gate, plan: Plan, inlet: Inlet, queue: Size) -> Bool {
+  arrivals = max(queue - (before.queue else queue) + before.plan.releases.count, 0)
+  if queue >= inlet.queue_limit {
+    plan.releases.count > arrivals or plan.rate == inlet.max_rate
+  }
 }
 
 // The rate is the last one, changed as crowding asks. Only being recruited lowers it from there.

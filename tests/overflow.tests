@@ -1,4 +1,4 @@
-import metering { Inlet, Line, Meter, Mismatch, Rate, Tuning }
+import metering { Inlet, Line, Meter, Mismatch, Percent, Rate, Tuning }
 import ./helpers { inlet_at, meter_for, readings, section }
 
 test "a nearly overflowing queue is let out into a jam" {
@@ -79,6 +79,26 @@ test "in an endless jam, no queue overflows if its inlet can keep up" (bursts: L
       queue = max(queue + arrivals - plan.releases.count, 0)
       expect queue <= 95
     }
+  }
+}
+
+type SmallLimit = Int where 1 <= it <= 30
+
+test "a queue whose count stops at its limit soon stops turning steady arrivals away" (
+  arrivals: Arrivals,
+  queue_limit: SmallLimit,
+  mark: Percent,
+) {
+  overflow_mark: Percent = each(0, mark, 100)
+  line = Line { period: 30s, sections: [section], inlets: [Inlet { ..inlet_at(0), queue_limit }] }
+  var meter = Meter.new(line, Tuning { overflow_mark }), queue: Size = 0
+  for now in 0..100 {
+    plan = meter.update(readings([100]), [queue])[0]
+
+    // Nothing comes until the jam has brought the rate down.
+    waiting = queue + (if now < 20 { 0 } else { arrivals }) - plan.releases.count
+    if now >= 40 { expect waiting <= queue_limit }
+    queue = waiting.clamp(0, queue_limit)
   }
 }
 
