@@ -5,7 +5,7 @@ The spec is a short brief, and these were decided without the owner. Figures in 
 - **May one appeal recruit every inlet at once?** Yes. A recruit that has had no queue drops to its lowest rate, and so passes the appeal on in the same period. On a line of 50 inlets, one queue took the other 49 to their lowest rates. Waiting for each recruit's queue to fill takes the demo from 511 hours to 506, but an unused inlet would then stop the appeal.
 - **Should the meter explore above a guess that's too low?** No, since that could congest the line. But where the queue has room, the guess then stands for good: 12% for a true 18% held a ramp to 721 an hour, when the road had room for all of its 1,500.
 - **May a rate rise while its section is still jammed?** Yes, if the jam is easing fast. A fall in occupancy from 60% to 45%, with a peak at 20%, takes a rate from 240 to 1,620. Forbidding that takes the demo from 511 hours to 519.
-- **Should an overflow mark of no items, or of the whole limit, be refused?** Both are accepted. With no items, as when `queue_limit` is 1, the inlet is hardly metered. With the whole limit, a queue whose count stops at its limit can turn items away for good without its rate rising.
+- **Should an overflow mark of no items be refused?** It's accepted. With no items, as when `queue_limit` is 1, the inlet is hardly metered.
 - **What if a nearly overflowing queue needs more than its inlet's highest rate?** The bounds win, and the queue may overflow.
 - **What is "nearly overflowing"?** A queue that is expected to be over 80% of its limit when the coming period ends. The caller can change the figure.
 - **Is a release that finds no item waiting kept for later?** No. Only the fraction of an item is carried, since saved-up releases would let a burst onto the line.
@@ -23,10 +23,12 @@ The spec is a short brief, and these were decided without the owner. Figures in 
 9. A reading under half of an estimate never moves it, nor pushes out what busier periods taught.
 10. An estimate never rises unless flow has been seen to rise with occupancy.
 11. An estimate never falls unless the section is remembered to have carried the tuned share of its capacity.
+12. A queue that's reported full gets more releases than arrived in the last period, or else its inlet's highest rate.
 
 ## Other rules
 - An inlet starts from its highest rate, and the first report is read as if items had been arriving at that rate.
 - Arrivals are inferred by assuming that every release was used. So while a queue is empty, its inlet's releases fall by at most the overflow mark's worth of items in each period.
+- The overflow mark, in items, is rounded down and is always at least one under the limit. The fills at which an appeal starts or is passed on, and the fill that a recruit is asked for, go by the tuned percentage alone.
 - Inlets that feed the same section share its correction equally, and the one that's listed first counts as upstream. Sections before the first inlet are estimated, but steer nothing.
 - An inlet is idle when its queue was 0 in each of the last ten accepted reports, counting the present one, so none is idle before the tenth. One whose items never have to wait is idle too.
 - An inlet, idle or not, looks after the sections from its own up to the first later one that's fed by an inlet that isn't idle, or else to the end of the line. With recruiting off, it stops at any inlet. Several inlets can so steer by one section, and each only shares its correction with those that feed its own section.

@@ -61,10 +61,10 @@ A `Rate` is an exact decimal with three places, up to one item a microsecond, an
 | `gain`, `damping` | 25, 75 | How hard a rate reacts to the gap from the target, and to a change in occupancy |
 | `memory` | 480 | How many busy readings an estimate is made from. With 0, your guess stands |
 | `min_peak_flow` | 85 | The percentage of `capacity` that a peak has to carry to lower an estimate. With 0, any flow may |
-| `overflow_mark` | 80 | The percentage of `queue_limit` that a queue is kept under |
+| `overflow_mark` | 80 | The percentage of `queue_limit` that a queue is kept under. In items, the mark is always at least one under the limit |
 | `recruits_upstream` | true | Whether inlets help each other. If not, nobody looks after an idle inlet's sections either |
 
-Choose a period in which an item crosses about one section, and in which fewer items arrive at an inlet than its queue can hold. Leave room above the overflow mark for one period's surge, since a surge is only seen after it has happened. If a queue spills past its limit, count the spilled items too where you can.
+Choose a period in which an item crosses about one section, and in which fewer items arrive at an inlet than its queue can hold. Leave room above the overflow mark for one period's surge, since a surge is only seen after it has happened. If a queue spills past its limit, count the spilled items too where you can. A count that stops at the limit may only earn one more release in each period.
 
 `capacity` has to be about right, since a peak that carries less than `min_peak_flow` of it, as one might in heavy rain, isn't learned: it can't bring an estimate down. Noise near capacity can still mislead. If occupancies are more than about 5% out, steady traffic above that share can pass for a peak, and inlets are held back for nothing, so smooth the readings or set `memory` to 0. A guess that's too low is only corrected if the line is seen to run busier than it.
 
@@ -76,6 +76,7 @@ These hold for every line, tuning and report.
 **Rates**
 - Every rate is within its inlet's bounds.
 - Unless an inlet is at its highest rate, it gets enough releases to end the period at or under its overflow mark, provided that each release finds an item waiting, and that no more arrive than in the last period. Those are counted as the queue's growth plus the releases that it was given.
+- A queue that's reported full gets more releases than arrived in the last period, counted in the same way, or else its inlet's highest rate.
 - An inlet is idle just when its queue was 0 in each of the last ten accepted reports. Each inlet's most crowded section is the worst from its own up to the first later one that's fed by an inlet that isn't idle, or with `recruits_upstream` off, by any inlet. So an inlet is only ever slowed for a section that its items pass through.
 - Within its bounds, a rate is the last one plus the inlet's share of the change that the tuning asks for at its most crowded section, judged by that section's own estimate and capacity. Only being recruited lowers it from there, and only the inlet's own queue raises it.
 - `is_relieving_queue` is set just when the rate would otherwise have been too slow for the queue. The rate is then no higher than the queue needs.

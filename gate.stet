@@ -85,7 +85,9 @@ spec fn protects_queue(
 ) -> Bool {
   arrivals = max(queue - (before.queue else queue) + before.plan.releases.count, 0)
   left = queue + arrivals - plan.releases.count
-  plan.rate == inlet.max_rate or left * 10_000 <= inlet.queue_limit * tuning.overflow_mark.units
+  plan.rate == inlet.max_rate
+    or (left * 10_000 <= inlet.queue_limit * tuning.overflow_mark.units
+      and left < inlet.queue_limit)
 }
 
 // A full queue may be turning away items that nobody counts. So it gets more releases than were
@@ -124,7 +126,8 @@ pub spec fn is_steered(
 // How far over its overflow mark the queue would end if none of it were let out.
 spec fn parts_to_shed(before: Gate, inlet: Inlet, tuning: Tuning, queue: Size) -> Int {
   arrivals = max(queue - (before.queue else queue) + before.plan.releases.count, 0)
-  (queue + arrivals - inlet.queue_limit * tuning.overflow_mark.units / 10_000) * parts_per_item
+  mark = min(inlet.queue_limit * tuning.overflow_mark.units / 10_000, inlet.queue_limit - 1)
+  (queue + arrivals - mark) * parts_per_item
 }
 
 // What was carried in and what the rate earns are either released as whole items or carried out.

@@ -107,7 +107,7 @@ pub data Tuning {
   memory: Size = 480,
   // An estimate only falls toward a peak that carries this share of the section's capacity.
   min_peak_flow: Percent = 85,
-  // A queue is nearly overflowing if it's on course to pass this share of its limit.
+  // A queue is nearly overflowing if it's on course to pass this share of its limit, or to fill.
   overflow_mark: Percent = 80,
   // Whether upstream inlets are recruited. If not, none helps another, or covers an idle one.
   recruits_upstream: Bool = true,

@@ -11,11 +11,15 @@ pub fn arrivals(before: Size, after: Size, releases: Int) -> Int {
 }
 
 // A share of a queue's limit, rounded down to whole items.
-pub fn mark(limit: QueueLimit, share: Percent) -> Int {
+pub fn share_of(limit: QueueLimit, share: Percent) -> Int {
   claim result == limit * share.units / 10_000
 
   Int(i128(limit) * share.units / 10_000)
 }
+
+// The most items that a queue is left to hold. It's always under the limit, since a count that
+// stops there can't show how many more were turned away.
+pub fn mark(limit: QueueLimit, share: Percent) -> Int { min(share_of(limit, share), limit - 1) }
 
 // The lowest rate, in the units of a Rate, that's sure to release this many items in a period.
 pub fn rate_to_release(items: Int, period: Period) -> i128 {

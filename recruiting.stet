@@ -75,7 +75,7 @@ pub fn Member.observe(
   claim min(old @mean_arrivals, arrived) <= @mean_arrivals <= max(old @mean_arrivals, arrived)
   claim if queue == 0 { @mean_arrivals <= old @mean_arrivals }
 
-  // Recruits are never asked to fill past the mark, where their own queues would overrule them.
+  // Recruits are never asked to fill past the tuned share, as their own queues would overrule them.
   mark = tuning.overflow_mark.units
   @fill = Hundredths.units(Int(min(i128(queue) * 10_000 / limit, mark)))
 
@@ -111,7 +111,7 @@ pub fn Member.holding_rate(
     (result + 1) * period.micros() > @mean_arrivals
   }
 
-  shortfall = i128(max(queueing.mark(limit, appeal.fill) - queue, 0)) * parts_per_item
+  shortfall = i128(max(queueing.share_of(limit, appeal.fill) - queue, 0)) * parts_per_item
   (@mean_arrivals - shortfall / periods_to_match) / period.micros()
 }
 

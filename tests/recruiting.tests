@@ -148,6 +148,20 @@ test "an appeal starts and ends at shares of the tuned target and mark" {
   expect recruits(meter.update(readings([5, 9.49]), [5, 30])) == []
 }
 
+test "with the mark at 100%, fills are still shares of the whole limit" {
+  line = Line { period: 30s, sections: [section, section], inlets: [inlet_at(0), inlet_at(1)] }
+  var meter = Meter.new(line, Tuning { overflow_mark: 100 })
+  for _ in 0..100 {
+    expect recruits(meter.update(readings([10, 19]), [60, 49])) == []
+  }
+
+  var twin = copy meter
+  expect recruits(twin.update(readings([10, 19]), [60, 50])) == [0]
+
+  // Fifteen items arrive in a period, and it holds back an eighth of the 40 that it's short of.
+  expect 1199 <= meter.update(readings([10, 19]), [60, 100])[0].rate <= 1200
+}
+
 test "a recruit is told of the worst section, and of two that tie, the one downstream" {
   var meter = meter_for(4, [inlet_at(0), inlet_at(1)])
   expect meter.update(readings([10, 10, 22, 19]), [5, 50])[0].recruited_for == 2
