@@ -1,15 +1,7 @@
 # Notes
 
 ## Open questions
-The spec is a short brief, and these were decided without the owner. Figures in hours are time spent on the simulated road.
-- **May one appeal recruit every inlet at once?** Yes. A recruit that has had no queue drops to its lowest rate, and so passes the appeal on in the same period. On a line of 50 inlets, one queue took the other 49 to their lowest rates. Waiting for each recruit's queue to fill takes the demo from 511 hours to 506, but an unused inlet would then stop the appeal.
-- **Should the meter explore above a guess that's too low?** No, since that could congest the line. But where the queue has room, the guess then stands for good: 12% for a true 18% held a ramp to 721 an hour, when the road had room for all of its 1,500.
-- **May a rate rise while its section is still jammed?** Yes, if the jam is easing fast. A fall in occupancy from 60% to 45%, with a peak at 20%, takes a rate from 240 to 1,620. Forbidding that takes the demo from 511 hours to 519.
-- **Should an overflow mark of no items be refused?** It's accepted. With no items, as when `queue_limit` is 1, the inlet is hardly metered.
-- **What if a nearly overflowing queue needs more than its inlet's highest rate?** The bounds win, and the queue may overflow.
-- **What is "nearly overflowing"?** A queue that is expected to be over 80% of its limit when the coming period ends. The caller can change the figure.
-- **Is a release that finds no item waiting kept for later?** No. Only the fraction of an item is carried, since saved-up releases would let a burst onto the line.
-- **Is a section's peak its own, or what a jam further on lets through?** Its own. Learning the lower figure slows upstream inlets early, which on the simulated road saves time if recruiting is off, and makes little difference if it's on. But it would go on slowing them after the cause of the jam had gone.
+None.
 
 ## What must always hold
 1. An inlet is never given a rate outside its bounds.
@@ -28,17 +20,23 @@ The spec is a short brief, and these were decided without the owner. Figures in 
 ## Other rules
 - An inlet starts from its highest rate, and the first report is read as if items had been arriving at that rate.
 - Arrivals are inferred by assuming that every release was used. So while a queue is empty, its inlet's releases fall by at most the overflow mark's worth of items in each period.
+- A queue is nearly overflowing if it's expected to be over its overflow mark when the coming period ends. The mark is 80% of its limit, and can be tuned. If the queue needs more than its inlet's highest rate, the bounds win, and it may overflow.
+- A mark of no items, as when `queue_limit` is 1, is accepted, and the inlet is then hardly metered.
 - The overflow mark, in items, is rounded down and is always at least one under the limit. The fills at which an appeal starts or is passed on, and the fill that a recruit is asked for, go by the tuned percentage alone.
+- A release that finds no item waiting isn't saved. Only the fraction of an item is carried, since saved-up releases would let a burst onto the line.
+- A rate may rise while its section is still jammed, if the jam is easing fast.
 - Inlets that feed the same section share its correction equally, and the one that's listed first counts as upstream. Sections before the first inlet are estimated, but steer nothing.
 - An inlet is idle when its queue was 0 in each of the last ten accepted reports, counting the present one, so none is idle before the tenth. One whose items never have to wait is idle too.
 - An inlet, idle or not, looks after the sections from its own up to the first later one that's fed by an inlet that isn't idle, or else to the end of the line. With recruiting off, it stops at any inlet. Several inlets can so steer by one section, and each only shares its correction with those that feed its own section.
 - An inlet appeals for help when, in the same report, its queue is at half of its overflow mark and its worst section is at 95% of the target. The appeal ends when the queue is empty or the section is under 80% of the target.
 - The bottleneck that a recruit is told of is the most crowded section, relative to its peak, among those that the appealing inlet looks after. If two sections tie, it's the one downstream. If two appeals meet, the one from the fuller queue goes on upstream, and queues past their marks count as equally full. If those tie, it's the one from downstream.
 - The next inlet is recruited when a recruit's queue is at half of its overflow mark, or when the recruit is down to its lowest rate. Recruits stay for as long as an appeal reaches them. They aren't asked to drain their queues meanwhile, though a queue shrinks for a while if its arrivals fall.
+- One appeal may recruit every inlet before it at once, since a recruit that drops to its lowest rate passes the appeal on in the same period.
 - A recruit lets out no more than the recent mean of its arrivals, unless its lowest rate or its queue needs more. That mean starts at 0 and a period that ends with an empty queue never raises it, so a recruit that has had no queue drops to its lowest rate at first.
 - `is_relieving_queue` isn't set if the queue needs exactly the rate that the inlet was getting anyway.
-- A reading under half of a section's estimate is ignored, and one at 130% or more doesn't count toward it, though it takes a place in the memory and counts later if the estimate rises far enough. The estimate only falls once flow has been seen to stop rising, and only rises toward an occupancy at which flow has been seen to be higher than at a lower one. So the meter never crowds the line just to explore.
+- A reading under half of a section's estimate is ignored, and one at 130% or more doesn't count toward it, though it takes a place in the memory and counts later if the estimate rises far enough. The estimate only falls once flow has been seen to stop rising, and only rises toward an occupancy at which flow has been seen to be higher than at a lower one.
+- The meter doesn't explore above a guess that's too low, since that could congest the line. Where the queue has room, such a guess stands for good.
 - Readings are grouped by occupancy, in bands a twentieth of the estimate wide. A band needs three readings to count, and its highest and lowest flows are left out. So one wrong count is ignored, but two in the same band aren't.
 - An estimate only falls if the highest mean flow among the bands that count is at least `min_peak_flow` of the section's capacity. A rise needs no such flow.
-- A section learns nothing from a period in which the next section is over its own estimate, since a jam that backs up holds its flow down. It's still metered.
+- A section's peak is its own, and not what a jam further on lets through. So it learns nothing from a period in which the next section is over its own estimate, since a jam that backs up holds its flow down. It's still metered.
 - Every report needs a reading for every section, and periods are all the same length. The caller has to stand in for a failed sensor, since one that reads 0 opens its inlet.
