@@ -28,6 +28,7 @@ pub fn bottlenecks(sections: [Crowding], starts: [Bool]) -> List<Int> {
 
   var worst = List.filled_by(sections.size, at => at)
   for at in reverse 0..sections.size {
+    // The answers for the later sections are final, and this one builds on the next.
     invariant every done in at..sections.size { is_bottleneck(worst[done], done, sections, starts) }
     invariant every left in 0..at { worst[left] == left }
 

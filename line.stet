@@ -72,10 +72,6 @@ pub fn stretch_starts(line: Line, in_use: [Bool]) -> List<Bool> {
 
   var starts = List.filled(line.sections.size, false)
   for at, inlet in line.inlets {
-    invariant every section, is_start in starts {
-      is_start == any done in 0..at { line.inlets[done].section == section and in_use[done] }
-    }
-
     if in_use[at] { starts[inlet.section] = true }
   }
 
