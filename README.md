@@ -84,7 +84,7 @@ These hold for every line, tuning and report.
 
 **Recruiting**
 - An inlet is only recruited for a section that its items pass through and that's at 80% of the target or more, and only while a later inlet, also upstream of that section, has a queue. With `recruits_upstream` off, none is.
-- With it on, a queue that isn't empty and is at half of its overflow mark, at an inlet whose worst section is at 95% of the target, always recruits the inlet before it, if there is one. Nothing less starts an appeal.
+- With it on, a queue that isn't empty and is filled to half of the `overflow_mark` percentage, at an inlet whose worst section is at 95% of the target, always recruits the inlet before it, if there is one. Nothing less starts an appeal.
 - An appeal never raises the rate that an inlet is given in that period, and does nothing to the plan of one that isn't recruited.
 
 **Releases**
