@@ -1,21 +1,24 @@
 # Notes
 
 ## Open questions
-None.
+- May `LineError` gain a case? Programs written before sensors could fail have to work unchanged, but a fallback rate that's out of bounds is a new reason to refuse a line. It has its own case, `fallback_out_of_bounds`, so a program that matches every case of `LineError` with no `else` needs one more arm to compile. The other choice is to report it as `min_above_max`, whose message would then be untrue.
 
 ## What must always hold
 1. An inlet is never given a rate outside its bounds.
-2. A nearly overflowing queue is let out as fast as it needs, or else at its inlet's highest rate, however crowded the line is and whoever it is helping.
+2. A nearly overflowing queue that isn't lost is let out as fast as it needs, or else at its inlet's highest rate, however crowded the line is and whoever it is helping.
 3. An inlet is only ever slowed, or recruited, for a section that its items pass through.
 4. Releases are whole items, and no fraction of an item is lost or made up between periods.
 5. Items are never released in a burst: each goes inside its period, as soon as the rate has earned it and no sooner.
-6. A report that is refused changes nothing.
+6. A report that is refused changes nothing, and doesn't count toward a gap or a stuck reading.
 7. An appeal only ever slows an inlet, and only one whose plan says that it's recruited.
 8. Nothing upstream of an inlet changes its plan.
 9. A reading under half of an estimate never moves it, nor pushes out what busier periods taught.
 10. An estimate never rises unless flow has been seen to rise with occupancy.
 11. An estimate never falls unless the section is remembered to have carried the tuned share of its capacity.
 12. A queue that's reported full gets more releases than arrived in the last period, or else its inlet's highest rate.
+13. No inlet is steered by a lost section or recruited for one, and only live readings move an estimate.
+14. An inlet whose queue is lost never runs under its fallback rate.
+15. With nothing unknown and `stuck_after` at 0, nothing is bridged, lost or falling back after a report, so the rules on failed sensors change no plan or estimate.
 
 ## Other rules
 - An inlet starts from its highest rate, and the first report is read as if items had been arriving at that rate.
@@ -26,10 +29,10 @@ None.
 - A release that finds no item waiting isn't saved. Only the fraction of an item is carried, since saved-up releases would let a burst onto the line.
 - A rate may rise while its section is still jammed, if the jam is easing fast.
 - Inlets that feed the same section share its correction equally, and the one that's listed first counts as upstream. Sections before the first inlet are estimated, but steer nothing.
-- An inlet is idle when its queue was 0 in each of the last ten accepted reports, counting the present one, so none is idle before the tenth. One whose items never have to wait is idle too.
-- An inlet, idle or not, looks after the sections from its own up to the first later one that's fed by an inlet that isn't idle, or else to the end of the line. With recruiting off, it stops at any inlet. Several inlets can so steer by one section, and each only shares its correction with those that feed its own section.
-- An inlet appeals for help when, in the same report, its queue is at half of its overflow mark and its worst section is at 95% of the target. The appeal ends when the queue is empty or the section is under 80% of the target.
-- The bottleneck that a recruit is told of is the most crowded section, relative to its peak, among those that the appealing inlet looks after. If two sections tie, it's the one downstream. If two appeals meet, the one from the fuller queue goes on upstream, and queues past their marks count as equally full. If those tie, it's the one from downstream.
+- An inlet is idle when its queue was 0 in each of the last ten accepted reports, counting the present one, so none is idle before the tenth. A bridged 0 counts, and a report in which the queue is lost starts the count again. One whose items never have to wait is idle too.
+- An inlet, idle or not, looks after the sections from its own up to the first later one that's fed by an inlet that isn't idle and whose queue isn't lost, or else to the end of the line. With recruiting off, it stops at any inlet. Several inlets can so steer by one section, and each only shares its correction with those that feed its own section.
+- An inlet appeals for help when, in the same report, its queue is at half of its overflow mark and its worst section is at 95% of the target. The appeal ends when the queue is empty or lost, when that section is under 80% of the target, or when all of its sections are lost.
+- The bottleneck that a recruit is told of is the most crowded section, relative to its peak, among those that the appealing inlet looks after and that aren't lost. If two sections tie, it's the one downstream. If two appeals meet, the one from the fuller queue goes on upstream, and queues past their marks count as equally full. If those tie, it's the one from downstream.
 - The next inlet is recruited when a recruit's queue is at half of its overflow mark, or when the recruit is down to its lowest rate. Recruits stay for as long as an appeal reaches them. They aren't asked to drain their queues meanwhile, though a queue shrinks for a while if its arrivals fall.
 - One appeal may recruit every inlet before it at once, since a recruit that drops to its lowest rate passes the appeal on in the same period.
 - A recruit lets out no more than the recent mean of its arrivals, unless its lowest rate or its queue needs more. That mean starts at 0 and a period that ends with an empty queue never raises it, so a recruit that has had no queue drops to its lowest rate at first.
@@ -39,4 +42,13 @@ None.
 - Readings are grouped by occupancy, in bands a twentieth of the estimate wide. A band needs three readings to count, and its highest and lowest flows are left out. So one wrong count is ignored, but two in the same band aren't.
 - An estimate only falls if the highest mean flow among the bands that count is at least `min_peak_flow` of the section's capacity. A rise needs no such flow.
 - A section's peak is its own, and not what a jam further on lets through. So it learns nothing from a period in which the next section is over its own estimate, since a jam that backs up holds its flow down. It's still metered.
-- Every report needs a reading for every section, and periods are all the same length. The caller has to stand in for a failed sensor, since one that reads 0 opens its inlet.
+- Every report needs an entry for every section and queue, though any may be unknown, and periods are all the same length. A reading is unknown as a whole, and not just its occupancy or its flow.
+- A section or a queue is live if the latest accepted report gave its value, unless it's stuck. It's bridged for up to `bridged_reports` unknown reports in a row after a live one, and is otherwise lost, as it is before its first value.
+- While it's bridged, its last live value stands in as if reported again, except for learning. So a bridged queue can appeal, be recruited and be relieved, and moves its mean of arrivals. The next live value is compared with the one that stood in, so the whole change over the gap is read as one period's.
+- One that comes back from lost is read as a first report is: no rise or fall in occupancy, and a steady queue whose arrivals were the last period's releases.
+- A reading is stuck if its occupancy is above 0, and its occupancy and flow equal those of the section's `stuck_after` previous known readings, however long ago they came. Its section is lost at once, and isn't bridged, until a different reading comes. With 0, nothing is stuck, and a queue never is.
+- A section only learns from a report in which it's live, and so is the next section, if there is one.
+- An inlet's fallback rate is its highest unless one is given, and has to be within its bounds. A plan is falling back just when its queue is lost or all the sections that it looks after are, whatever rate it ends up with.
+- If all of an inlet's sections are lost, its fallback rate takes the place of what crowding asks for, and isn't shared with other inlets. Being recruited can still lower that rate, and its queue can still raise it.
+- An inlet whose queue is lost gets what crowding asks for, within its bounds, but no less than its fallback rate, and isn't relieving its queue. It makes no appeal, and its mean of arrivals stays as it was. It still takes its share of a section's correction.
+- An inlet whose queue is lost is never recruited, and an appeal passes it by unchanged. When its queue comes back, it's only a recruit again if the appeal needs another. If not, the appeal stops there, and the recruits before it are let go.
