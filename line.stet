@@ -20,6 +20,14 @@ pub data Inlet {
   max_rate: Rate,
   // How many waiting items the inlet has room for.
   queue_limit: QueueLimit,
+  // The rate to fall back on when its sensors fail. With none, that's `max_rate`.
+  fallback_rate: Rate? = none,
+}
+
+pub fn fallback_of(inlet: Inlet) -> Rate {
+  claim if inlet.fallback_rate is some(given) { result == given } else { result == inlet.max_rate }
+
+  inlet.fallback_rate else inlet.max_rate
 }
 
 // Sections and inlets are both listed from upstream to downstream.
@@ -29,7 +37,11 @@ pub data Line { period: Period, sections: List<Section>, inlets: List<Inlet> }
 pub data Reading { occupancy: Percent, flow: Rate }
 
 // Each case holds the position of the inlet that's at fault.
-pub type LineError = no_such_section(Int) | out_of_order(Int) | min_above_max(Int)
+pub type LineError =
+  | no_such_section(Int)
+  | out_of_order(Int)
+  | min_above_max(Int)
+  | fallback_out_of_bounds(Int)
 
 LineError is Shown {
   fn text(self) -> Text {
@@ -37,13 +49,14 @@ LineError is Shown {
       :no_such_section(inlet) => "inlet {inlet} feeds a section that the line doesn't have"
       :out_of_order(inlet) => "inlet {inlet} is upstream of the inlet that's listed before it"
       :min_above_max(inlet) => "inlet {inlet} has a min_rate above its max_rate"
+      :fallback_out_of_bounds(inlet) => "inlet {inlet} has a fallback_rate outside its bounds"
     }
   }
 }
 
 pub spec fn is_sound(line: Line) -> Bool {
   (every inlet in line.inlets {
-    inlet.section < line.sections.size and inlet.min_rate <= inlet.max_rate
+    inlet.section < line.sections.size and inlet.min_rate <= fallback_of(inlet) <= inlet.max_rate
   })
     and every later in 0..line.inlets.size {
       every earlier in 0..later { line.inlets[earlier].section <= line.inlets[later].section }
@@ -57,6 +70,9 @@ pub fn check(line: Line) fails LineError {
     if inlet.section >= line.sections.size { fail :no_such_section(at) }
     if at > 0 and inlet.section < line.inlets[at - 1].section { fail :out_of_order(at) }
     if inlet.min_rate > inlet.max_rate { fail :min_above_max(at) }
+    if not (inlet.min_rate <= fallback_of(inlet) <= inlet.max_rate) {
+      fail :fallback_out_of_bounds(at)
+    }
   }
 }
 
