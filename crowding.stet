@@ -20,35 +20,47 @@ pub fn load_of(occupancy: Percent, critical: CriticalOccupancy) -> Load {
 }
 
 // Returns, for each section, the position of the most crowded one from there up to the next start
-// of a stretch. Stretches overlap where inlets are idle, so they're all searched in one pass.
-pub fn bottlenecks(sections: [Crowding], starts: [Bool]) -> List<Int> {
+// of a stretch. Stretches overlap where inlets are idle, so they're all searched in one pass. A
+// section that's lost has no crowding, and a stretch with only those has no bottleneck.
+pub fn bottlenecks(sections: [Crowding?], starts: [Bool]) -> List<Int?> {
   require starts.size == sections.size
   claim result.size == sections.size
   claim every from, worst in result { is_bottleneck(worst, from, sections, starts) }
 
-  var worst = List.filled_by(sections.size, at => at)
+  var worst =
+    List.filled_by<Int?>(sections.size, at => if sections[at] is none { none } else { at })
   for at in reverse 0..sections.size {
     // The answers for the later sections are final, and this one builds on the next.
     invariant every done in at..sections.size { is_bottleneck(worst[done], done, sections, starts) }
-    invariant every left in 0..at { worst[left] == left }
+    invariant every left in 0..at {
+      if sections[left] is none { worst[left] is none } else { worst[left] == left }
+    }
 
     if at + 1 == sections.size or starts[at + 1] { continue }
-    beyond = worst[at + 1]
-    if sections[beyond].load >= sections[at].load { worst[at] = beyond }
+    beyond = worst[at + 1] else continue
+    rival = sections[beyond] else panic("a bottleneck isn't lost")
+    if sections[at] is some(own) and own.load > rival.load { continue }
+    worst[at] = beyond
   }
 
   worst
 }
 
-// It's the most crowded section of the stretch, or the last of those that tie.
-pub spec fn is_bottleneck(worst: Int, from: Int, sections: [Crowding], starts: [Bool]) -> Bool {
+// It's the most crowded section of the stretch that isn't lost, or the last of those that tie.
+pub spec fn is_bottleneck(worst: Int?, from: Int, sections: [Crowding?], starts: [Bool]) -> Bool {
   starts.size == sections.size
-    and is_in_stretch(worst, from, starts)
-    and every at, each in sections {
-      if is_in_stretch(at, from, starts) {
-        each.load < sections[worst].load or (each.load == sections[worst].load and at <= worst)
-      }
+    and (if worst is some(at) { is_in_stretch(at, from, starts) and sections[at] is not none })
+    and every at in 0..sections.size {
+      if is_in_stretch(at, from, starts) { gives_way(at, worst, sections) }
     }
+}
+
+// A section is lost, or else the worst one is more crowded, or as crowded and no further upstream.
+pub spec fn gives_way(section: Int, worst: Int?, sections: [Crowding?]) -> Bool {
+  own = sections[section] else return true
+  at = worst else return false
+  sections[at] is some(rival)
+    and (own.load < rival.load or (own.load == rival.load and section <= at))
 }
 
 pub spec fn is_in_stretch(section: Int, from: Int, starts: [Bool]) -> Bool {

@@ -1,6 +1,6 @@
 // One inlet's controller, which weighs what the line, its own queue and its neighbors need.
 import ./crowding { Load, RateChange }
-import ./line { Inlet, Tuning }
+import ./line { Inlet, Tuning, fallback_of }
 import ./pacing { Fraction, Releases }
 import ./queueing
 import ./recruiting { Appeal, Member }
@@ -14,9 +14,11 @@ pub data Plan {
   is_relieving_queue: Bool,
   // The congested section that the inlet is holding items back for, to spare a downstream queue.
   recruited_for: Int?,
+  // All of the sections that the inlet looks after are lost.
+  is_falling_back: Bool = false,
 }
 
-// The most crowded section of an inlet's stretch, and what it asks of the inlet.
+// The most crowded section of an inlet's stretch that isn't lost, and what it asks of the inlet.
 pub data Bottleneck { section: Int, load: Load, rate_change: RateChange }
 
 // An inlet is idle once its queue has been empty in this many reports in a row.
@@ -99,18 +101,26 @@ spec fn gains_on_full_queue(before: Gate, plan: Plan, inlet: Inlet, queue: Size)
   }
 }
 
-// The rate is the last one, changed as crowding asks. Only being recruited lowers it from there.
-// Only the queue raises it, by no more than the queue needs, and then the plan says so.
+// The last rate, changed as crowding asks, or the fallback rate if there's no section to go by.
+spec fn asked_for(before: Gate, inlet: Inlet, bottleneck: Bottleneck?) -> Int {
+  worst = bottleneck else return fallback_of(inlet).units
+  before.plan.rate.units + worst.rate_change
+}
+
+// The rate is what crowding asks for. Only being recruited lowers it from there. Only the queue
+// raises it, by no more than the queue needs, and then the plan says so.
 pub spec fn is_steered(
   before: Gate,
   plan: Plan,
   inlet: Inlet,
   period: Period,
   tuning: Tuning,
-  change: Int,
+  bottleneck: Bottleneck?,
   queue: Size,
 ) -> Bool {
-  alone = max(inlet.min_rate.units, min(before.plan.rate.units + change, inlet.max_rate.units))
+  if plan.is_falling_back != (bottleneck is none) { return false }
+
+  alone = max(inlet.min_rate.units, min(asked_for(before, inlet, bottleneck), inlet.max_rate.units))
   needed = parts_to_shed(before, inlet, tuning, queue)
   rate = plan.rate.units
   if plan.is_relieving_queue {
@@ -140,24 +150,25 @@ spec fn carries_exactly(before: Gate, after: Gate, period: Period) -> Bool {
 }
 
 // Makes the plan for the coming period. It takes the appeal from the next inlet downstream, and
-// returns the one for the next inlet upstream.
+// returns the one for the next inlet upstream. There's no bottleneck if all of its sections are
+// lost.
 pub fn Gate.advance(
   edit self,
   inlet: Inlet,
   period: Period,
   tuning: Tuning,
-  bottleneck: Bottleneck,
+  bottleneck: Bottleneck?,
   queue: Size,
   appeal: Appeal?,
 ) -> Appeal? {
   require inlet.min_rate <= inlet.max_rate
   claim follows(old self, self, inlet, period, tuning, queue)
-  claim is_steered(old self, @plan, inlet, period, tuning, bottleneck.rate_change, queue)
+  claim is_steered(old self, @plan, inlet, period, tuning, bottleneck, queue)
 
   // A recruit keeps to its holding rate, unless that's too slow for its queue.
   claim if @plan.recruited_for is not none and appeal is some(heard) {
     held = @member.holding_rate(heard, queue, inlet.queue_limit, period)
-    wanted = min(held, old @plan.rate.units + bottleneck.rate_change)
+    wanted = min(held, asked_for(old self, inlet, bottleneck))
     rate = max(inlet.min_rate.units, min(wanted, inlet.max_rate.units))
     is_too_slow = rate * period.micros() < parts_to_shed(old self, inlet, tuning, queue)
     @plan.is_relieving_queue == is_too_slow and (is_too_slow or @plan.rate.units == rate)
@@ -166,25 +177,29 @@ pub fn Gate.advance(
   claim if @plan.recruited_for is some(section) { appeal?.bottleneck == section }
   claim if result is some(sent) {
     appeal?.bottleneck == sent.bottleneck
-      or (sent.bottleneck == bottleneck.section
+      or (bottleneck?.section == sent.bottleneck
         and queue > 0
-        and recruiting.is_crowded(bottleneck.load, tuning))
+        and recruiting.is_crowded(bottleneck?.load, tuning))
   }
 
   claim if not tuning.recruits_upstream { result is none }
 
   // A call for help is always sent, and always answered.
   claim if tuning.recruits_upstream
-      and recruiting.calls_for_help(queue, inlet.queue_limit, bottleneck.load, tuning) {
+      and recruiting.calls_for_help(queue, inlet.queue_limit, bottleneck?.load, tuning) {
     result?.needs_another == true
   }
 
   claim if appeal?.needs_another == true { @plan.recruited_for is not none }
 
   arrivals = queueing.arrivals(@queue else queue, queue, @plan.releases.count)
-  @member.observe(queue, inlet.queue_limit, arrivals, bottleneck.load, tuning)
+  @member.observe(queue, inlet.queue_limit, arrivals, bottleneck?.load, tuning)
 
-  var wanted = bottleneck.rate_change + @plan.rate.units
+  var wanted: i128 = match bottleneck {
+    some(worst) => worst.rate_change + @plan.rate.units
+    none => fallback_of(inlet).units
+  }
+
   answered = recruiting.answer(appeal, was_recruited: @plan.recruited_for is not none)
   if answered is some(heard) {
     wanted = min(wanted, @member.holding_rate(heard, queue, inlet.queue_limit, period))
@@ -201,10 +216,16 @@ pub fn Gate.advance(
   @queue = queue
   @empty_reports = if queue == 0 { min(@empty_reports + 1, reports_to_idle) } else { 0 }
   releases = pacing.pace(edit @carry, rate, period)
-  @plan = Plan { rate, releases, is_relieving_queue, recruited_for: answered?.bottleneck }
+  @plan = Plan {
+    rate,
+    releases,
+    is_relieving_queue,
+    recruited_for: answered?.bottleneck,
+    is_falling_back: bottleneck is none,
+  }
 
   if not tuning.recruits_upstream { return none }
-  @member.relay(answered, bottleneck.section, is_at_min_rate: preferred == inlet.min_rate)
+  @member.relay(answered, bottleneck?.section, is_at_min_rate: preferred == inlet.min_rate)
 }
 
 fn within_bounds(wanted: i128, inlet: Inlet) -> Rate {

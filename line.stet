@@ -123,4 +123,6 @@ pub data Tuning {
   overflow_mark: Percent = 80,
   // Whether upstream inlets are recruited. If not, none helps another, or covers an idle one.
   recruits_upstream: Bool = true,
+  // For how many unknown reports in a row the last live value stands in, before it's lost.
+  bridged_reports: Size = 3,
 }

@@ -2,7 +2,8 @@
 // congestion.
 //
 // Describe the Line to `Meter.new`. Then call `update` at the end of each period with what was
-// measured, and release each inlet's items at the times that it returns.
+// measured, and release each inlet's items at the times that it returns. If a sensor has
+// failed, call `update_with_unknowns` instead.
 
 pub module
 
@@ -16,6 +17,7 @@ import ./line as description
 import ./pacing
 import ./peak { Estimator }
 import ./recruiting { Appeal }
+import ./sensing { Sensor }
 import ./units
 
 pub type Hundredths = units.Hundredths
@@ -36,6 +38,7 @@ pub type Tuning = description.Tuning
 
 pub type Plan = gate.Plan
 pub type Releases = pacing.Releases
+pub type Status = sensing.Status
 
 // A report needs one reading for each section, and one queue length for each inlet.
 pub type ReportError = reading_count(Mismatch) | queue_count(Mismatch)
@@ -54,7 +57,7 @@ ReportError is Shown {
   }
 }
 
-type SectionState { estimator: Estimator, occupancy: Percent? = none }
+type SectionState { estimator: Estimator, occupancy: Sensor<Percent> }
 
 pub type Meter {
   pub readonly line: Line,
@@ -76,12 +79,14 @@ pub fn Meter.new(take line: Line, tuning: Tuning = Tuning {}) -> Meter fails Lin
   claim if succeeds {
     every at, section in line.sections {
       result.critical_occupancy(at) == section.critical_occupancy
+        and result.section_status(at) == :lost
     }
   }
 
   description.check(line)
   sections = line.sections.map(section => SectionState {
     estimator: Estimator.new(section.critical_occupancy),
+    occupancy: Sensor<Percent>.lost(),
   })
 
   gates = line.inlets.map(inlet => Gate.new(inlet, line.period))
@@ -95,9 +100,26 @@ pub fn Meter.critical_occupancy(self, section: Int) -> CriticalOccupancy {
   @sections[section].estimator.critical
 }
 
+// Says whether a section is live, bridged or lost, as of the latest accepted report.
+pub fn Meter.section_status(self, section: Int) -> Status {
+  require 0 <= section < @line.sections.size
+
+  @sections[section].occupancy.status()
+}
+
 // Takes what was measured in the period that has just ended, and returns each inlet's plan for the
 // next one. All of the lists are in the line's order.
 pub fn Meter.update(edit self, readings: [Reading], queues: [Size]) -> List<Plan>
+    fails ReportError {
+  claim never panics
+  claim fails == (readings.size != @line.sections.size or queues.size != @line.inlets.size)
+  claim if fails { identical(self, old self) }
+
+  @update_with_unknowns(readings.map(reading => some(reading)), queues)
+}
+
+// Does the same for a report in which any reading may be none, to say that it's unknown.
+pub fn Meter.update_with_unknowns(edit self, readings: [Reading?], queues: [Size]) -> List<Plan>
     fails ReportError {
   claim never panics
   claim fails == (readings.size != @line.sections.size or queues.size != @line.inlets.size)
@@ -134,7 +156,8 @@ pub fn Meter.update(edit self, readings: [Reading], queues: [Size]) -> List<Plan
 
   claim if succeeds {
     every at, reading in readings {
-      @sections[at].occupancy == reading.occupancy
+      @sections[at].occupancy
+          == (old @sections)[at].occupancy.after(reading?.occupancy, @tuning.bridged_reports)
         and has_learned(at, old @sections, @sections[at].estimator, readings, @line, @tuning)
     }
   }
@@ -226,32 +249,33 @@ pub fn Meter.update(edit self, readings: [Reading], queues: [Size]) -> List<Plan
 }
 
 // Returns the most crowded of the sections that each inlet looks after, given the present queues.
+// Lost sections are left out, so an inlet that has only those gets none.
 fn bottlenecks_of(
   gates: [Gate],
   line: Line,
   tuning: Tuning,
-  sections: [Crowding],
+  sections: [Crowding?],
   queues: [Size],
-) -> List<Bottleneck> {
+) -> List<Bottleneck?> {
   require gates.size == queues.size == line.inlets.size and sections.size == line.sections.size
   proved require description.is_sound(line)
   claim terminates
   claim never panics
   claim result.size == line.inlets.size
-  claim every inlet, worst in result {
-    looks_after(inlet, worst.section, gates, line, tuning, queues)
-      and worst.load == sections[worst.section].load
-      and worst.rate_change == crowding.rate_change(
-        sections[worst.section],
-        description.sharers_of(line, inlet),
-        tuning,
-      )
+  claim every inlet, found in result {
+    if found is some(worst) {
+      looks_after(inlet, worst.section, gates, line, tuning, queues)
+        and sections[worst.section] is some(crowded)
+        and worst.load == crowded.load
+        and worst.rate_change
+          == crowding.rate_change(crowded, description.sharers_of(line, inlet), tuning)
+    }
   }
 
   claim every inlet, worst in result {
-    every at, each in sections {
+    every at in 0..sections.size {
       if looks_after(inlet, at, gates, line, tuning, queues) {
-        each.load < worst.load or (each.load == worst.load and at <= worst.section)
+        crowding.gives_way(at, worst?.section, sections)
       }
     }
   }
@@ -269,10 +293,11 @@ fn bottlenecks_of(
   }
 
   worst_from = crowding.bottlenecks(sections, starts)
-  List.filled_by(gates.size, at => {
-    section = worst_from[line.inlets[at].section]
-    rate_change = crowding.rate_change(sections[section], description.sharers_of(line, at), tuning)
-    Bottleneck { section, load: sections[section].load, rate_change }
+  List.filled_by<Bottleneck?>(gates.size, at => {
+    section = try worst_from[line.inlets[at].section]
+    worst = sections[section] else panic("a bottleneck isn't lost")
+    rate_change = crowding.rate_change(worst, description.sharers_of(line, at), tuning)
+    Bottleneck { section, load: worst.load, rate_change }
   })
 }
 
@@ -299,29 +324,28 @@ spec fn answers_to_crowding(
   inlet: Int,
   line: Line,
   tuning: Tuning,
-  bottleneck: Bottleneck,
-  sections: [Crowding],
+  bottleneck: Bottleneck?,
+  sections: [Crowding?],
   queues: [Size],
 ) -> Bool {
-  change = bottleneck.rate_change
-  gate.is_steered(before, plan, line.inlets[inlet], line.period, tuning, change, queues[inlet])
+  gate.is_steered(before, plan, line.inlets[inlet], line.period, tuning, bottleneck, queues[inlet])
     and if plan.recruited_for is some(section) { is_worth_helping(section, tuning, sections) }
 }
 
-spec fn is_worth_helping(section: Int, tuning: Tuning, sections: [Crowding]) -> Bool {
+spec fn is_worth_helping(section: Int, tuning: Tuning, sections: [Crowding?]) -> Bool {
   tuning.recruits_upstream
     and 0 <= section < sections.size
-    and recruiting.is_crowded(sections[section].load, tuning)
+    and recruiting.is_crowded(sections[section]?.load, tuning)
 }
 
 spec fn needs_help(
   inlet: Int,
   line: Line,
   tuning: Tuning,
-  bottleneck: Bottleneck,
+  bottleneck: Bottleneck?,
   queues: [Size],
 ) -> Bool {
-  load = bottleneck.load
+  load = bottleneck?.load
   tuning.recruits_upstream
     and recruiting.calls_for_help(queues[inlet], line.inlets[inlet].queue_limit, load, tuning)
 }
@@ -340,21 +364,23 @@ spec fn has_queue_for(bottleneck: Int, first: Int, line: Line, queues: [Size]) -
   }
 }
 
+// Takes in each section's reading, and returns how crowded it is, or none if it's lost.
 fn observe_sections(
   edit states: [SectionState],
   line: Line,
-  readings: [Reading],
+  readings: [Reading?],
   tuning: Tuning,
-) -> List<Crowding> {
+) -> List<Crowding?> {
   require states.size == readings.size == line.sections.size
   claim result.size == readings.size
   claim every at, reading in readings {
-    states[at].occupancy == reading.occupancy
+    states[at].occupancy
+        == (old states)[at].occupancy.after(reading?.occupancy, tuning.bridged_reports)
       and has_learned(at, old states, states[at].estimator, readings, line, tuning)
       and result[at] == crowding_of((old states)[at], states[at], line.sections[at])
   }
 
-  var sections = List<Crowding>()
+  var sections = List<Crowding?>()
   for at, reading in readings {
     invariant every later in at..readings.size { identical(states[later], (old states)[later]) }
     invariant every done in 0..at {
@@ -362,27 +388,31 @@ fn observe_sections(
     }
 
     // A jam in the next section holds this one's flow down, which would pass for its own peak.
-    is_blocked =
-      at + 1 < readings.size and readings[at + 1].occupancy > states[at + 1].estimator.critical
+    // Only a live reading can show that there's none.
+    is_clear_ahead = at + 1 == readings.size
+      or (readings[at + 1] is some(next) and next.occupancy <= states[at + 1].estimator.critical)
 
     edit state = states[at]
     capacity = line.sections[at].capacity
     min_flow = peak.least_flow(capacity, tuning.min_peak_flow)
-    if not is_blocked { state.estimator.observe(reading, tuning.memory, min_flow) }
-    critical = state.estimator.critical
-    sections.push(Crowding {
-      load: crowding.load_of(reading.occupancy, critical),
-      previous_load: crowding.load_of(state.occupancy else reading.occupancy, critical),
-      capacity,
-    })
+    if is_clear_ahead and reading is some(live) {
+      state.estimator.observe(live, tuning.memory, min_flow)
+    }
 
-    state.occupancy = reading.occupancy
+    previous = state.occupancy.value
+    state.occupancy = state.occupancy.after(reading?.occupancy, tuning.bridged_reports)
+    critical = state.estimator.critical
+    sections.push(state.occupancy.value.map(occupancy => Crowding {
+      load: crowding.load_of(occupancy, critical),
+      previous_load: crowding.load_of(previous else occupancy, critical),
+      capacity,
+    }))
   }
 
   sections
 }
 
-spec fn crowdings(before: [SectionState], after: [SectionState], line: Line) -> [Crowding] {
+spec fn crowdings(before: [SectionState], after: [SectionState], line: Line) -> [Crowding?] {
   require before.size == after.size == line.sections.size
   claim result.size == line.sections.size
   claim every at, each in result {
@@ -392,12 +422,14 @@ spec fn crowdings(before: [SectionState], after: [SectionState], line: Line) -> 
   range_list(0, line.sections.size).map(at => crowding_of(before[at], after[at], line.sections[at]))
 }
 
-// A section is judged by its own last two readings, its own estimate and its own capacity.
-spec fn crowding_of(before: SectionState, after: SectionState, section: Section) -> Crowding {
-  occupancy = after.occupancy else 0
+// A section is judged by its own last two occupancies, its own estimate and its own capacity. One
+// that has come back from lost has neither risen nor fallen.
+spec fn crowding_of(before: SectionState, after: SectionState, section: Section) -> Crowding? {
+  occupancy = try after.occupancy.value
+  previous = before.occupancy.value else occupancy
   Crowding {
     load: crowding.load_of(occupancy, after.estimator.critical),
-    previous_load: crowding.load_of(before.occupancy else occupancy, after.estimator.critical),
+    previous_load: crowding.load_of(previous, after.estimator.critical),
     capacity: section.capacity,
   }
 }

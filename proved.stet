@@ -67,7 +67,7 @@ pub fn plans_with_and_without(
   inlet: Inlet,
   period: Period,
   tuning: Tuning,
-  bottleneck: Bottleneck,
+  bottleneck: Bottleneck?,
   queue: Size,
 ) -> (Plan, Plan) {
   require inlet.min_rate <= inlet.max_rate
@@ -89,7 +89,7 @@ pub fn is_idle_after(
   inlet: Inlet,
   period: Period,
   tuning: Tuning,
-  bottleneck: Bottleneck,
+  bottleneck: Bottleneck?,
 ) -> Bool {
   require inlet.min_rate <= inlet.max_rate
 

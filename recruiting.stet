@@ -44,24 +44,26 @@ pub type Member {
 pub fn Member.new() -> Member { Member {} }
 
 // The queue is at half of its overflow mark, and the section is at 95% of the target.
-pub spec fn calls_for_help(queue: Size, limit: QueueLimit, load: Load, tuning: Tuning) -> Bool {
+pub spec fn calls_for_help(queue: Size, limit: QueueLimit, load: Load?, tuning: Tuning) -> Bool {
   queue > 0
     and 2 * (queue * 10_000 / limit) >= tuning.overflow_mark.units
-    and 100 * load >= 95 * tuning.target.units
+    and load is some(known)
+    and 100 * known >= 95 * tuning.target.units
 }
 
-// Nobody is held back for a section that's under 80% of the target.
-pub spec fn is_crowded(load: Load, tuning: Tuning) -> Bool {
-  100 * load >= 80 * tuning.target.units
+// Nobody is held back for a section that's lost, or under 80% of the target.
+pub spec fn is_crowded(load: Load?, tuning: Tuning) -> Bool {
+  load is some(known) and 100 * known >= 80 * tuning.target.units
 }
 
-// Notes the period that has just ended. The load is that of the inlet's own bottleneck.
+// Notes the period that has just ended. The load is that of the inlet's own bottleneck, or none if
+// all of its sections are lost.
 pub fn Member.observe(
   edit self,
   queue: Size,
   limit: QueueLimit,
   arrivals: Int,
-  load: Load,
+  load: Load?,
   tuning: Tuning,
 ) {
   require arrivals >= 0
@@ -80,10 +82,10 @@ pub fn Member.observe(
   @fill = Hundredths.units(Int(min(i128(queue) * 10_000 / limit, mark)))
 
   @is_filling = queue > 0 and @fill.units * 100 >= mark * starting_fill
-  @is_appealing = if @is_appealing {
-    queue > 0 and load * 100 >= tuning.target.units * lasting_load
-  } else {
-    @is_filling and load * 100 >= tuning.target.units * starting_load
+  @is_appealing = match load {
+    none => false
+    some(known) if @is_appealing => queue > 0 and known * 100 >= tuning.target.units * lasting_load
+    some(known) => @is_filling and known * 100 >= tuning.target.units * starting_load
   }
 
   // When the queue is empty, `arrivals` is only an upper limit, so it mustn't raise the mean.
@@ -117,9 +119,9 @@ pub fn Member.holding_rate(
 
 // Returns what the next inlet upstream hears: this inlet's own appeal or the one that it has
 // answered, whichever comes from the fuller queue.
-pub fn Member.relay(self, answered: Appeal?, bottleneck: Int, is_at_min_rate: Bool) -> Appeal? {
-  own: Appeal? = if @is_appealing {
-    Appeal { bottleneck, fill: @fill, needs_another: true }
+pub fn Member.relay(self, answered: Appeal?, bottleneck: Int?, is_at_min_rate: Bool) -> Appeal? {
+  own: Appeal? = if @is_appealing and bottleneck is some(section) {
+    Appeal { bottleneck: section, fill: @fill, needs_another: true }
   } else {
     none
   }

@@ -13,7 +13,7 @@ spec fn agree_from(inlet: Int, a: Meter, b: Meter) -> Bool {
     }
 }
 
-data Report { readings: List<Reading>, queues: List<Size> }
+data Report { readings: List<Reading?>, queues: List<Size> }
 
 spec fn reports_agree_from(inlet: Int, line: Line, a: Report, b: Report) -> Bool {
   a.readings.size == b.readings.size == line.sections.size
@@ -36,23 +36,25 @@ internal fn plans_despite_upstream(
   proved require agree_from(inlet, a, b) and reports_agree_from(inlet, a.line, for_a, for_b)
   claim succeeds and result.0 == result.1 and agree_from(inlet, a, b)
 
-  plans_a = a.update(for_a.readings, for_a.queues)
-  plans_b = b.update(for_b.readings, for_b.queues)
+  plans_a = a.update_with_unknowns(for_a.readings, for_a.queues)
+  plans_b = b.update_with_unknowns(for_b.readings, for_b.queues)
   spec line = a.line
   spec crowded_a = crowdings((old a).sections, a.sections, line)
   spec crowded_b = crowdings((old b).sections, b.sections, line)
   prove every at in line.inlets[inlet].section..line.sections.size {
     a.sections[at] == b.sections[at]
   } by {
-    peak.learns_alike(
-      (old a).sections[at].estimator,
-      (old b).sections[at].estimator,
-      a.sections[at].estimator,
-      b.sections[at].estimator,
-      for_a.readings[at],
-      a.tuning.memory,
-      peak.least_flow(line.sections[at].capacity, a.tuning.min_peak_flow),
-    )
+    if for_a.readings[at] is some(reading) {
+      peak.learns_alike(
+        (old a).sections[at].estimator,
+        (old b).sections[at].estimator,
+        a.sections[at].estimator,
+        b.sections[at].estimator,
+        reading,
+        a.tuning.memory,
+        peak.least_flow(line.sections[at].capacity, a.tuning.min_peak_flow),
+      )
+    }
   }
 
   prove every at in line.inlets[inlet].section..line.sections.size {
@@ -86,8 +88,8 @@ proof fn same_turn(
   gates_b: [Gate],
   line: Line,
   tuning: Tuning,
-  worst_a: [Bottleneck],
-  worst_b: [Bottleneck],
+  worst_a: [Bottleneck?],
+  worst_b: [Bottleneck?],
   queues_a: [Size],
   queues_b: [Size],
 ) {
@@ -117,7 +119,7 @@ spec fn turn_of(
   gates: [Gate],
   line: Line,
   tuning: Tuning,
-  bottlenecks: [Bottleneck],
+  bottlenecks: [Bottleneck?],
   queues: [Size],
 ) -> (Gate, Appeal?) {
   require description.is_sound(line) and 0 <= inlet < line.inlets.size
@@ -140,7 +142,7 @@ fn advanced(
   inlet: Inlet,
   period: Period,
   tuning: Tuning,
-  bottleneck: Bottleneck,
+  bottleneck: Bottleneck?,
   queue: Size,
   heard: Appeal?,
 ) -> (Gate, Appeal?) {
@@ -153,19 +155,24 @@ fn advanced(
   (after, sent)
 }
 
-// A section learns from its own reading, unless the next section is over its estimate.
+// A section learns from its own live reading, if any next section is live and not over its
+// estimate.
 spec fn has_learned(
   at: Int,
   before: [SectionState],
   after: Estimator,
-  readings: [Reading],
+  readings: [Reading?],
   line: Line,
   tuning: Tuning,
 ) -> Bool {
-  if at + 1 < readings.size and readings[at + 1].occupancy > before[at + 1].estimator.critical {
-    identical(after, before[at].estimator)
-  } else {
+  is_clear_ahead = if at + 1 < readings.size {
+    readings[at + 1] is some(next) and next.occupancy <= before[at + 1].estimator.critical
+  }
+
+  if is_clear_ahead and readings[at] is some(reading) {
     min_flow = peak.least_flow(line.sections[at].capacity, tuning.min_peak_flow)
-    peak.learns(before[at].estimator, after, readings[at], tuning.memory, min_flow)
+    peak.learns(before[at].estimator, after, reading, tuning.memory, min_flow)
+  } else {
+    identical(after, before[at].estimator)
   }
 }
