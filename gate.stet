@@ -1,6 +1,6 @@
 // One inlet's controller, which weighs what the line, its own queue and its neighbors need.
 import ./crowding { Load, RateChange }
-import ./line { Inlet, Tuning, fallback_of }
+import ./line { Inlet, Tuning, fallback_of, has_sound_rates }
 import ./pacing { Fraction, Releases }
 import ./queueing
 import ./recruiting { Appeal, Member }
@@ -14,7 +14,7 @@ pub data Plan {
   is_relieving_queue: Bool,
   // The congested section that the inlet is holding items back for, to spare a downstream queue.
   recruited_for: Int?,
-  // All of the sections that the inlet looks after are lost.
+  // The inlet's queue is lost, or all of the sections that it looks after are.
   is_falling_back: Bool = false,
 }
 
@@ -27,7 +27,7 @@ const reports_to_idle = 10
 pub type EmptyReports = Int where 0 <= it <= reports_to_idle
 
 pub type Gate {
-  // The latest plan, and the queue length that it was made for.
+  // The latest plan, and the queue length that it was made for, unless that was lost.
   pub readonly plan: Plan,
   pub readonly queue: Size? = none,
   pub readonly carry: Fraction = 0,
@@ -55,7 +55,7 @@ pub spec fn is_fresh(gate: Gate, inlet: Inlet, period: Period) -> Bool {
 }
 
 // Whether the inlet is idle, counting a report of this queue that it hasn't yet advanced for.
-pub fn Gate.is_idle(self, queue: Size) -> Bool {
+pub fn Gate.is_idle(self, queue: Size?) -> Bool {
   queue == 0 and @empty_reports + 1 >= reports_to_idle
 }
 
@@ -66,14 +66,18 @@ pub spec fn follows(
   inlet: Inlet,
   period: Period,
   tuning: Tuning,
-  queue: Size,
+  queue: Size?,
 ) -> Bool {
   after.queue == queue
     and after.empty_reports == (if queue == 0 { min(before.empty_reports + 1, 10) } else { 0 })
     and inlet.min_rate <= after.plan.rate <= inlet.max_rate
-    and protects_queue(before, after.plan, inlet, tuning, queue)
-    and gains_on_full_queue(before, after.plan, inlet, queue)
     and carries_exactly(before, after, period)
+    and if queue is some(waiting) {
+      protects_queue(before, after.plan, inlet, tuning, waiting)
+        and gains_on_full_queue(before, after.plan, inlet, waiting)
+    } else {
+      after.plan.rate >= fallback_of(inlet) and after.plan.recruited_for is none
+    }
 }
 
 // If as many items arrive as did in the last period, the queue ends at or under its overflow mark,
@@ -108,7 +112,8 @@ spec fn asked_for(before: Gate, inlet: Inlet, bottleneck: Bottleneck?) -> Int {
 }
 
 // The rate is what crowding asks for. Only being recruited lowers it from there. Only the queue
-// raises it, by no more than the queue needs, and then the plan says so.
+// raises it, by no more than the queue needs, and then the plan says so. If the queue is lost, the
+// fallback rate raises it instead.
 pub spec fn is_steered(
   before: Gate,
   plan: Plan,
@@ -116,13 +121,15 @@ pub spec fn is_steered(
   period: Period,
   tuning: Tuning,
   bottleneck: Bottleneck?,
-  queue: Size,
+  queue: Size?,
 ) -> Bool {
-  if plan.is_falling_back != (bottleneck is none) { return false }
+  if plan.is_falling_back != (bottleneck is none or queue is none) { return false }
 
   alone = max(inlet.min_rate.units, min(asked_for(before, inlet, bottleneck), inlet.max_rate.units))
-  needed = parts_to_shed(before, inlet, tuning, queue)
   rate = plan.rate.units
+  waiting =
+    queue else return rate == max(alone, fallback_of(inlet).units) and not plan.is_relieving_queue
+  needed = parts_to_shed(before, inlet, tuning, waiting)
   if plan.is_relieving_queue {
     (rate - 1) * period.micros() < needed
       and inlet.min_rate.units * period.micros() < needed
@@ -158,19 +165,19 @@ pub fn Gate.advance(
   period: Period,
   tuning: Tuning,
   bottleneck: Bottleneck?,
-  queue: Size,
+  queue: Size?,
   appeal: Appeal?,
 ) -> Appeal? {
-  require inlet.min_rate <= inlet.max_rate
+  require has_sound_rates(inlet)
   claim follows(old self, self, inlet, period, tuning, queue)
   claim is_steered(old self, @plan, inlet, period, tuning, bottleneck, queue)
 
   // A recruit keeps to its holding rate, unless that's too slow for its queue.
-  claim if @plan.recruited_for is not none and appeal is some(heard) {
-    held = @member.holding_rate(heard, queue, inlet.queue_limit, period)
+  claim if @plan.recruited_for is not none and appeal is some(heard) and queue is some(waiting) {
+    held = @member.holding_rate(heard, waiting, inlet.queue_limit, period)
     wanted = min(held, asked_for(old self, inlet, bottleneck))
     rate = max(inlet.min_rate.units, min(wanted, inlet.max_rate.units))
-    is_too_slow = rate * period.micros() < parts_to_shed(old self, inlet, tuning, queue)
+    is_too_slow = rate * period.micros() < parts_to_shed(old self, inlet, tuning, waiting)
     @plan.is_relieving_queue == is_too_slow and (is_too_slow or @plan.rate.units == rate)
   }
 
@@ -178,43 +185,51 @@ pub fn Gate.advance(
   claim if result is some(sent) {
     appeal?.bottleneck == sent.bottleneck
       or (bottleneck?.section == sent.bottleneck
-        and queue > 0
+        and queue is some(waiting)
+        and waiting > 0
         and recruiting.is_crowded(bottleneck?.load, tuning))
   }
 
   claim if not tuning.recruits_upstream { result is none }
 
-  // A call for help is always sent, and always answered.
+  // A call for help is always sent, and always answered, unless the queue is lost.
   claim if tuning.recruits_upstream
-      and recruiting.calls_for_help(queue, inlet.queue_limit, bottleneck?.load, tuning) {
+      and queue is some(waiting)
+      and recruiting.calls_for_help(waiting, inlet.queue_limit, bottleneck?.load, tuning) {
     result?.needs_another == true
   }
 
-  claim if appeal?.needs_another == true { @plan.recruited_for is not none }
-
-  arrivals = queueing.arrivals(@queue else queue, queue, @plan.releases.count)
-  @member.observe(queue, inlet.queue_limit, arrivals, bottleneck?.load, tuning)
+  claim if appeal?.needs_another == true and queue is not none { @plan.recruited_for is not none }
+  claim if tuning.recruits_upstream and queue is none { result == appeal }
 
   var wanted: i128 = match bottleneck {
     some(worst) => worst.rate_change + @plan.rate.units
     none => fallback_of(inlet).units
   }
 
+  waiting = queue else {
+    @advance_without_queue(max(within_bounds(wanted, inlet), fallback_of(inlet)), period)
+    return if tuning.recruits_upstream { appeal } else { none }
+  }
+
+  arrivals = queueing.arrivals(@queue else waiting, waiting, @plan.releases.count)
+  @member.observe(waiting, inlet.queue_limit, arrivals, bottleneck?.load, tuning)
+
   answered = recruiting.answer(appeal, was_recruited: @plan.recruited_for is not none)
   if answered is some(heard) {
-    wanted = min(wanted, @member.holding_rate(heard, queue, inlet.queue_limit, period))
+    wanted = min(wanted, @member.holding_rate(heard, waiting, inlet.queue_limit, period))
   }
 
   preferred = within_bounds(wanted, inlet)
 
   // The queue comes last, so that only the inlet's bounds can overrule it.
-  excess = queue + arrivals - queueing.mark(inlet.queue_limit, tuning.overflow_mark)
+  excess = waiting + arrivals - queueing.mark(inlet.queue_limit, tuning.overflow_mark)
   needed = queueing.rate_to_release(excess, period)
   is_relieving_queue = needed > preferred.units
   rate = if is_relieving_queue { within_bounds(needed, inlet) } else { preferred }
 
-  @queue = queue
-  @empty_reports = if queue == 0 { min(@empty_reports + 1, reports_to_idle) } else { 0 }
+  @queue = waiting
+  @empty_reports = if waiting == 0 { min(@empty_reports + 1, reports_to_idle) } else { 0 }
   releases = pacing.pace(edit @carry, rate, period)
   @plan = Plan {
     rate,
@@ -226,6 +241,21 @@ pub fn Gate.advance(
 
   if not tuning.recruits_upstream { return none }
   @member.relay(answered, bottleneck?.section, is_at_min_rate: preferred == inlet.min_rate)
+}
+
+// Forgets the lost queue, so that the next length is read as a first report's is.
+fn Gate.advance_without_queue(edit self, rate: Rate, period: Period) {
+  @member.lose_queue()
+  @queue = none
+  @empty_reports = 0
+  releases = pacing.pace(edit @carry, rate, period)
+  @plan = Plan {
+    rate,
+    releases,
+    is_relieving_queue: false,
+    recruited_for: none,
+    is_falling_back: true,
+  }
 }
 
 fn within_bounds(wanted: i128, inlet: Inlet) -> Rate {

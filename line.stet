@@ -54,6 +54,10 @@ LineError is Shown {
   }
 }
 
+pub fn has_sound_rates(inlet: Inlet) -> Bool {
+  inlet.min_rate <= fallback_of(inlet) <= inlet.max_rate
+}
+
 pub spec fn is_sound(line: Line) -> Bool {
   (every inlet in line.inlets {
     inlet.section < line.sections.size and inlet.min_rate <= fallback_of(inlet) <= inlet.max_rate
@@ -70,9 +74,7 @@ pub fn check(line: Line) fails LineError {
     if inlet.section >= line.sections.size { fail :no_such_section(at) }
     if at > 0 and inlet.section < line.inlets[at - 1].section { fail :out_of_order(at) }
     if inlet.min_rate > inlet.max_rate { fail :min_above_max(at) }
-    if not (inlet.min_rate <= fallback_of(inlet) <= inlet.max_rate) {
-      fail :fallback_out_of_bounds(at)
-    }
+    if not has_sound_rates(inlet) { fail :fallback_out_of_bounds(at) }
   }
 }
 

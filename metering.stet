@@ -63,17 +63,20 @@ pub type Meter {
   pub readonly line: Line,
   pub readonly tuning: Tuning,
   sections: List<SectionState>,
+  queues: List<Sensor<Size>>,
   gates: List<Gate>,
 }
   claim description.is_sound(@line)
-  claim @sections.size == @line.sections.size and @gates.size == @line.inlets.size
+  claim @sections.size == @line.sections.size and @queues.size == @gates.size == @line.inlets.size
 
 // Each inlet is taken to have been running at its highest rate, with a steady queue.
 pub fn Meter.new(take line: Line, tuning: Tuning = Tuning {}) -> Meter fails LineError {
   claim succeeds == description.is_sound(line)
   claim if succeeds { result.line == line and result.tuning == tuning }
   claim if succeeds {
-    every at, inlet in line.inlets { gate.is_fresh(result.gates[at], inlet, line.period) }
+    every at, inlet in line.inlets {
+      gate.is_fresh(result.gates[at], inlet, line.period) and result.queue_status(at) == :lost
+    }
   }
 
   claim if succeeds {
@@ -89,8 +92,9 @@ pub fn Meter.new(take line: Line, tuning: Tuning = Tuning {}) -> Meter fails Lin
     occupancy: Sensor<Percent>.lost(),
   })
 
+  queues = line.inlets.map(_ => Sensor<Size>.lost())
   gates = line.inlets.map(inlet => Gate.new(inlet, line.period))
-  Meter { line, tuning, sections, gates }
+  Meter { line, tuning, sections, queues, gates }
 }
 
 // Returns the present estimate of the occupancy at which a section's flow peaks.
@@ -107,6 +111,13 @@ pub fn Meter.section_status(self, section: Int) -> Status {
   @sections[section].occupancy.status()
 }
 
+// Says the same of an inlet's queue.
+pub fn Meter.queue_status(self, inlet: Int) -> Status {
+  require 0 <= inlet < @line.inlets.size
+
+  @queues[inlet].status()
+}
+
 // Takes what was measured in the period that has just ended, and returns each inlet's plan for the
 // next one. All of the lists are in the line's order.
 pub fn Meter.update(edit self, readings: [Reading], queues: [Size]) -> List<Plan>
@@ -115,11 +126,11 @@ pub fn Meter.update(edit self, readings: [Reading], queues: [Size]) -> List<Plan
   claim fails == (readings.size != @line.sections.size or queues.size != @line.inlets.size)
   claim if fails { identical(self, old self) }
 
-  @update_with_unknowns(readings.map(reading => some(reading)), queues)
+  @update_with_unknowns(readings.map(reading => some(reading)), queues.map(queue => some(queue)))
 }
 
-// Does the same for a report in which any reading may be none, to say that it's unknown.
-pub fn Meter.update_with_unknowns(edit self, readings: [Reading?], queues: [Size]) -> List<Plan>
+// Does the same for a report in which any reading or queue may be none, for unknown.
+pub fn Meter.update_with_unknowns(edit self, readings: [Reading?], queues: [Size?]) -> List<Plan>
     fails ReportError {
   claim never panics
   claim fails == (readings.size != @line.sections.size or queues.size != @line.inlets.size)
@@ -127,16 +138,24 @@ pub fn Meter.update_with_unknowns(edit self, readings: [Reading?], queues: [Size
   claim @line == old @line and @tuning == old @tuning
   claim if succeeds { result.size == @line.inlets.size }
   claim if succeeds {
+    every at, queue in queues {
+      @queues[at] == (old @queues)[at].after(queue, @tuning.bridged_reports)
+    }
+  }
+
+  claim if succeeds {
+    lengths = lengths_of(@queues)
     every at, inlet in @line.inlets {
       result[at] == @gates[at].plan
-        and gate.follows((old @gates)[at], @gates[at], inlet, @line.period, @tuning, queues[at])
-        and is_fairly_recruited(result[at].recruited_for, at, @line, queues)
+        and gate.follows((old @gates)[at], @gates[at], inlet, @line.period, @tuning, lengths[at])
+        and is_fairly_recruited(result[at].recruited_for, at, @line, lengths)
     }
   }
 
   claim if succeeds {
     crowded = crowdings(old @sections, @sections, @line)
-    worst = bottlenecks_of(old @gates, @line, @tuning, crowded, queues)
+    lengths = lengths_of(@queues)
+    worst = bottlenecks_of(old @gates, @line, @tuning, crowded, lengths)
     every at in 0..@gates.size {
       answers_to_crowding(
         (old @gates)[at],
@@ -146,10 +165,14 @@ pub fn Meter.update_with_unknowns(edit self, readings: [Reading?], queues: [Size
         @tuning,
         worst[at],
         crowded,
-        queues,
+        lengths,
       )
-        and if at > 0 and needs_help(at, @line, @tuning, worst[at], queues) {
-          result[at - 1].recruited_for is not none
+        and if needs_help(at, @line, @tuning, worst[at], lengths) {
+          every helper in 0..at {
+            if lengths[helper] is not none and are_lost(lengths, helper + 1, at) {
+              result[helper].recruited_for is not none
+            }
+          }
         }
     }
   }
@@ -171,9 +194,10 @@ pub fn Meter.update_with_unknowns(edit self, readings: [Reading?], queues: [Size
 
   claim if succeeds {
     crowded = crowdings(old @sections, @sections, @line)
-    worst = bottlenecks_of(old @gates, @line, @tuning, crowded, queues)
+    lengths = lengths_of(@queues)
+    worst = bottlenecks_of(old @gates, @line, @tuning, crowded, lengths)
     every at, after in @gates {
-      identical(after, turn_of(at, old @gates, @line, @tuning, worst, queues).0)
+      identical(after, turn_of(at, old @gates, @line, @tuning, worst, lengths).0)
     }
   }
 
@@ -187,7 +211,12 @@ pub fn Meter.update_with_unknowns(edit self, readings: [Reading?], queues: [Size
 
   sections = observe_sections(edit @sections, @line, readings, @tuning)
   prove sections == crowdings(old @sections, @sections, @line)
-  bottlenecks = bottlenecks_of(@gates, @line, @tuning, sections, queues)
+  for at, queue in queues {
+    @queues[at] = @queues[at].after(queue, @tuning.bridged_reports)
+  }
+
+  lengths = lengths_of(@queues)
+  bottlenecks = bottlenecks_of(@gates, @line, @tuning, sections, lengths)
 
   // Appeals travel upstream, so the last inlet is planned first.
   var appeal: Appeal? = none
@@ -199,11 +228,11 @@ pub fn Meter.update_with_unknowns(edit self, readings: [Reading?], queues: [Size
         @line.inlets[done],
         @line.period,
         @tuning,
-        queues[done],
-      ) and is_fairly_recruited(@gates[done].plan.recruited_for, done, @line, queues)
+        lengths[done],
+      ) and is_fairly_recruited(@gates[done].plan.recruited_for, done, @line, lengths)
     }
 
-    invariant if appeal is some(heard) { has_queue_for(heard.bottleneck, at, @line, queues) }
+    invariant if appeal is some(heard) { has_queue_for(heard.bottleneck, at, @line, lengths) }
 
     invariant every done in at..@gates.size {
       answers_to_crowding(
@@ -214,39 +243,43 @@ pub fn Meter.update_with_unknowns(edit self, readings: [Reading?], queues: [Size
         @tuning,
         bottlenecks[done],
         sections,
-        queues,
+        lengths,
       )
     }
 
-    invariant every done in at + 1..@gates.size {
-      if needs_help(done, @line, @tuning, bottlenecks[done], queues) {
-        @gates[done - 1].plan.recruited_for is not none
+    invariant every done in at..@gates.size {
+      if needs_help(done, @line, @tuning, bottlenecks[done], lengths) {
+        (if are_lost(lengths, at, done) { appeal?.needs_another == true })
+          and every helper in at..done {
+            if lengths[helper] is not none and are_lost(lengths, helper + 1, done) {
+              @gates[helper].plan.recruited_for is not none
+            }
+          }
       }
-    }
-
-    invariant if at < @gates.size and needs_help(at, @line, @tuning, bottlenecks[at], queues) {
-      appeal?.needs_another == true
     }
 
     invariant if appeal is some(heard) { is_worth_helping(heard.bottleneck, @tuning, sections) }
 
     invariant every done in at..@gates.size {
-      identical(@gates[done], turn_of(done, old @gates, @line, @tuning, bottlenecks, queues).0)
+      identical(@gates[done], turn_of(done, old @gates, @line, @tuning, bottlenecks, lengths).0)
     }
 
     invariant appeal
       == if at < @gates.size {
-        turn_of(at, old @gates, @line, @tuning, bottlenecks, queues).1
+        turn_of(at, old @gates, @line, @tuning, bottlenecks, lengths).1
       } else {
         none
       }
 
     inlet = @line.inlets[at]
-    appeal = @gates[at].advance(inlet, @line.period, @tuning, bottlenecks[at], queues[at], appeal)
+    appeal = @gates[at].advance(inlet, @line.period, @tuning, bottlenecks[at], lengths[at], appeal)
   }
 
   @gates.map(each => each.plan)
 }
+
+// Returns the length to go by for each queue, or none if it's lost.
+fn lengths_of(queues: [Sensor<Size>]) -> List<Size?> { queues.map(queue => queue.value) }
 
 // Returns the most crowded of the sections that each inlet looks after, given the present queues.
 // Lost sections are left out, so an inlet that has only those gets none.
@@ -255,7 +288,7 @@ fn bottlenecks_of(
   line: Line,
   tuning: Tuning,
   sections: [Crowding?],
-  queues: [Size],
+  queues: [Size?],
 ) -> List<Bottleneck?> {
   require gates.size == queues.size == line.inlets.size and sections.size == line.sections.size
   proved require description.is_sound(line)
@@ -280,9 +313,10 @@ fn bottlenecks_of(
     }
   }
 
+  // An inlet whose queue is lost can't be relied on to hold back, any more than an idle one.
   in_use = List.filled_by(
     gates.size,
-    at => not (tuning.recruits_upstream and gates[at].is_idle(queues[at])),
+    at => not (tuning.recruits_upstream and (queues[at] is none or gates[at].is_idle(queues[at]))),
   )
   starts = description.stretch_starts(line, in_use)
   prove every inlet, fed in line.inlets {
@@ -302,18 +336,20 @@ fn bottlenecks_of(
 }
 
 // An inlet's items pass through the section, and any inlets that feed a section in between, or that
-// one, are idle. With recruiting off, there are no such inlets.
+// one, are idle or have lost their queues. With recruiting off, there are no such inlets.
 spec fn looks_after(
   inlet: Int,
   section: Int,
   gates: [Gate],
   line: Line,
   tuning: Tuning,
-  queues: [Size],
+  queues: [Size?],
 ) -> Bool {
   own = line.inlets[inlet].section
   own <= section < line.sections.size and every at, other in line.inlets {
-    if own < other.section <= section { tuning.recruits_upstream and gates[at].is_idle(queues[at]) }
+    if own < other.section <= section {
+      tuning.recruits_upstream and (queues[at] is none or gates[at].is_idle(queues[at]))
+    }
   }
 }
 
@@ -326,7 +362,7 @@ spec fn answers_to_crowding(
   tuning: Tuning,
   bottleneck: Bottleneck?,
   sections: [Crowding?],
-  queues: [Size],
+  queues: [Size?],
 ) -> Bool {
   gate.is_steered(before, plan, line.inlets[inlet], line.period, tuning, bottleneck, queues[inlet])
     and if plan.recruited_for is some(section) { is_worth_helping(section, tuning, sections) }
@@ -343,24 +379,29 @@ spec fn needs_help(
   line: Line,
   tuning: Tuning,
   bottleneck: Bottleneck?,
-  queues: [Size],
+  queues: [Size?],
 ) -> Bool {
   load = bottleneck?.load
   tuning.recruits_upstream
-    and recruiting.calls_for_help(queues[inlet], line.inlets[inlet].queue_limit, load, tuning)
+    and queues[inlet] is some(waiting)
+    and recruiting.calls_for_help(waiting, line.inlets[inlet].queue_limit, load, tuning)
+}
+
+spec fn are_lost(queues: [Size?], first: Int, end: Int) -> Bool {
+  every at in first..end { queues[at] is none }
 }
 
 // A recruit's items pass through the bottleneck, and so do those of a later inlet that has a queue.
-spec fn is_fairly_recruited(recruited_for: Int?, inlet: Int, line: Line, queues: [Size]) -> Bool {
+spec fn is_fairly_recruited(recruited_for: Int?, inlet: Int, line: Line, queues: [Size?]) -> Bool {
   bottleneck = recruited_for else return true
   0 <= inlet < line.inlets.size
     and line.inlets[inlet].section <= bottleneck < line.sections.size
     and has_queue_for(bottleneck, inlet + 1, line, queues)
 }
 
-spec fn has_queue_for(bottleneck: Int, first: Int, line: Line, queues: [Size]) -> Bool {
+spec fn has_queue_for(bottleneck: Int, first: Int, line: Line, queues: [Size?]) -> Bool {
   bottleneck < line.sections.size and any at in max(first, 0)..min(line.inlets.size, queues.size) {
-    line.inlets[at].section <= bottleneck and queues[at] > 0
+    line.inlets[at].section <= bottleneck and queues[at] is some(waiting) and waiting > 0
   }
 }
 

@@ -1,6 +1,6 @@
 // Laws about several calls. This file is only here for its proofs, and users can't import it.
 import ./gate { Bottleneck, Gate, Plan }
-import ./line { Inlet, Tuning }
+import ./line { Inlet, Tuning, has_sound_rates }
 import ./pacing { Fraction, Releases }
 import ./recruiting { Appeal }
 import ./units { Period, Rate, parts_per_item }
@@ -68,9 +68,9 @@ pub fn plans_with_and_without(
   period: Period,
   tuning: Tuning,
   bottleneck: Bottleneck?,
-  queue: Size,
+  queue: Size?,
 ) -> (Plan, Plan) {
-  require inlet.min_rate <= inlet.max_rate
+  require has_sound_rates(inlet)
 
   // An appeal never speeds an inlet up, and does nothing to one that isn't recruited.
   claim result.0.rate <= result.1.rate
@@ -84,16 +84,17 @@ pub fn plans_with_and_without(
 
 // Runs a new inlet through its earlier reports, and returns whether the present one finds it idle.
 pub fn is_idle_after(
-  earlier: [Size],
-  present: Size,
+  earlier: [Size?],
+  present: Size?,
   inlet: Inlet,
   period: Period,
   tuning: Tuning,
   bottleneck: Bottleneck?,
 ) -> Bool {
-  require inlet.min_rate <= inlet.max_rate
+  require has_sound_rates(inlet)
 
   // It's idle just when its queue was 0 in each of the last ten reports, counting the present one.
+  // A lost queue, which is none here, isn't 0.
   claim result
     == (present == 0
       and earlier.size >= 9
@@ -103,7 +104,9 @@ pub fn is_idle_after(
   for done, queue in earlier {
     invariant state.empty_reports <= done
     invariant every at in done - state.empty_reports..done { earlier[at] == 0 }
-    invariant if state.empty_reports < min(done, 10) { earlier[done - state.empty_reports - 1] > 0 }
+    invariant if state.empty_reports < min(done, 10) {
+      earlier[done - state.empty_reports - 1] != 0
+    }
 
     _ = state.advance(inlet, period, tuning, bottleneck, queue, none)
   }

@@ -93,6 +93,14 @@ pub fn Member.observe(
   if queue > 0 or gap < 0 { @mean_arrivals += gap / smoothing }
 }
 
+// Notes a period that ended with the queue lost, which ends any appeal and says nothing of
+// arrivals.
+pub fn Member.lose_queue(edit self) {
+  claim not @is_appealing and @mean_arrivals == old @mean_arrivals
+
+  self = Member { mean_arrivals: @mean_arrivals }
+}
+
 // Returns the appeal if the inlet is recruited by it. A recruit stays while the appeal lasts.
 pub fn answer(appeal: Appeal?, was_recruited: Bool) -> Appeal? {
   if appeal is some(heard) and (heard.needs_another or was_recruited) { heard } else { none }

@@ -7,13 +7,15 @@ spec fn agree_from(inlet: Int, a: Meter, b: Meter) -> Bool {
   a.line == b.line
     and a.tuning == b.tuning
     and 0 <= inlet < a.line.inlets.size
-    and (every at in inlet..a.gates.size { identical(a.gates[at], b.gates[at]) })
+    and (every at in inlet..a.gates.size {
+      identical(a.gates[at], b.gates[at]) and a.queues[at] == b.queues[at]
+    })
     and every at in a.line.inlets[inlet].section..a.sections.size {
       a.sections[at] == b.sections[at]
     }
 }
 
-data Report { readings: List<Reading?>, queues: List<Size> }
+data Report { readings: List<Reading?>, queues: List<Size?> }
 
 spec fn reports_agree_from(inlet: Int, line: Line, a: Report, b: Report) -> Bool {
   a.readings.size == b.readings.size == line.sections.size
@@ -61,8 +63,10 @@ internal fn plans_despite_upstream(
     crowded_a[at] == crowded_b[at]
   }
 
-  spec worst_a = bottlenecks_of((old a).gates, line, a.tuning, crowded_a, for_a.queues)
-  spec worst_b = bottlenecks_of((old b).gates, line, a.tuning, crowded_b, for_b.queues)
+  spec lengths_a = lengths_of(a.queues)
+  spec lengths_b = lengths_of(b.queues)
+  spec worst_a = bottlenecks_of((old a).gates, line, a.tuning, crowded_a, lengths_a)
+  spec worst_b = bottlenecks_of((old b).gates, line, a.tuning, crowded_b, lengths_b)
   prove every at in inlet..line.inlets.size { worst_a[at] == worst_b[at] }
 
   prove every at in inlet..line.inlets.size { identical(a.gates[at], b.gates[at]) } by {
@@ -74,8 +78,8 @@ internal fn plans_despite_upstream(
       a.tuning,
       worst_a,
       worst_b,
-      for_a.queues,
-      for_b.queues,
+      lengths_a,
+      lengths_b,
     )
   }
 
@@ -90,8 +94,8 @@ proof fn same_turn(
   tuning: Tuning,
   worst_a: [Bottleneck?],
   worst_b: [Bottleneck?],
-  queues_a: [Size],
-  queues_b: [Size],
+  queues_a: [Size?],
+  queues_b: [Size?],
 ) {
   require description.is_sound(line) and 0 <= inlet < line.inlets.size
   require gates_a.size == gates_b.size == queues_a.size == queues_b.size == line.inlets.size
@@ -120,7 +124,7 @@ spec fn turn_of(
   line: Line,
   tuning: Tuning,
   bottlenecks: [Bottleneck?],
-  queues: [Size],
+  queues: [Size?],
 ) -> (Gate, Appeal?) {
   require description.is_sound(line) and 0 <= inlet < line.inlets.size
   require gates.size == bottlenecks.size == queues.size == line.inlets.size
@@ -143,10 +147,10 @@ fn advanced(
   period: Period,
   tuning: Tuning,
   bottleneck: Bottleneck?,
-  queue: Size,
+  queue: Size?,
   heard: Appeal?,
 ) -> (Gate, Appeal?) {
-  require inlet.min_rate <= inlet.max_rate
+  require description.has_sound_rates(inlet)
   claim never panics
   claim terminates
 

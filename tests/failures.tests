@@ -12,7 +12,7 @@ fn meter_for(section_count: Size, inlets: [Inlet], tuning: Tuning = Tuning { mem
   Meter.new(Line { period: 30s, sections: List.filled(section_count, section), inlets }, tuning)
 }
 
-fn step(edit meter: Meter, occupancies: [Percent?], queues: [Size] = [10]) -> List<Plan> {
+fn step(edit meter: Meter, occupancies: [Percent?], queues: [Size?] = [10]) -> List<Plan> {
   readings = occupancies.map(each => each.map(occupancy => Reading { occupancy, flow: 5000 }))
   meter.update_with_unknowns(readings, queues)
 }
@@ -126,4 +126,94 @@ test "a section only learns while it's live, and so is the next one" {
   expect estimate_after(4, light) == 14.47
   expect estimate_after(1, light) == 14
   expect estimate_after(4, none) == 14
+}
+
+test "before its first report, every section and queue is lost" {
+  meter = three_inlets()
+  for at in 0..3 {
+    expect meter.section_status(at) == :lost and meter.queue_status(at) == :lost
+  }
+}
+
+test "a lost queue gets its fallback rate, and comes back as a steady queue" {
+  var meter = meter_for(1, [inlet_at(0)])
+  reports: List<(Size?, Status, Rate)> = [
+    (10, :live, 1380),
+    (none, :bridged, 960),
+    (none, :bridged, 540),
+    (none, :bridged, 200),
+    (none, :lost, 1000),
+    (none, :lost, 1000),
+    (100, :live, 1440),
+  ]
+  has_refusal = each(false, true)
+  for now, (queue, status, rate) in reports {
+    if has_refusal {
+      expect step(edit meter, [], [each(none, 50)]) fails :reading_count(_)
+    }
+
+    plan = step(edit meter, [24], [queue])[0]
+    expect meter.queue_status(0) == status and plan.rate == rate
+    expect plan.is_falling_back == (now == 4 or now == 5) and plan.is_relieving_queue == (now == 6)
+  }
+}
+
+test "with its queue and its sections all lost, an inlet gets just its fallback rate" {
+  var meter = meter_for(1, [inlet_at(0), inlet_at(0, 300)])
+  expect step(edit meter, [none], [none, none]).map(plan => plan.rate) == [1000, 300]
+}
+
+test "an appeal passes a lost queue by" {
+  var meter = three_inlets()
+  plans = step(edit meter, [each(14, none), 14, 20], [10, none, 48])
+  expect plans.map(plan => plan.rate) == [200, 1800, 1680]
+  expect plans.map(plan => plan.recruited_for) == [2, none, none]
+}
+
+test "an appeal that needs nobody else still needs nobody after passing a lost queue" {
+  var meter = meter_for(4, [inlet_at(0), inlet_at(1), inlet_at(2), inlet_at(3)])
+  for _ in 0..20 { _ = step(edit meter, [14, 14, 14, 14], [10, none, 10, 10]) }
+  plans = step(edit meter, [14, 14, 14, 20], [10, none, 10, 48])
+  expect plans.map(plan => plan.recruited_for) == [none, none, 3, none]
+}
+
+test "an appeal ends when its queue is lost, and has to be started again" {
+  var meter = three_inlets(Tuning { memory: 0, bridged_reports: 1 })
+  queues: List<Size?> = [48, none, none, 47]
+  recruited = queues.map(last => step(edit meter, [14, 14, 20], [10, 10, last])[1].recruited_for)
+  expect recruited == [2, 2, none, none]
+}
+
+test "a lost queue leaves its mean of arrivals as it was" {
+  var meter = three_inlets(Tuning { memory: 0, bridged_reports: 0 })
+  _ = step(edit meter, [14, 14, 14], [10, 50, 10])
+  for _ in 0..20 { _ = step(edit meter, [14, 14, 14], [10, none, 10]) }
+
+  // Two reports of fifteen arrivals have each moved it a quarter of the way from 0.
+  expect step(edit meter, [14, 14, 18], [10, 50, 48])[1].rate == 787.5
+}
+
+test "earlier inlets look past a lost queue, but its reports aren't empty ones" {
+  recruits_upstream = each(true, false)
+  var meter = meter_for(2, [inlet_at(0), inlet_at(1)], Tuning { memory: 0, recruits_upstream })
+  plans =
+    List.filled_by(12, now => step(edit meter, [14, 20], [10, if now < 2 { none } else { 0 }])[0])
+  rates = plans.map(plan => plan.rate)
+  expect plans.all(plan => plan.recruited_for is none)
+  if recruits_upstream {
+    expect rates[..2] == [1680, 1560]
+      and rates[2..11].all(rate => rate == 1800)
+      and rates[11] == 1680
+  } else {
+    expect rates.all(rate => rate == 1800)
+  }
+}
+
+test "a bridged empty queue counts toward being idle, and a lost one starts the count again" {
+  bridged_reports: Size = each(0, 1)
+  var meter = meter_for(2, [inlet_at(0), inlet_at(1)], Tuning { memory: 0, bridged_reports })
+  for _ in 0..8 { _ = step(edit meter, [14, 20], [10, 0]) }
+  _ = step(edit meter, [14, 14], [10, none])
+  is_idle = step(edit meter, [14, 20], [10, 0])[0].rate < 1800
+  expect is_idle == (bridged_reports == 1)
 }
