@@ -127,4 +127,6 @@ pub data Tuning {
   recruits_upstream: Bool = true,
   // For how many unknown reports in a row the last live value stands in, before it's lost.
   bridged_reports: Size = 3,
+  // A reading is stuck if it's the same as this many known ones before it. With 0, none is.
+  stuck_after: Size = 0,
 }

@@ -17,7 +17,7 @@ import ./line as description
 import ./pacing
 import ./peak { Estimator }
 import ./recruiting { Appeal }
-import ./sensing { Sensor }
+import ./sensing { Detector, Sensor }
 import ./units
 
 pub type Hundredths = units.Hundredths
@@ -57,7 +57,7 @@ ReportError is Shown {
   }
 }
 
-type SectionState { estimator: Estimator, occupancy: Sensor<Percent> }
+type SectionState { estimator: Estimator, detector: Detector }
 
 pub type Meter {
   pub readonly line: Line,
@@ -89,7 +89,7 @@ pub fn Meter.new(take line: Line, tuning: Tuning = Tuning {}) -> Meter fails Lin
   description.check(line)
   sections = line.sections.map(section => SectionState {
     estimator: Estimator.new(section.critical_occupancy),
-    occupancy: Sensor<Percent>.lost(),
+    detector: Detector.new(),
   })
 
   queues = line.inlets.map(_ => Sensor<Size>.lost())
@@ -108,7 +108,7 @@ pub fn Meter.critical_occupancy(self, section: Int) -> CriticalOccupancy {
 pub fn Meter.section_status(self, section: Int) -> Status {
   require 0 <= section < @line.sections.size
 
-  @sections[section].occupancy.status()
+  @sections[section].detector.occupancy.status()
 }
 
 // Says the same of an inlet's queue.
@@ -179,8 +179,7 @@ pub fn Meter.update_with_unknowns(edit self, readings: [Reading?], queues: [Size
 
   claim if succeeds {
     every at, reading in readings {
-      @sections[at].occupancy
-          == (old @sections)[at].occupancy.after(reading?.occupancy, @tuning.bridged_reports)
+      @sections[at].detector == (old @sections)[at].detector.after(reading, @tuning)
         and has_learned(at, old @sections, @sections[at].estimator, readings, @line, @tuning)
     }
   }
@@ -415,8 +414,7 @@ fn observe_sections(
   require states.size == readings.size == line.sections.size
   claim result.size == readings.size
   claim every at, reading in readings {
-    states[at].occupancy
-        == (old states)[at].occupancy.after(reading?.occupancy, tuning.bridged_reports)
+    states[at].detector == (old states)[at].detector.after(reading, tuning)
       and has_learned(at, old states, states[at].estimator, readings, line, tuning)
       and result[at] == crowding_of((old states)[at], states[at], line.sections[at])
   }
@@ -431,19 +429,20 @@ fn observe_sections(
     // A jam in the next section holds this one's flow down, which would pass for its own peak.
     // Only a live reading can show that there's none.
     is_clear_ahead = at + 1 == readings.size
-      or (readings[at + 1] is some(next) and next.occupancy <= states[at + 1].estimator.critical)
+      or (states[at + 1].detector.live_reading(readings[at + 1], tuning) is some(next)
+        and next.occupancy <= states[at + 1].estimator.critical)
 
     edit state = states[at]
     capacity = line.sections[at].capacity
     min_flow = peak.least_flow(capacity, tuning.min_peak_flow)
-    if is_clear_ahead and reading is some(live) {
+    if is_clear_ahead and state.detector.live_reading(reading, tuning) is some(live) {
       state.estimator.observe(live, tuning.memory, min_flow)
     }
 
-    previous = state.occupancy.value
-    state.occupancy = state.occupancy.after(reading?.occupancy, tuning.bridged_reports)
+    previous = state.detector.occupancy.value
+    state.detector = state.detector.after(reading, tuning)
     critical = state.estimator.critical
-    sections.push(state.occupancy.value.map(occupancy => Crowding {
+    sections.push(state.detector.occupancy.value.map(occupancy => Crowding {
       load: crowding.load_of(occupancy, critical),
       previous_load: crowding.load_of(previous else occupancy, critical),
       capacity,
@@ -466,8 +465,8 @@ spec fn crowdings(before: [SectionState], after: [SectionState], line: Line) -> 
 // A section is judged by its own last two occupancies, its own estimate and its own capacity. One
 // that has come back from lost has neither risen nor fallen.
 spec fn crowding_of(before: SectionState, after: SectionState, section: Section) -> Crowding? {
-  occupancy = try after.occupancy.value
-  previous = before.occupancy.value else occupancy
+  occupancy = try after.detector.occupancy.value
+  previous = before.detector.occupancy.value else occupancy
   Crowding {
     load: crowding.load_of(occupancy, after.estimator.critical),
     previous_load: crowding.load_of(previous, after.estimator.critical),

@@ -170,13 +170,21 @@ spec fn has_learned(
   tuning: Tuning,
 ) -> Bool {
   is_clear_ahead = if at + 1 < readings.size {
-    readings[at + 1] is some(next) and next.occupancy <= before[at + 1].estimator.critical
+    is_live(before[at + 1], readings[at + 1], tuning)
+      and readings[at + 1] is some(next)
+      and next.occupancy <= before[at + 1].estimator.critical
   }
 
-  if is_clear_ahead and readings[at] is some(reading) {
+  if is_clear_ahead
+      and is_live(before[at], readings[at], tuning)
+      and readings[at] is some(reading) {
     min_flow = peak.least_flow(line.sections[at].capacity, tuning.min_peak_flow)
     peak.learns(before[at].estimator, after, reading, tuning.memory, min_flow)
   } else {
     identical(after, before[at].estimator)
   }
+}
+
+spec fn is_live(before: SectionState, reported: Reading?, tuning: Tuning) -> Bool {
+  before.detector.after(reported, tuning).occupancy.status() == :live
 }

@@ -1,6 +1,6 @@
 // Checks how the meter carries on when sensors fail.
 import metering {
-  Inlet, Line, LineError, Meter, Percent, Plan, Rate, Reading, Section, Status, Tuning,
+  Inlet, Line, LineError, Meter, PerHour, Percent, Plan, Rate, Reading, Section, Status, Tuning,
 }
 import ./helpers { section }
 
@@ -147,9 +147,10 @@ test "a lost queue gets its fallback rate, and comes back as a steady queue" {
     (100, :live, 1440),
   ]
   has_refusal = each(false, true)
+  refused: Size? = each(none, 50)
   for now, (queue, status, rate) in reports {
     if has_refusal {
-      expect step(edit meter, [], [each(none, 50)]) fails :reading_count(_)
+      expect step(edit meter, [], [refused]) fails :reading_count(_)
     }
 
     plan = step(edit meter, [24], [queue])[0]
@@ -216,4 +217,63 @@ test "a bridged empty queue counts toward being idle, and a lost one starts the 
   _ = step(edit meter, [14, 14], [10, none])
   is_idle = step(edit meter, [14, 20], [10, 0])[0].rate < 1800
   expect is_idle == (bridged_reports == 1)
+}
+
+test "a stuck reading loses its section until a different one comes" {
+  var meter = meter_for(1, [inlet_at(0)], Tuning { memory: 0, stuck_after: 2 })
+  same = Reading { occupancy: 24, flow: 5000 }
+  reports: List<(Reading?, Status, Rate)> = [
+    (same, :live, 1380),
+    (same, :live, 960),
+    (same, :lost, 1000),
+    (none, :lost, 1000),
+    (same, :lost, 1000),
+    (Reading { occupancy: 24, flow: 5001 }, :live, 580),
+  ]
+  refused: Percent? = each(none, 24, 30)
+  for (reading, status, rate) in reports {
+    if refused is some(occupancy) {
+      expect step(edit meter, [occupancy], []) fails :queue_count(_)
+    }
+
+    expect meter.update_with_unknowns([reading], [10])[0].rate == rate
+    expect meter.section_status(0) == status and meter.queue_status(0) == :live
+  }
+}
+
+test "an empty section is never stuck" {
+  var meter = meter_for(1, [inlet_at(0)], Tuning { stuck_after: 2 })
+  flow: Rate = each(0, 5000)
+  for _ in 0..100 {
+    _ = meter.update([Reading { occupancy: 0, flow }], [0])
+    expect meter.section_status(0) == :live
+  }
+}
+
+test "unknown reports neither count toward a stuck reading nor end the run" {
+  var meter = meter_for(1, [inlet_at(0)], Tuning { bridged_reports: 1, stuck_after: 2 })
+  occupancies: List<Percent?> = [24, none, 24, none, none, 24]
+  statuses = occupancies.map(occupancy => {
+    _ = step(edit meter, [occupancy])
+    meter.section_status(0)
+  })
+
+  expect statuses == [:live, :bridged, :live, :bridged, :lost, :lost]
+}
+
+test "a stuck reading teaches neither its section nor the one before it" {
+  sections = List.filled(2, Section { capacity: 6000, critical_occupancy: 14 })
+  stuck_after: Size = each(0, 1)
+  var meter = Meter.new(Line { period: 30s, sections, inlets: [] }, Tuning { stuck_after })
+  var alone = Meter.new(Line { period: 30s, sections: [sections[0]], inlets: [] }, meter.tuning)
+  for reading in [Reading { occupancy: 14, flow: 3000 }, Reading { occupancy: 16, flow: 3400 }] {
+    for now in 0..4 {
+      varied = Reading { ..reading, flow: reading.flow + PerHour(now) }
+      _ = meter.update([varied, Reading { occupancy: 5, flow: 5000 }], [])
+      _ = alone.update([reading], [])
+    }
+  }
+
+  expect meter.critical_occupancy(0) == alone.critical_occupancy(0)
+  expect meter.critical_occupancy(0) == if stuck_after == 0 { 14.47 } else { 14 }
 }
