@@ -1,4 +1,6 @@
 // These run the meter against the simulated road, so they test the whole loop.
+import metering { Reading }
+import random
 import system { FakeLog, FakeStdout }
 
 test "metering saves time, and recruiting saves more" {
@@ -115,4 +117,70 @@ test "the demo prints its comparison" {
   code = with Console = edit stdout, Log = FakeLog.new() { main() }
   expect code == 0
   expect stdout.out.utf8_lossy().contains("with upstream ramps recruited")
+}
+
+data Report { readings: List<Reading?>, queues: List<Size?> }
+data Outcome { hours: F64, longest_at_narrows: Size }
+
+// Runs a rush hour in which `spoil` may change each report, or leave values out of it.
+fn run_with_failures(tuning: Tuning, seed: Int, spoil: fn(edit Report)) -> Outcome {
+  var meter = Meter.new(describe_line(18), tuning), street = new_road(seed)
+  var plans = List<Plan>(), longest_at_narrows: Size = 0
+  for period in 0..periods_per_rush {
+    readings = street.run(demand_at(period), plans).map(reading => some(reading))
+    var report = Report { readings, queues: street.queues.map(queue => some(queue)) }
+    spoil(edit report)
+    plans = meter.update_with_unknowns(report.readings, report.queues)
+    longest_at_narrows = max(longest_at_narrows, street.queues[2])
+  }
+
+  Outcome { hours: street.hours_spent, longest_at_narrows }
+}
+
+fn lose_a_tenth(edit report: Report, edit rng: random.Rng) {
+  for edit reading in report.readings {
+    if rng.below(10) == 0 { reading = none }
+  }
+
+  for edit queue in report.queues {
+    if rng.below(10) == 0 { queue = none }
+  }
+}
+
+test "with a tenth of the values unknown, metering saves about as much" {
+  var rng = random.new(1), whole = 0.0, patchy = 0.0
+  for seed in 100..120 {
+    whole += hours_with_meter(Tuning {}, seed)
+    patchy += run_with_failures(
+      Tuning {},
+      seed,
+      (edit report) => lose_a_tenth(edit report, edit rng),
+    ).hours
+  }
+
+  expect patchy < 1.05 * whole
+}
+
+fn hours_with_stuck_detector(section: Int, stuck_after: Size) -> F64 {
+  jam = Reading { occupancy: 30, flow: 4000 }
+  run_with_failures(Tuning { stuck_after }, 1, (edit report) => {
+    report.readings[section] = jam
+  }).hours
+}
+
+test "a detector that's stuck on a jam does little harm once it's noticed" {
+  section = each(1..8)
+  open = hours_without_meter(1)
+  expect hours_with_stuck_detector(section, 0) > 1.1 * open
+
+  // Without the narrows' own detector, there's nothing to gain over leaving the ramps open.
+  share = if section == narrows { 1.05 } else { 0.9 }
+  expect hours_with_stuck_detector(section, 5) < share * open
+}
+
+test "a queue whose detector is dead doesn't overflow, if it's reported as unknown" {
+  seed = each(0..3)
+  as_zero = run_with_failures(Tuning {}, seed, (edit report) => { report.queues[2] = 0 })
+  as_unknown = run_with_failures(Tuning {}, seed, (edit report) => { report.queues[2] = none })
+  expect as_zero.longest_at_narrows > 60 and as_unknown.longest_at_narrows <= 60
 }

@@ -49,6 +49,47 @@ test "any line keeps the rules under any reports" (
   }
 }
 
+data PatchySketch { section: Position, rates: [Rate; 3], queue_limit: QueueLimit }
+data PatchyReport { readings: [Reading?; 3], queues: [Size?; 4] }
+
+test "any line keeps the rules on failed sensors, whatever is unknown" (
+  period: Period,
+  sections: [Section; 3],
+  sketches: [PatchySketch; 4],
+  tuning: Tuning,
+  reports: List<PatchyReport>,
+) {
+  inlets = sketches.sorted_by(sketch => sketch.section).map(sketch => {
+    rates = sketch.rates.sorted()
+    Inlet {
+      section: sketch.section,
+      min_rate: rates[0],
+      fallback_rate: rates[1],
+      max_rate: rates[2],
+      queue_limit: sketch.queue_limit,
+    }
+  })
+
+  var meter = Meter.new(Line { period, sections: copy sections[..], inlets }, tuning)
+  for report in reports {
+    // Each report is repeated so that gaps run out, and readings get stuck.
+    for _ in 0..4 {
+      estimates = List.filled_by(3, at => meter.critical_occupancy(at))
+      for at, plan in meter.update_with_unknowns(report.readings, report.queues) {
+        expect inlets[at].min_rate <= plan.rate <= inlets[at].max_rate
+        if plan.recruited_for is some(section) { expect meter.section_status(section) != :lost }
+        if meter.queue_status(at) == :lost {
+          expect inlets[at].fallback_rate is some(fallback) and plan.rate >= fallback
+        }
+      }
+
+      for at, estimate in estimates {
+        expect meter.section_status(at) == :live or meter.critical_occupancy(at) == estimate
+      }
+    }
+  }
+}
+
 test "a refused report leaves no trace" {
   var meter = meter_for(2, [inlet_at(0), inlet_at(1)])
   _ = meter.update(readings([15, 22]), [10, 50])
