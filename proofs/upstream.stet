@@ -67,7 +67,20 @@ internal fn plans_despite_upstream(
   spec lengths_b = lengths_of(b.queues)
   spec worst_a = bottlenecks_of((old a).gates, line, a.tuning, crowded_a, lengths_a)
   spec worst_b = bottlenecks_of((old b).gates, line, a.tuning, crowded_b, lengths_b)
-  prove every at in inlet..line.inlets.size { worst_a[at] == worst_b[at] }
+  prove every at in inlet..line.inlets.size { lengths_a[at] == lengths_b[at] }
+  prove every at in inlet..line.inlets.size { worst_a[at] == worst_b[at] } by {
+    same_bottleneck(
+      at,
+      (old a).gates,
+      (old b).gates,
+      line,
+      a.tuning,
+      crowded_a,
+      crowded_b,
+      lengths_a,
+      lengths_b,
+    )
+  }
 
   prove every at in inlet..line.inlets.size { identical(a.gates[at], b.gates[at]) } by {
     same_turn(
@@ -84,6 +97,47 @@ internal fn plans_despite_upstream(
   }
 
   (plans_a[inlet], plans_b[inlet])
+}
+
+proof fn same_bottleneck(
+  inlet: Int,
+  gates_a: [Gate],
+  gates_b: [Gate],
+  line: Line,
+  tuning: Tuning,
+  crowded_a: [Crowding?],
+  crowded_b: [Crowding?],
+  queues_a: [Size?],
+  queues_b: [Size?],
+) {
+  require description.is_sound(line) and 0 <= inlet < line.inlets.size
+  require gates_a.size == gates_b.size == queues_a.size == queues_b.size == line.inlets.size
+  require crowded_a.size == crowded_b.size == line.sections.size
+  require every at in inlet..line.inlets.size {
+    identical(gates_a[at], gates_b[at]) and queues_a[at] == queues_b[at]
+  }
+
+  require every at in line.inlets[inlet].section..line.sections.size {
+    crowded_a[at] == crowded_b[at]
+  }
+
+  spec worst_a = bottlenecks_of(gates_a, line, tuning, crowded_a, queues_a)[inlet]
+  spec worst_b = bottlenecks_of(gates_b, line, tuning, crowded_b, queues_b)[inlet]
+  claim worst_a == worst_b
+
+  // The inlet looks after the same sections in both, so each bottleneck gives way to the other.
+  prove every at in 0..line.sections.size {
+    looks_after(inlet, at, gates_a, line, tuning, queues_a)
+      == looks_after(inlet, at, gates_b, line, tuning, queues_b)
+  }
+
+  prove if worst_a is some(worst) {
+    crowding.gives_way(worst.section, worst_b?.section, crowded_b)
+  }
+
+  prove if worst_b is some(worst) {
+    crowding.gives_way(worst.section, worst_a?.section, crowded_a)
+  }
 }
 
 proof fn same_turn(
