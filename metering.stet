@@ -126,7 +126,25 @@ pub fn Meter.update(edit self, readings: [Reading], queues: [Size]) -> List<Plan
   claim fails == (readings.size != @line.sections.size or queues.size != @line.inlets.size)
   claim if fails { identical(self, old self) }
 
-  @update_with_unknowns(readings.map(reading => some(reading)), queues.map(queue => some(queue)))
+  // It keeps every promise of `update_with_unknowns`, since it gives the same answer.
+  claim if succeeds {
+    identical((self, result), updated(old self, as_known(readings), as_known(queues)))
+  }
+
+  // Unless it looks for stuck readings, a caller who knows every value never meets a failed sensor.
+  claim if succeeds and @tuning.stuck_after == 0 {
+    (every at in 0..readings.size { @section_status(at) == :live })
+      and every at, plan in result { @queue_status(at) == :live and not plan.is_falling_back }
+  }
+
+  @update_with_unknowns(as_known(readings), as_known(queues))
+}
+
+fn as_known<Value: Plain>(values: [Value]) -> List<Value?> {
+  claim result.size == values.size
+    and every at, value in values { identical(result[at], some(value)) }
+
+  values.map(value => some(value))
 }
 
 // Does the same for a report in which any reading or queue may be none, for unknown.
@@ -181,6 +199,31 @@ pub fn Meter.update_with_unknowns(edit self, readings: [Reading?], queues: [Size
     every at, reading in readings {
       @sections[at].detector == (old @sections)[at].detector.after(reading, @tuning)
         and has_learned(at, old @sections, @sections[at].estimator, readings, @line, @tuning)
+    }
+  }
+
+  // Only a live reading moves an estimate, and only while the next section is live too.
+  claim every at in 0..@sections.size {
+    if @critical_occupancy(at) != (old self).critical_occupancy(at) {
+      @section_status(at) == :live
+        and (at + 1 == @sections.size or @section_status(at + 1) == :live)
+    }
+  }
+
+  // Nobody is held back for a lost section, nor under its fallback rate with a queue that's lost.
+  claim if succeeds {
+    every at, plan in result {
+      (if plan.recruited_for is some(section) { @section_status(section) != :lost })
+        and if @queue_status(at) == :lost { plan.rate >= description.fallback_of(@line.inlets[at]) }
+    }
+  }
+
+  // Nobody falls back while its own section and its queue are there to go by.
+  claim if succeeds {
+    every at, inlet in @line.inlets {
+      if result[at].is_falling_back {
+        @queue_status(at) == :lost or @section_status(inlet.section) == :lost
+      }
     }
   }
 
@@ -310,6 +353,10 @@ fn bottlenecks_of(
         crowding.gives_way(at, worst?.section, sections)
       }
     }
+  }
+
+  claim every at, inlet in line.inlets {
+    if result[at] is none { sections[inlet.section] is none }
   }
 
   // An inlet whose queue is lost can't be relied on to hold back, any more than an idle one.

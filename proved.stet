@@ -1,8 +1,9 @@
 // Laws about several calls. This file is only here for its proofs, and users can't import it.
 import ./gate { Bottleneck, Gate, Plan }
-import ./line { Inlet, Tuning, has_sound_rates }
+import ./line { Inlet, Reading, Tuning, has_sound_rates }
 import ./pacing { Fraction, Releases }
 import ./recruiting { Appeal }
+import ./sensing { Detector, Sensor }
 import ./units { Period, Rate, parts_per_item }
 
 // However long an inlet runs and however its rate changes, it's never ahead of what its rates have
@@ -112,4 +113,66 @@ pub fn is_idle_after(
   }
 
   state.is_idle(present)
+}
+
+// Runs a new queue's sensor through its reports.
+pub fn sensor_after(reports: [Size?], bridged_reports: Size) -> Sensor<Size> {
+  claim has_followed(result, reports, bridged_reports)
+
+  var sensor = Sensor<Size>.lost()
+  for done, reported in reports {
+    invariant has_followed(sensor, reports[..done], bridged_reports)
+
+    sensor = sensor.after(reported, bridged_reports)
+  }
+
+  sensor
+}
+
+// It's live with the latest report's value, and bridged with that value for a few unknown reports
+// after it. It's lost after more of them, or if there has been no value.
+spec fn has_followed(sensor: Sensor<Size>, reports: [Size?], bridged_reports: Size) -> Bool {
+  recent = max(reports.size - 1 - bridged_reports, 0)
+  if sensor.status() == :lost {
+    return sensor.value is none and every at in recent..reports.size { reports[at] is none }
+  }
+
+  last = reports.size - 1 - sensor.gap
+  last >= recent
+    and sensor.value is not none
+    and sensor.value == reports[last]
+    and (every at in last + 1..reports.size { reports[at] is none })
+    and (sensor.status() == :live) == (last == reports.size - 1)
+}
+
+// Runs a new section's detector through its earlier reports, and returns whether the present
+// reading finds it stuck.
+pub fn is_stuck_after(earlier: [Reading?], present: Reading, tuning: Tuning) -> Bool {
+  spec known = earlier.filter(reported => reported is not none)
+  claim result
+    == (present.occupancy > 0
+      and 0 < tuning.stuck_after <= known.size
+      and every at in known.size - tuning.stuck_after..known.size { known[at] == present })
+
+  var detector = Detector.new()
+  for done, reported in earlier {
+    invariant has_counted(detector, earlier[..done].filter(each => each is not none), tuning)
+
+    detector = detector.after(reported, tuning)
+  }
+
+  detector.after(present, tuning).occupancy.status() == :lost
+}
+
+// The detector has the last of the known readings, and knows how many before it were the same.
+spec fn has_counted(detector: Detector, known: [Reading?], tuning: Tuning) -> Bool {
+  if known.size == 0 { return detector.latest is none }
+
+  first = known.size - 1 - detector.repeats
+  first >= 0
+    and detector.latest is not none
+    and (every at in first..known.size { known[at] == detector.latest })
+    and if first > 0 and detector.repeats < tuning.stuck_after {
+      known[first - 1] != detector.latest
+    }
 }

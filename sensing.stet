@@ -48,6 +48,10 @@ pub fn Detector.live_reading(self, reported: Reading?, tuning: Tuning) -> Readin
 
 // Returns what's known after one more report.
 pub fn Detector.after(self, reported: Reading?, tuning: Tuning) -> Detector {
+  // Unless a reading is stuck, an occupancy is bridged and lost just as a queue is.
+  claim result.occupancy == @occupancy.after(reported?.occupancy, tuning.bridged_reports)
+    or (reported is not none and tuning.stuck_after > 0 and result.occupancy.status() == :lost)
+
   reading = reported
     else return Detector { ..self, occupancy: @occupancy.after(none, tuning.bridged_reports) }
 

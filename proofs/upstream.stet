@@ -213,6 +213,13 @@ fn advanced(
   (after, sent)
 }
 
+// This does the same for a whole meter.
+fn updated(before: Meter, readings: [Reading?], queues: [Size?]) -> (Meter, List<Plan>) {
+  var after = copy before
+  plans = after.update_with_unknowns(readings, queues) catch _ { List<Plan>() }
+  (after, plans)
+}
+
 // A section learns from its own live reading, if any next section is live and not over its
 // estimate.
 spec fn has_learned(
