@@ -40,16 +40,19 @@ demo/main.stet runs this loop through rush hours on a simulated road. There, the
 ## Calls
 | Call | What it does |
 |-|-|
-| `Meter.new(line, tuning)` | Makes a meter. It fails with a `LineError` if an inlet feeds no section, is out of order or has its bounds reversed. `tuning` is optional. |
+| `Meter.new(line, tuning)` | Makes a meter. It fails with a `LineError` if an inlet feeds no section, is out of order, has its bounds reversed or has a `fallback_rate` outside them. `tuning` is optional. |
 | `meter.update(readings, queues)` | Returns a `Plan` for each inlet. It fails with a `ReportError` if a list is the wrong size. |
+| `meter.update_with_unknowns(readings, queues)` | The same, but any reading or queue may be `none`. You can use either call for each report. |
+| `meter.section_status(section)`, `meter.queue_status(inlet)` | Whether it's `:live`, `:bridged` or `:lost`. |
 | `meter.critical_occupancy(section)` | The present estimate of the occupancy at which that section's flow peaks. |
 | `plan.rate`, `plan.recruited_for`, `plan.is_relieving_queue` | The rate, the bottleneck that the inlet is holding back for, and whether its own queue needs more than it would otherwise have been given, even if `max_rate` then stops it. |
+| `plan.is_falling_back` | Whether the inlet's queue is lost, or all the sections that it looks after are. |
 | `plan.releases.count`, `.time(i)`, `.times()` | How many items may go, and when. |
 
 A `Rate` is an exact decimal with three places, up to one item a microsecond, and a `Percent` has two places. Convert a sensor's float with `PerHour.from_float(x, :half_even)` or `Hundredths.from_float(x, :half_even)`, and check its range with `Rate.of` or `Percent.of`, since a value that's out of range panics where it's stored.
 
 ## How a rate is chosen
-1. **The peak.** Each section's estimate starts at your `critical_occupancy`, and moves toward the occupancy at which recent flow was highest. Light traffic is left out, and so is a jam that backs up from the next section. It only falls if that flow was at least `min_peak_flow` percent of the section's `capacity`.
+1. **The peak.** Each section's estimate starts at your `critical_occupancy`, and moves toward the occupancy at which recent flow was highest. Light traffic is left out, and so is a jam that backs up from the next section, and any report in which either section isn't live. It only falls if that flow was at least `min_peak_flow` percent of the section's `capacity`.
 2. **Crowding.** An inlet looks after the sections from its own up to the next one that's fed by an inlet in use, and steers the most crowded of them toward a target just under its peak. An inlet is idle, and not in use, when its queue was 0 in each of the last ten reports. Looking after its sections isn't being recruited, and `recruited_for` doesn't show it.
 3. **Recruiting.** If its queue fills while that section is crowded, the next inlet upstream holds items back until its own queue is as full. More are recruited as each runs out of room or is down to `min_rate`. A recruit that has had no queue drops straight to `min_rate`, so many can be recruited at once. An inlet with no queue starts no appeal.
 4. **Overflow.** A queue that's on course to pass its overflow mark is let out fast enough to stay under it, whatever 2 and 3 ask for.
@@ -62,7 +65,9 @@ A `Rate` is an exact decimal with three places, up to one item a microsecond, an
 | `memory` | 480 | How many busy readings an estimate is made from. With 0, your guess stands |
 | `min_peak_flow` | 85 | The percentage of `capacity` that a peak has to carry to lower an estimate. With 0, any flow may |
 | `overflow_mark` | 80 | The percentage of `queue_limit` that a queue is kept under. In items, the mark is always at least one under the limit |
-| `recruits_upstream` | true | Whether inlets help each other. If not, nobody looks after an idle inlet's sections either |
+| `recruits_upstream` | true | Whether inlets help each other. If not, nobody looks after an idle inlet's sections either, nor those of one whose queue is lost |
+| `bridged_reports` | 3 | For how many unknown reports in a row the last live value stands in. It may be 0 |
+| `stuck_after` | 0 | A reading is stuck if it's the same as this many known ones before it. With 0, none is |
 
 Choose a period in which an item crosses about one section, and in which fewer items arrive at an inlet than its queue can hold. Leave room above the overflow mark for one period's surge, since a surge is only seen after it has happened. If a queue spills past its limit, count the spilled items too where you can. A count that stops at the limit may only earn one more release in each period.
 
@@ -70,21 +75,70 @@ Choose a period in which an item crosses about one section, and in which fewer i
 
 An update takes about 2.5 microseconds for each section, and a section keeps about 9 KB, as measured on a line of 10,000.
 
+## When sensors fail
+Report a value that you don't have as `none`, and not as 0. Give an inlet a `fallback_rate` for when it has nothing to go by, or else it falls back on its `max_rate`.
+
+```stet
+import local/metering { Inlet, Line, Meter, Reading, Section }
+
+fn main() {
+  var meter = Meter.new(Line {
+    period: 30s,
+    sections: [Section { capacity: 6000, critical_occupancy: 20 }],
+    inlets: [
+      Inlet { section: 0, min_rate: 200, max_rate: 1800, queue_limit: 120, fallback_rate: 1000 },
+    ],
+  })
+
+  _ = meter.update([Reading { occupancy: 20, flow: 5000 }], [10])
+
+  // The section's detector goes down, but the queue is still counted.
+  for _ in 0..4 {
+    plan = meter.update_with_unknowns([none], [10])[0]
+    Console.print("{meter.section_status(0).name}: {plan.rate}, falling back: {plan.is_falling_back}")
+  }
+}
+```
+```
+bridged: 1560.000, falling back: false
+bridged: 1440.000, falling back: false
+bridged: 1320.000, falling back: false
+lost: 1000.000, falling back: true
+```
+Each section and each queue is one of these:
+- **Live,** if the latest accepted report gave its value, unless it's stuck.
+- **Bridged,** for up to `bridged_reports` unknown reports in a row after a live one. The last live value stands in, as if it were reported again, but nothing is learned from it.
+- **Lost** otherwise, as it is before its first value. When it comes back, it's read as a first report is: no rise or fall in occupancy, and a steady queue whose arrivals were the last period's releases.
+
+A reading is stuck if its occupancy is above 0, and both its occupancy and its flow equal those of the section's `stuck_after` previous known readings. Its section is lost at once, until a different reading comes. Queues are never stuck.
+
+An inlet steers by, and appeals for, the most crowded of its sections that isn't lost. If all of them are, its fallback rate takes the place of what crowding asks for. Being recruited can still lower that, and its queue can still raise it.
+
+An inlet whose queue is lost gets what crowding asks for, but no less than its fallback rate. It makes no appeal and is never recruited. An appeal passes it by, and earlier inlets look past it as they do an idle one.
+
+These are the limits:
+- A lost queue can overflow if more arrive than its fallback rate. A bridged one can too, since it's taken to be steady while it may be growing.
+- A real standstill can pass for a stuck reading.
+- A failed sensor that reads 0 isn't noticed.
+- The section before a lost one stops learning, as it does before a bridged one.
+
+If a program that was written before fallback rates matches every case of `LineError`, it needs an arm for `:fallback_out_of_bounds`.
+
 ## What's proved
-These hold for every line, tuning and report.
+These hold for every line, tuning and report, by either call. The promises on queues cover those that are live or bridged. For a bridged one they're about the length that stands in, and not the real one, and for one that's back from lost, about a queue that was steady. A lost queue is only promised its fallback rate.
 
 **Rates**
 - Every rate is within its inlet's bounds.
 - Unless an inlet is at its highest rate, it gets enough releases to end the period at or under its overflow mark, provided that each release finds an item waiting, and that no more arrive than in the last period. Those are counted as the queue's growth plus the releases that it was given.
 - A queue that's reported full gets more releases than arrived in the last period, counted in the same way, or else its inlet's highest rate.
-- An inlet is idle just when its queue was 0 in each of the last ten accepted reports. Each inlet's most crowded section is the worst from its own up to the first later one that's fed by an inlet that isn't idle, or with `recruits_upstream` off, by any inlet. So an inlet is only ever slowed for a section that its items pass through.
-- Within its bounds, a rate is the last one plus the inlet's share of the change that the tuning asks for at its most crowded section, judged by that section's own estimate and capacity. Only being recruited lowers it from there, and only the inlet's own queue raises it.
+- An inlet is idle just when its queue was 0, and not lost, in each of the last ten accepted reports. Each inlet's most crowded section is the worst that isn't lost, from its own up to the first later one that's fed by an inlet that isn't idle and whose queue isn't lost, or with `recruits_upstream` off, by any inlet. So an inlet is only ever slowed for a section that its items pass through.
+- Within its bounds, a rate is the last one plus the inlet's share of the change that the tuning asks for at its most crowded section, judged by that section's own estimate and capacity, or its fallback rate if all of its sections are lost. Only being recruited lowers it from there, and only the inlet's own queue raises it, or its fallback rate if that queue is lost.
 - `is_relieving_queue` is set just when the rate would otherwise have been too slow for the queue. The rate is then no higher than the queue needs.
 - Readings from upstream of an inlet's section, and the queues of earlier inlets, never change its plan, then or later.
 
 **Recruiting**
 - An inlet is only recruited for a section that its items pass through and that's at 80% of the target or more, and only while a later inlet, also upstream of that section, has a queue. With `recruits_upstream` off, none is.
-- With it on, a queue that isn't empty and is filled to half of the `overflow_mark` percentage, at an inlet whose worst section is at 95% of the target, always recruits the inlet before it, if there is one. Nothing less starts an appeal.
+- With it on, a queue that isn't empty and is filled to half of the `overflow_mark` percentage, at an inlet whose worst section is at 95% of the target, always recruits the nearest inlet before it whose queue isn't lost, if there is one. Nothing less starts an appeal.
 - An appeal never raises the rate that an inlet is given in that period, and does nothing to the plan of one that isn't recruited.
 
 **Releases**
@@ -96,17 +150,26 @@ These hold for every line, tuning and report.
 - An estimate starts at your guess, never rises past the highest occupancy that it remembers, and never falls past the lowest. It only rises if one of the readings that it remembers carried more than another did at a lower occupancy, which in a jam only sensor noise can cause.
 - An estimate only falls if one of the readings that it remembers carried at least `min_peak_flow` of the section's capacity. That one wild count isn't enough is only tested, like the rest of where an estimate goes.
 
+**Failed sensors**
+- A section or a queue is live, bridged, lost or stuck just as described above, after any run of reports.
+- No inlet is steered by a lost section, or recruited for one.
+- An estimate only moves, and a reading is only remembered, in a report in which its section is live, and so is the next one, if there is one.
+- An inlet whose queue is lost never runs under its fallback rate, is never recruited, isn't relieving its queue, and passes on just the appeal that it hears.
+- `is_falling_back` is set just when the inlet's queue is lost, or all of the sections that it looks after are.
+- `update` answers just as `update_with_unknowns` does for the same values. With `stuck_after` at 0, it leaves every section and queue live, and no plan falling back.
+
 **Refusals and crashes**
 - A line or a report is refused just for the reasons above, and a refused report changes nothing.
-- `update` never panics. Elsewhere, no arithmetic overflows and no index is out of range. Neither covers running out of memory, as `times()` could for billions of releases.
+- `update` and `update_with_unknowns` never panic. Elsewhere, no arithmetic overflows and no index is out of range. Neither covers running out of memory, as `times()` could for billions of releases.
 
 ## What's checked at run time
-- That a section or a release that you name exists, and that a number fits its type, such as `Rate` or `Percent`. A call that breaks one of these panics.
+- That a section, an inlet or a release that you name exists, and that a number fits its type, such as `Rate` or `Percent`. A call that breaks one of these panics.
 
 ## What's only tested
 - That the estimate finds the peak. It's tested on four shapes of flow curve with noise in the flow, with one wild count among good ones, and on the simulated road, both at the narrows and in the sections that its jam backs up into. A jam is only recognized as backing up while the next section reads over its own estimate, and the last section has no next one. Otherwise the flow that the jam lets through can pass for the peak.
 - That the rates hold the line near its target.
 - How far a recruit is slowed, when the one after it is recruited, that recruits stay while an appeal lasts, and which of two appeals goes on.
+- That an appeal which a lost queue has ended has to be started again, and that the queue's mean of arrivals is as it was when it comes back.
 - That a queue doesn't overflow when arrivals surge. The proof stops at arrivals that don't rise.
-- That metering saves time. The only evidence is the simulated road, and no real line has been tried.
-- That the example above prints what's shown. test/readme.sh runs it in a new project.
+- That metering saves time, and about as much with a tenth of the values unknown. The only evidence is the simulated road, and no real line has been tried.
+- That the examples above print what's shown. test/readme.sh runs them in a new project.

@@ -1,5 +1,5 @@
 #!/bin/sh
-# Follows README.md as a new user would: adds the package to an empty project, runs the example, and
+# Follows README.md as a new user would: adds the package to an empty project, runs each example, and
 # compares what it prints with the output that's shown under it.
 set -eu
 
@@ -16,9 +16,13 @@ cd "$project"
 cp "$package/package.stet" .
 mkdir src
 block 1 > src/main.stet
-block 2 > expected.txt
-test -s expected.txt
-
 stet add "$package" local/metering
-stet run src/main.stet > printed.txt
-diff expected.txt printed.txt
+
+for example in 1 3; do
+  block "$example" > src/main.stet
+  block "$((example + 1))" > expected.txt
+  test -s expected.txt
+
+  stet run src/main.stet > printed.txt
+  diff expected.txt printed.txt
+done
