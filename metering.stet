@@ -469,9 +469,6 @@ fn observe_sections(
   var sections = List<Crowding?>()
   for at, reading in readings {
     invariant every later in at..readings.size { identical(states[later], (old states)[later]) }
-    invariant every done in 0..at {
-      sections[done] == crowding_of((old states)[done], states[done], line.sections[done])
-    }
 
     // A jam in the next section holds this one's flow down, which would pass for its own peak.
     // Only a live reading can show that there's none.

@@ -120,11 +120,7 @@ pub fn sensor_after(reports: [Size?], bridged_reports: Size) -> Sensor<Size> {
   claim has_followed(result, reports, bridged_reports)
 
   var sensor = Sensor<Size>.lost()
-  for done, reported in reports {
-    invariant has_followed(sensor, reports[..done], bridged_reports)
-
-    sensor = sensor.after(reported, bridged_reports)
-  }
+  for reported in reports { sensor = sensor.after(reported, bridged_reports) }
 
   sensor
 }

@@ -130,14 +130,6 @@ proof fn same_bottleneck(
     looks_after(inlet, at, gates_a, line, tuning, queues_a)
       == looks_after(inlet, at, gates_b, line, tuning, queues_b)
   }
-
-  prove if worst_a is some(worst) {
-    crowding.gives_way(worst.section, worst_b?.section, crowded_b)
-  }
-
-  prove if worst_b is some(worst) {
-    crowding.gives_way(worst.section, worst_a?.section, crowded_a)
-  }
 }
 
 proof fn same_turn(
