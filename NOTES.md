@@ -1,12 +1,14 @@
 # Notes
 
 ## Open questions
-- May `LineError` gain a case? Programs written before sensors could fail have to work unchanged, but a fallback rate that's out of bounds is a new reason to refuse a line. It has its own case, `fallback_out_of_bounds`, so a program that matches every case of `LineError` with no `else` needs one more arm to compile. The other choice is to report it as `min_above_max`, whose message would then be untrue.
+- Should a manual rate hold while its queue is about to overflow? The ticket on manual rates only shields one from crowding and appeals, so rules 2 and 12 stand: the queue raises the rate as far as it needs, and the plan says that it's both manual and relieving its queue. So an operator can't hold an inlet under its arrivals for longer than its queue has room.
+- Should a manual rate hold while its queue is lost? The ticket speaks of lost sections but not of lost queues, so rule 14 stands: the inlet gets the higher of its manual and fallback rates. With no `fallback_rate` given, that's `max_rate`.
+- May `Plan` gain a field? `has_manual_rate` has a default, as `is_falling_back` does, so programs that read or build a plan work unchanged. One that takes a plan apart with a pattern that lists every field, and has no `..`, needs one more name to compile.
 
 ## What must always hold
 1. An inlet is never given a rate outside its bounds.
 2. A nearly overflowing queue that isn't lost is let out as fast as it needs, or else at its inlet's highest rate, however crowded the line is and whoever it is helping.
-3. An inlet is only ever slowed, or recruited, for a section that its items pass through.
+3. Apart from its own manual rate, an inlet is only ever slowed, or recruited, for a section that its items pass through.
 4. Releases are whole items, and no fraction of an item is lost or made up between periods.
 5. Items are never released in a burst: each goes inside its period, as soon as the rate has earned it and no sooner.
 6. A report that is refused changes nothing, and doesn't count toward a gap or a stuck reading.
@@ -19,6 +21,8 @@
 13. No inlet is steered by a lost section or recruited for one, and only live readings move an estimate.
 14. An inlet whose queue is lost never runs under its fallback rate.
 15. With nothing unknown and `stuck_after` at 0, nothing is bridged, lost or falling back after a report, so the rules on failed sensors change no plan or estimate.
+16. Neither crowding nor an appeal changes the rate of an inlet that has a manual rate.
+17. A meter that has never had a manual rate gives every plan and estimate as it would without the rules on manual rates.
 
 ## Other rules
 - An inlet starts from its highest rate, and the first report is read as if items had been arriving at that rate.
@@ -30,8 +34,8 @@
 - A rate may rise while its section is still jammed, if the jam is easing fast.
 - Inlets that feed the same section share its correction equally, and the one that's listed first counts as upstream. Sections before the first inlet are estimated, but steer nothing.
 - An inlet is idle when its queue was 0 in each of the last ten accepted reports, counting the present one, so none is idle before the tenth. A bridged 0 counts, and a report in which the queue is lost starts the count again. One whose items never have to wait is idle too.
-- An inlet, idle or not, looks after the sections from its own up to the first later one that's fed by an inlet that isn't idle and whose queue isn't lost, or else to the end of the line. With recruiting off, it stops at any inlet. Several inlets can so steer by one section, and each only shares its correction with those that feed its own section.
-- An inlet appeals for help when, in the same report, its queue is at half of its overflow mark and its worst section is at 95% of the target. The appeal ends when the queue is empty or lost, when that section is under 80% of the target, or when all of its sections are lost.
+- An inlet, idle or not, looks after the sections from its own up to the first later one that's fed by an inlet that isn't idle, has no manual rate and whose queue isn't lost, or else to the end of the line. With recruiting off, it stops at any inlet. Several inlets can so steer by one section, and each only shares its correction with those that feed its own section.
+- An inlet appeals for help when, in the same report, its queue is at half of its overflow mark and its worst section is at 95% of the target. The appeal ends when the queue is empty or lost, when that section is under 80% of the target, when all of its sections are lost, or when a report finds the inlet with a manual rate.
 - The bottleneck that a recruit is told of is the most crowded section, relative to its peak, among those that the appealing inlet looks after and that aren't lost. If two sections tie, it's the one downstream. If two appeals meet, the one from the fuller queue goes on upstream, and queues past their marks count as equally full. If those tie, it's the one from downstream.
 - The next inlet is recruited when a recruit's queue is at half of its overflow mark, or when the recruit is down to its lowest rate. Recruits stay for as long as an appeal reaches them. They aren't asked to drain their queues meanwhile, though a queue shrinks for a while if its arrivals fall.
 - One appeal may recruit every inlet before it at once, since a recruit that drops to its lowest rate passes the appeal on in the same period.
@@ -48,7 +52,13 @@
 - One that comes back from lost is read as a first report is: no rise or fall in occupancy, and a steady queue whose arrivals were the last period's releases.
 - A reading is stuck if its occupancy is above 0, and its occupancy and flow equal those of the section's `stuck_after` previous known readings, however long ago they came. Its section is lost at once, and isn't bridged, until a different reading comes. With 0, nothing is stuck, and a queue never is.
 - A section only learns from a report in which it's live, and so is the next section, if there is one.
-- An inlet's fallback rate is its highest unless one is given, and has to be within its bounds. A plan is falling back just when its queue is lost or all the sections that it looks after are, whatever rate it ends up with.
+- An inlet's fallback rate is its highest unless one is given, and has to be within its bounds, or the line is refused with a reason of its own, `fallback_out_of_bounds`. A plan is falling back just when its queue is lost or all the sections that it looks after are, whatever rate it ends up with.
 - If all of an inlet's sections are lost, its fallback rate takes the place of what crowding asks for, and isn't shared with other inlets. Being recruited can still lower that rate, and its queue can still raise it.
 - An inlet whose queue is lost gets what crowding asks for, within its bounds, but no less than its fallback rate, and isn't relieving its queue. It makes no appeal, and its mean of arrivals stays as it was. It still takes its share of a section's correction.
 - An inlet whose queue is lost is never recruited, and an appeal passes it by unchanged. When its queue comes back, it's only a recruit again if the appeal needs another. If not, the appeal stops there, and the recruits before it are let go.
+- A manual rate applies from the next accepted report, until it's cleared or replaced. So one that's set and cleared between two reports has no effect, and doesn't end an appeal. Clearing an inlet that has none does nothing.
+- A manual rate outside its inlet's bounds is refused, naming the inlet, and any earlier one stands. Naming an inlet that doesn't exist panics, as it does in other calls.
+- A manual rate takes the place of what crowding asks for, whether the inlet's sections are crowded, clear or lost. Only rules 2, 12 and 14 raise it, and only in the periods that they apply to. The plan says that it's manual even then.
+- A low manual rate may take a few periods to reach at an inlet whose overflow mark is under one period's releases, even if its queue is empty, since every release is taken to have been used.
+- An inlet with a manual rate makes no appeal and is never recruited, and an appeal passes it by unchanged. It still takes its share of a section's correction, so the other inlets that feed its section make only their own shares. Its mean of arrivals and its count of empty reports go on.
+- Once its manual rate is cleared, an inlet goes on from its last plan's rate, and an appeal of its own has to be started again. It's only a recruit again if the appeal needs another. If not, the appeal stops there, and the recruits before it are let go.
