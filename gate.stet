@@ -16,6 +16,8 @@ pub data Plan {
   recruited_for: Int?,
   // The inlet's queue is lost, or all of the sections that it looks after are.
   is_falling_back: Bool = false,
+  // An operator has set the inlet's rate. A queue that's nearly overflowing or lost can raise it.
+  has_manual_rate: Bool = false,
 }
 
 // The most crowded section of an inlet's stretch that isn't lost, and what it asks of the inlet.
@@ -33,6 +35,8 @@ pub type Gate {
   pub readonly carry: Fraction = 0,
   // How many of the latest reports found the queue empty. The count stops once the inlet is idle.
   pub readonly empty_reports: EmptyReports = 0,
+  // The rate that an operator has set for the coming plans, if any.
+  pub manual_rate: Rate? = none,
   member: Member,
 }
 
@@ -49,6 +53,7 @@ pub spec fn is_fresh(gate: Gate, inlet: Inlet, period: Period) -> Bool {
   gate.carry == 0
     and gate.queue is none
     and gate.empty_reports == 0
+    and gate.manual_rate is none
     and gate.plan.rate == inlet.max_rate
     and gate.plan.releases.count == inlet.max_rate.units * period.micros() / parts_per_item
     and gate.plan.recruited_for is none
@@ -202,9 +207,11 @@ pub fn Gate.advance(
   claim if appeal?.needs_another == true and queue is not none { @plan.recruited_for is not none }
   claim if tuning.recruits_upstream and queue is none { result == appeal }
 
-  var wanted: i128 = match bottleneck {
-    some(worst) => worst.rate_change + @plan.rate.units
-    none => fallback_of(inlet).units
+  has_manual_rate = @manual_rate is not none
+  var wanted: i128 = match (@manual_rate, bottleneck) {
+    (some(manual), _) => manual.units
+    (none, some(worst)) => worst.rate_change + @plan.rate.units
+    (none, none) => fallback_of(inlet).units
   }
 
   waiting = queue else {
@@ -237,6 +244,7 @@ pub fn Gate.advance(
     is_relieving_queue,
     recruited_for: answered?.bottleneck,
     is_falling_back: bottleneck is none,
+    has_manual_rate,
   }
 
   if not tuning.recruits_upstream { return none }
@@ -255,6 +263,7 @@ fn Gate.advance_without_queue(edit self, rate: Rate, period: Period) {
     is_relieving_queue: false,
     recruited_for: none,
     is_falling_back: true,
+    has_manual_rate: @manual_rate is not none,
   }
 }
 

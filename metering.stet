@@ -3,7 +3,8 @@
 //
 // Describe the Line to `Meter.new`. Then call `update` at the end of each period with what was
 // measured, and release each inlet's items at the times that it returns. If a sensor has
-// failed, call `update_with_unknowns` instead.
+// failed, call `update_with_unknowns` instead. To run an inlet at a rate of your own choosing, call
+// `set_manual_rate`.
 
 pub module
 
@@ -53,6 +54,17 @@ ReportError is Shown {
     match self {
       :reading_count(count) => "wrong number of readings: {count}"
       :queue_count(count) => "wrong number of queue lengths: {count}"
+    }
+  }
+}
+
+// It holds the position of the inlet whose manual rate was refused.
+pub type ManualRateError = out_of_bounds(Int)
+
+ManualRateError is Shown {
+  fn text(self) -> Text {
+    match self {
+      :out_of_bounds(inlet) => "inlet {inlet} can't be given a manual rate outside its bounds"
     }
   }
 }
@@ -116,6 +128,24 @@ pub fn Meter.queue_status(self, inlet: Int) -> Status {
   require 0 <= inlet < @line.inlets.size
 
   @queues[inlet].status()
+}
+
+// Runs an inlet at this rate from the next accepted report, until it's cleared or replaced. Its
+// queue still raises the rate while it's nearly overflowing, as its fallback rate does while the
+// queue is lost. It takes any PerHour, so that a wild one is refused and doesn't panic.
+pub fn Meter.set_manual_rate(edit self, inlet: Int, rate: PerHour) fails ManualRateError {
+  require 0 <= inlet < @line.inlets.size
+
+  bounds = @line.inlets[inlet]
+  if rate < bounds.min_rate or rate > bounds.max_rate { fail :out_of_bounds(inlet) }
+  @gates[inlet].manual_rate = rate
+}
+
+// Has an inlet metered again from the next accepted report, going on from its last plan's rate.
+pub fn Meter.clear_manual_rate(edit self, inlet: Int) {
+  require 0 <= inlet < @line.inlets.size
+
+  @gates[inlet].manual_rate = none
 }
 
 // Takes what was measured in the period that has just ended, and returns each inlet's plan for the

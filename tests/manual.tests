@@ -1,0 +1,138 @@
+// Checks inlets whose rates an operator has set by hand.
+import metering {
+  Inlet, Line, ManualRateError, Meter, PerHour, Percent, Plan, Rate, Reading, Tuning,
+}
+import ./helpers { section }
+
+fn inlet_at(position: Size) -> Inlet {
+  Inlet { section: position, min_rate: 200, max_rate: 1800, queue_limit: 120, fallback_rate: 1000 }
+}
+
+// Each section has one inlet.
+fn meter_for(count: Size, tuning: Tuning = Tuning { memory: 0 }) -> Meter {
+  inlets = List.filled_by(count, at => inlet_at(at))
+  Meter.new(Line { period: 30s, sections: List.filled(count, section), inlets }, tuning)
+}
+
+fn step(edit meter: Meter, occupancies: [Percent?], queues: [Size?] = [10]) -> List<Plan> {
+  readings = occupancies.map(each => each.map(occupancy => Reading { occupancy, flow: 5000 }))
+  meter.update_with_unknowns(readings, queues)
+}
+
+fn rates(plans: [Plan]) -> List<Rate> { plans.map(plan => plan.rate) }
+
+test "a manual rate lasts until it's cleared, and metering goes on from it" {
+  var meter = meter_for(1)
+  plans = List.filled_by(4, now => {
+    if now == 1 { meter.set_manual_rate(0, 900) }
+    if now == 3 { meter.clear_manual_rate(0) }
+    step(edit meter, [24])[0]
+  })
+
+  expect rates(plans) == [1380, 900, 900, 480]
+  expect plans.map(plan => plan.has_manual_rate) == [false, true, true, false]
+}
+
+test "a manual rate that's cleared before the next report has no effect" {
+  var meter = meter_for(1)
+  _ = step(edit meter, [24])
+  meter.set_manual_rate(0, 900)
+  meter.clear_manual_rate(0)
+  plan = step(edit meter, [24])[0]
+  expect plan.rate == 960 and not plan.has_manual_rate
+}
+
+test "a manual rate holds whether its section is clear, crowded or lost" {
+  var meter = meter_for(1)
+  meter.set_manual_rate(0, 900)
+  occupancies: List<Percent?> = [5, 40, none, none, none, none]
+  has_refusal = each(false, true)
+  for now, occupancy in occupancies {
+    if has_refusal {
+      expect step(edit meter, [occupancy], []) fails :queue_count(_)
+    }
+
+    plan = step(edit meter, [occupancy])[0]
+    expect plan.rate == 900 and plan.has_manual_rate and plan.is_falling_back == (now == 5)
+  }
+}
+
+test "fractions of an item are carried from one manual rate to the next" {
+  var meter = meter_for(1)
+  meter.set_manual_rate(0, 900)
+  releases = List.filled_by(5, now => {
+    if now == 3 { meter.set_manual_rate(0, 300) }
+    step(edit meter, [24])[0].releases
+  })
+
+  expect releases.map(each => each.count) == [7, 8, 7, 3, 2]
+  expect releases[3].time(0) == 6s
+}
+
+test "a manual rate outside its inlet's bounds is refused, and the earlier one stands" {
+  var meter = meter_for(2)
+  meter.set_manual_rate(1, 600)
+  refused: PerHour = each(199.999, 1800.001, -1, 4_000_000_000)
+  expect meter.set_manual_rate(1, refused) fails ManualRateError.out_of_bounds(1)
+  expect rates(step(edit meter, [14, 14], [10, 10])) == [1800, 600]
+  expect "{ManualRateError.out_of_bounds(1)}"
+    == "inlet 1 can't be given a manual rate outside its bounds"
+}
+
+test "a manual rate may be at either bound" {
+  var meter = meter_for(2)
+  meter.set_manual_rate(1, 600)
+  rate: Rate = each(200, 1800)
+  meter.set_manual_rate(1, rate)
+  expect rates(step(edit meter, [14, 14], [10, 10])) == [1800, rate]
+}
+
+test "clearing an inlet that has no manual rate changes nothing" {
+  var meter = meter_for(2)
+  meter.set_manual_rate(1, 600)
+  var untouched = copy meter
+  meter.clear_manual_rate(0)
+  expect step(edit meter, [14, 14], [10, 10]) == step(edit untouched, [14, 14], [10, 10])
+}
+
+test "a nearly overflowing queue raises a manual rate, for just as long as it needs to" {
+  var meter = meter_for(1)
+  meter.set_manual_rate(0, 600)
+
+  // The mark is 96 items, and each release in a period takes 120 an hour.
+  queues: List<Size> = [80, 88, 93, 120, 96, 90]
+  plans = queues.map(queue => step(edit meter, [40], [queue])[0])
+  expect rates(plans) == [600, 600, 840, 1800, 600, 600]
+  expect plans.map(plan => plan.is_relieving_queue) == [false, false, true, true, false, false]
+  expect plans.all(plan => plan.has_manual_rate)
+}
+
+test "a queue doesn't overflow at a manual rate that's under its arrivals" {
+  var meter = meter_for(1), queue: Size = 0, plans = List<Plan>()
+  meter.set_manual_rate(0, 200)
+  for _ in 0..40 {
+    plans = step(edit meter, [40], [queue])
+    queue = queue + 10 - plans[0].releases.count
+    expect queue <= 96
+  }
+
+  expect plans[0].rate == 1200
+}
+
+test "a short queue's room limits how fast a manual rate is reached" {
+  inlets = [Inlet { ..inlet_at(0), queue_limit: 5 }]
+  var meter = Meter.new(Line { period: 30s, sections: [section], inlets })
+  meter.set_manual_rate(0, 200)
+  expect List.filled_by(4, _ => step(edit meter, [14], [0])[0].rate) == [1320, 840, 360, 200]
+}
+
+test "a lost queue gets the higher of its manual and fallback rates" {
+  var meter = meter_for(1, Tuning { memory: 0, bridged_reports: 1 })
+  manual: Rate = each(600, 1400)
+  meter.set_manual_rate(0, manual)
+  occupancy: Percent? = each(5, 40, none)
+  queues: List<Size?> = [10, none, none, 10]
+  plans = queues.map(queue => step(edit meter, [occupancy], [queue])[0])
+  expect rates(plans) == [manual, manual, max(manual, 1000), manual]
+  expect plans.all(plan => plan.has_manual_rate) and plans[2].is_falling_back
+}
