@@ -220,9 +220,12 @@ pub fn Gate.advance(
   }
 
   arrivals = queueing.arrivals(@queue else waiting, waiting, @plan.releases.count)
-  @member.observe(waiting, inlet.queue_limit, arrivals, bottleneck?.load, tuning)
 
-  answered = recruiting.answer(appeal, was_recruited: @plan.recruited_for is not none)
+  // With a manual rate, it has no section to appeal for, and answers nobody else's appeal.
+  (load, offered) = if has_manual_rate { (none, none) } else { (bottleneck?.load, appeal) }
+  @member.observe(waiting, inlet.queue_limit, arrivals, load, tuning)
+
+  answered = recruiting.answer(offered, was_recruited: @plan.recruited_for is not none)
   if answered is some(heard) {
     wanted = min(wanted, @member.holding_rate(heard, waiting, inlet.queue_limit, period))
   }
@@ -248,6 +251,7 @@ pub fn Gate.advance(
   }
 
   if not tuning.recruits_upstream { return none }
+  if has_manual_rate { return appeal }
   @member.relay(answered, bottleneck?.section, is_at_min_rate: preferred == inlet.min_rate)
 }
 

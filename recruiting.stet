@@ -57,7 +57,7 @@ pub spec fn is_crowded(load: Load?, tuning: Tuning) -> Bool {
 }
 
 // Notes the period that has just ended. The load is that of the inlet's own bottleneck, or none if
-// all of its sections are lost.
+// all of its sections are lost or it has a manual rate.
 pub fn Member.observe(
   edit self,
   queue: Size,

@@ -136,3 +136,61 @@ test "a lost queue gets the higher of its manual and fallback rates" {
   expect rates(plans) == [manual, manual, max(manual, 1000), manual]
   expect plans.all(plan => plan.has_manual_rate) and plans[2].is_falling_back
 }
+
+fn recruits(plans: [Plan]) -> List<Int?> { plans.map(plan => plan.recruited_for) }
+
+test "an appeal passes an inlet with a manual rate by" {
+  var meter = meter_for(3)
+  meter.set_manual_rate(1, 600)
+  plans = step(edit meter, [14, 14, 20], [10, 10, 48])
+  expect rates(plans) == [200, 600, 1680] and recruits(plans) == [2, none, none]
+}
+
+test "an appeal that needs nobody else still needs nobody after passing a manual rate" {
+  var meter = meter_for(4)
+  meter.set_manual_rate(1, 200)
+  for _ in 0..20 { _ = step(edit meter, [14, 14, 14, 14], [10, 60, 10, 10]) }
+  plans = step(edit meter, [14, 14, 14, 20], [10, 60, 10, 48])
+  expect recruits(plans) == [none, none, 3, none]
+}
+
+// Gives two inlets the same report three times, with a manual rate for one of them in the second.
+// Returns each inlet's plans.
+fn plans_around_manual(inlet: Int, last_queue: Size = 48) -> (List<Plan>, List<Plan>) {
+  var meter = meter_for(2)
+  before = step(edit meter, [14, 20], [10, 48])
+  meter.set_manual_rate(inlet, 600)
+  during = step(edit meter, [14, 20], [10, 48])
+  meter.clear_manual_rate(inlet)
+  after = step(edit meter, [14, 20], [10, last_queue])
+  ([before[0], during[0], after[0]], [before[1], during[1], after[1]])
+}
+
+test "a recruit is let go while it has a manual rate" {
+  (first, second) = plans_around_manual(0)
+  expect rates(first) == [200, 600, 200] and recruits(first) == [1, none, 1]
+  expect rates(second) == [1680, 1560, 1440]
+}
+
+test "a manual rate ends its inlet's appeal, which has to be started again" {
+  (first, _) = plans_around_manual(1, last_queue: 47)
+  expect recruits(first) == [1, none, none]
+}
+
+test "a manual rate that's cleared before the next report doesn't end an appeal" {
+  var meter = meter_for(2)
+  _ = step(edit meter, [14, 20], [10, 48])
+  meter.set_manual_rate(1, 600)
+  meter.clear_manual_rate(1)
+  expect recruits(step(edit meter, [14, 20], [10, 47])) == [1, none]
+}
+
+test "the mean of arrivals goes on under a manual rate" {
+  var meter = meter_for(2)
+  meter.set_manual_rate(0, 1800)
+  _ = step(edit meter, [14, 14], [50, 10])
+  meter.clear_manual_rate(0)
+
+  // Two reports of fifteen arrivals have each moved it a quarter of the way from 0.
+  expect step(edit meter, [14, 18], [50, 48])[0].rate == 787.5
+}
