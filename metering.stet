@@ -389,11 +389,14 @@ fn bottlenecks_of(
     if result[at] is none { sections[inlet.section] is none }
   }
 
-  // An inlet whose queue is lost can't be relied on to hold back, any more than an idle one.
-  in_use = List.filled_by(
-    gates.size,
-    at => not (tuning.recruits_upstream and (queues[at] is none or gates[at].is_idle(queues[at]))),
-  )
+  // An inlet whose queue is lost, or that has a manual rate, can't be relied on to hold back, any
+  // more than an idle one.
+  in_use = List.filled_by(gates.size, at => {
+    is_passive =
+      queues[at] is none or gates[at].manual_rate is not none or gates[at].is_idle(queues[at])
+    not (tuning.recruits_upstream and is_passive)
+  })
+
   starts = description.stretch_starts(line, in_use)
   prove every inlet, fed in line.inlets {
     every at in 0..sections.size {
@@ -412,7 +415,8 @@ fn bottlenecks_of(
 }
 
 // An inlet's items pass through the section, and any inlets that feed a section in between, or that
-// one, are idle or have lost their queues. With recruiting off, there are no such inlets.
+// one, are idle, have manual rates or have lost their queues. With recruiting off, there are no
+// such inlets.
 spec fn looks_after(
   inlet: Int,
   section: Int,
@@ -424,7 +428,10 @@ spec fn looks_after(
   own = line.inlets[inlet].section
   own <= section < line.sections.size and every at, other in line.inlets {
     if own < other.section <= section {
-      tuning.recruits_upstream and (queues[at] is none or gates[at].is_idle(queues[at]))
+      tuning.recruits_upstream
+        and (queues[at] is none
+          or gates[at].manual_rate is not none
+          or gates[at].is_idle(queues[at]))
     }
   }
 }

@@ -194,3 +194,35 @@ test "the mean of arrivals goes on under a manual rate" {
   // Two reports of fifteen arrivals have each moved it a quarter of the way from 0.
   expect step(edit meter, [14, 18], [50, 48])[0].rate == 787.5
 }
+
+test "with recruiting on, earlier inlets look past one with a manual rate" {
+  recruits_upstream = each(true, false)
+  var meter = meter_for(2, Tuning { memory: 0, recruits_upstream })
+  meter.set_manual_rate(1, 600)
+  plans = step(edit meter, [14, 20], [10, 48])
+  expect rates(plans) == [if recruits_upstream { 1680 } else { 1800 }, 600]
+  expect recruits(plans) == [none, none]
+}
+
+test "an inlet appeals again once its manual rate is cleared" {
+  (first, second) = plans_around_manual(1)
+  expect rates(second) == [1680, 600, 480]
+  expect rates(first) == [200, 200, 200] and recruits(first) == [1, none, 1]
+}
+
+test "an inlet with a manual rate still takes its share of a section's correction" {
+  inlets = [inlet_at(0), inlet_at(1), inlet_at(1)]
+  var meter = Meter.new(Line { period: 30s, sections: [section, section], inlets })
+  meter.set_manual_rate(1, 600)
+
+  // The first inlet stops at the second section, since the last one still looks after it.
+  expect rates(step(edit meter, [14, 24], [10, 10, 10])) == [1800, 600, 1590]
+}
+
+test "empty reports under a manual rate count toward being idle" {
+  var meter = meter_for(2)
+  meter.set_manual_rate(1, 600)
+  for _ in 0..9 { _ = step(edit meter, [14, 14], [10, 0]) }
+  meter.clear_manual_rate(1)
+  expect step(edit meter, [14, 20], [10, 0])[0].rate < 1800
+}
