@@ -1,5 +1,5 @@
-// Checks runs with failing sensors against a slow model, which works from the whole history of
-// reports.
+// Checks runs with failing sensors and manual rates against a slow model, which works from the
+// whole history of reports.
 import metering { Hundredths, Inlet, Line, Meter, PerHour, Percent, Plan, Reading, Status, Tuning }
 import random
 import ./helpers { inlet_at, section }
@@ -39,10 +39,32 @@ data InletModel {
   rate: Int = 1_800_000,
   releases: Int = 15,
   is_appealing: Bool = false,
+  manual_rate: Int? = none,
+}
+
+fn InletModel.is_passed_by(self) -> Bool {
+  @lengths[@lengths.size - 1] is none or @manual_rate is not none
 }
 
 fn InletModel.is_looked_past(self) -> Bool {
-  @lengths[@lengths.size - 1] is none or @lengths.last_items(10).count(each => each == 0) == 10
+  @is_passed_by() or @lengths.last_items(10).count(each => each == 0) == 10
+}
+
+// Sets or clears a few manual rates. Some are out of bounds, and some are undone at once.
+fn operate(edit rng: random.Rng, edit meter: Meter, edit models: [InletModel]) {
+  while rng.below(3) == 0 {
+    inlet = rng.below(models.size)
+    rate = [239_999, 240_000, 500_000, 1_100_000, 1_800_000, 1_800_001][rng.below(6)]
+    if rng.below(2) == 0 {
+      meter.clear_manual_rate(inlet)
+      models[inlet].manual_rate = none
+    } else if 240_000 <= rate <= 1_800_000 {
+      meter.set_manual_rate(inlet, PerHour.units(rate))
+      models[inlet].manual_rate = rate
+    } else {
+      expect meter.set_manual_rate(inlet, PerHour.units(rate)) fails :out_of_bounds(_)
+    }
+  }
 }
 
 // The most crowded section that an inlet looks after and that isn't lost, and its occupancy.
@@ -67,7 +89,7 @@ fn worst_section(
   worst
 }
 
-// Checks a plan against the rate that crowding, or else the fallback rate, asks for.
+// Checks a plan against the rate that the operator, crowding or else the fallback rate asks for.
 fn check_rate(plan: Plan, model: InletModel, asked: Int, fallback: Int) {
   alone = asked.clamp(240_000, 1_800_000)
   queue = model.lengths[model.lengths.size - 1] else {
@@ -98,6 +120,7 @@ test "statuses, rates and appeals follow the model as sensors fail" (
   stuck_after: Few,
   recruits_upstream: Bool,
 ) {
+  has_operator = each(false, true)
   var rng = random.new(seed)
   inlets = positions.sorted().map(position => Inlet {
     ..inlet_at(position),
@@ -109,6 +132,7 @@ test "statuses, rates and appeals follow the model as sensors fail" (
   var readings = List.filled(5, List<Reading?>()), queues = List.filled(4, List<Size?>())
   var models = List.filled(4, InletModel {}), previous = List.filled<Percent?>(5, none)
   for now in 0..60 {
+    if has_operator { operate(edit rng, edit meter, edit models) }
     for edit history in readings { history.push(draw_reading(edit rng, history)) }
     for edit history in queues { history.push(draw_queue(edit rng, history)) }
     plans =
@@ -142,11 +166,14 @@ test "statuses, rates and appeals follow the model as sensors fail" (
         asked = model.rate + ((1840 - occupancy.units) * 750 - rise * 2250) / sharers
       }
 
-      check_rate(plan, model, asked, fallback)
+      expect plan.has_manual_rate == (model.manual_rate is not none)
+      if model.is_passed_by() { expect plan.recruited_for is none }
+      check_rate(plan, model, model.manual_rate else asked, fallback)
       if plan.recruited_for is some(bottleneck) { expect appealed_for.has(bottleneck) }
 
       (least_queue, least_occupancy) = if model.is_appealing { (1, 1472) } else { (40, 1748) }
       model.is_appealing = recruits_upstream
+        and model.manual_rate is none
         and model.lengths[now] is some(queue)
         and queue >= least_queue
         and worst is some((_, occupancy))
@@ -156,7 +183,7 @@ test "statuses, rates and appeals follow the model as sensors fail" (
       if not model.is_appealing { continue }
 
       appealed_for.push(worst?.0 else panic("an appeal has a bottleneck"))
-      helper = models[..at].find_last_where(each => each.lengths[now] is not none) else continue
+      helper = models[..at].find_last_where(each => not each.is_passed_by()) else continue
       if plan.recruited_for is none { expect plans[helper].recruited_for == worst?.0 }
     }
 

@@ -1,6 +1,6 @@
 // Checks inlets whose rates an operator has set by hand.
 import metering {
-  Inlet, Line, ManualRateError, Meter, PerHour, Percent, Plan, Rate, Reading, Tuning,
+  Inlet, Line, ManualRateError, Meter, PerHour, Percent, Plan, Rate, Reading, Section, Tuning,
 }
 import ./helpers { section }
 
@@ -225,4 +225,32 @@ test "empty reports under a manual rate count toward being idle" {
   for _ in 0..9 { _ = step(edit meter, [14, 14], [10, 0]) }
   meter.clear_manual_rate(1)
   expect step(edit meter, [14, 20], [10, 0])[0].rate < 1800
+}
+
+data Report { occupancies: [Percent?; 3], queues: [Size?; 3] }
+
+test "whatever the other sensors say, a manual inlet's plans go by its own queue alone" (
+  reports: List<(Report, Report)>,
+) {
+  var meter = meter_for(3), twin = meter_for(3)
+  meter.set_manual_rate(1, 600)
+  twin.set_manual_rate(1, 600)
+  for (report, other) in reports {
+    plan = step(edit meter, report.occupancies, report.queues)[1]
+    queues = [other.queues[0], report.queues[1], other.queues[2]]
+    twins = step(edit twin, other.occupancies, queues)[1]
+    expect plan.rate == twins.rate and plan.releases.times() == twins.releases.times()
+    expect plan.rate >= 600 and plan.recruited_for is none
+  }
+}
+
+test "manual rates change nothing that's learned" {
+  sections = [Section { capacity: 6000, critical_occupancy: 14 }]
+  var meter = Meter.new(Line { period: 30s, sections, inlets: [inlet_at(0)] })
+  meter.set_manual_rate(0, 900)
+  for reading in [Reading { occupancy: 14, flow: 3000 }, Reading { occupancy: 16, flow: 3400 }] {
+    for _ in 0..4 { _ = meter.update([reading], [10]) }
+  }
+
+  expect meter.critical_occupancy(0) == 14.47
 }
