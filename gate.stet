@@ -59,6 +59,10 @@ pub spec fn is_fresh(gate: Gate, inlet: Inlet, period: Period) -> Bool {
     and gate.plan.recruited_for is none
 }
 
+pub spec fn differs_only_in_manual_rate(before: Gate, after: Gate) -> Bool {
+  identical(after, Gate { ..before, manual_rate: after.manual_rate })
+}
+
 // Whether the inlet is idle, counting a report of this queue that it hasn't yet advanced for.
 pub fn Gate.is_idle(self, queue: Size?) -> Bool {
   queue == 0 and @empty_reports + 1 >= reports_to_idle
@@ -75,6 +79,9 @@ pub spec fn follows(
 ) -> Bool {
   after.queue == queue
     and after.empty_reports == (if queue == 0 { min(before.empty_reports + 1, 10) } else { 0 })
+    and after.manual_rate == before.manual_rate
+    and after.plan.has_manual_rate == (before.manual_rate is not none)
+    and (if before.manual_rate is not none { after.plan.recruited_for is none })
     and inlet.min_rate <= after.plan.rate <= inlet.max_rate
     and carries_exactly(before, after, period)
     and if queue is some(waiting) {
@@ -110,13 +117,16 @@ spec fn gains_on_full_queue(before: Gate, plan: Plan, inlet: Inlet, queue: Size)
   }
 }
 
-// The last rate, changed as crowding asks, or the fallback rate if there's no section to go by.
+// The last rate, changed as crowding asks, or the fallback rate if there's no section to go by. A
+// manual rate takes the place of both.
 spec fn asked_for(before: Gate, inlet: Inlet, bottleneck: Bottleneck?) -> Int {
+  if before.manual_rate is some(manual) { return manual.units }
+
   worst = bottleneck else return fallback_of(inlet).units
   before.plan.rate.units + worst.rate_change
 }
 
-// The rate is what crowding asks for. Only being recruited lowers it from there. Only the queue
+// The rate is what's asked for. Only being recruited lowers it from there. Only the queue
 // raises it, by no more than the queue needs, and then the plan says so. If the queue is lost, the
 // fallback rate raises it instead.
 pub spec fn is_steered(
@@ -197,15 +207,18 @@ pub fn Gate.advance(
 
   claim if not tuning.recruits_upstream { result is none }
 
-  // A call for help is always sent, and always answered, unless the queue is lost.
+  // A call for help is always sent, and always answered, unless the queue is lost or the rate is
+  // manual. An appeal then passes by.
+  spec is_passed_by = queue is none or old @manual_rate is not none
   claim if tuning.recruits_upstream
+      and not is_passed_by
       and queue is some(waiting)
       and recruiting.calls_for_help(waiting, inlet.queue_limit, bottleneck?.load, tuning) {
     result?.needs_another == true
   }
 
-  claim if appeal?.needs_another == true and queue is not none { @plan.recruited_for is not none }
-  claim if tuning.recruits_upstream and queue is none { result == appeal }
+  claim if appeal?.needs_another == true and not is_passed_by { @plan.recruited_for is not none }
+  claim if tuning.recruits_upstream and is_passed_by { result == appeal }
 
   has_manual_rate = @manual_rate is not none
   var wanted: i128 = match (@manual_rate, bottleneck) {

@@ -80,6 +80,9 @@ pub type Meter {
 }
   claim description.is_sound(@line)
   claim @sections.size == @line.sections.size and @queues.size == @gates.size == @line.inlets.size
+  claim every at, inlet in @line.inlets {
+    if @gates[at].manual_rate is some(rate) { inlet.min_rate <= rate <= inlet.max_rate }
+  }
 
 // Each inlet is taken to have been running at its highest rate, with a steady queue.
 pub fn Meter.new(take line: Line, tuning: Tuning = Tuning {}) -> Meter fails LineError {
@@ -135,6 +138,14 @@ pub fn Meter.queue_status(self, inlet: Int) -> Status {
 // queue is lost. It takes any PerHour, so that a wild one is refused and doesn't panic.
 pub fn Meter.set_manual_rate(edit self, inlet: Int, rate: PerHour) fails ManualRateError {
   require 0 <= inlet < @line.inlets.size
+  claim succeeds == (@line.inlets[inlet].min_rate <= rate <= @line.inlets[inlet].max_rate)
+  claim if fails {
+    (fails :out_of_bounds(named) and named == inlet) and identical(self, old self)
+  }
+
+  claim if succeeds {
+    @gates[inlet].manual_rate == rate and keeps_the_rest(old self, self, inlet)
+  }
 
   bounds = @line.inlets[inlet]
   if rate < bounds.min_rate or rate > bounds.max_rate { fail :out_of_bounds(inlet) }
@@ -144,8 +155,21 @@ pub fn Meter.set_manual_rate(edit self, inlet: Int, rate: PerHour) fails ManualR
 // Has an inlet metered again from the next accepted report, going on from its last plan's rate.
 pub fn Meter.clear_manual_rate(edit self, inlet: Int) {
   require 0 <= inlet < @line.inlets.size
+  claim @gates[inlet].manual_rate is none and keeps_the_rest(old self, self, inlet)
 
   @gates[inlet].manual_rate = none
+}
+
+// Nothing differs but one inlet's manual rate, so all that has been learned is kept.
+spec fn keeps_the_rest(before: Meter, after: Meter, inlet: Int) -> Bool {
+  before.line == after.line
+    and before.tuning == after.tuning
+    and identical(before.sections, after.sections)
+    and identical(before.queues, after.queues)
+    and every at, each in after.gates {
+      gate.differs_only_in_manual_rate(before.gates[at], each)
+        and (at == inlet or each.manual_rate == before.gates[at].manual_rate)
+    }
 }
 
 // Takes what was measured in the period that has just ended, and returns each inlet's plan for the
@@ -215,9 +239,9 @@ pub fn Meter.update_with_unknowns(edit self, readings: [Reading?], queues: [Size
         crowded,
         lengths,
       )
-        and if needs_help(at, @line, @tuning, worst[at], lengths) {
+        and if needs_help(at, old @gates, @line, @tuning, worst[at], lengths) {
           every helper in 0..at {
-            if lengths[helper] is not none and are_lost(lengths, helper + 1, at) {
+            if is_nearest_helper(helper, at, old @gates, lengths) {
               result[helper].recruited_for is not none
             }
           }
@@ -245,6 +269,17 @@ pub fn Meter.update_with_unknowns(edit self, readings: [Reading?], queues: [Size
     every at, plan in result {
       (if plan.recruited_for is some(section) { @section_status(section) != :lost })
         and if @queue_status(at) == :lost { plan.rate >= description.fallback_of(@line.inlets[at]) }
+    }
+  }
+
+  // An operator gets the rate that was set, and only more if the plan or the queue's status says
+  // why.
+  claim if succeeds {
+    every at, plan in result {
+      if (old @gates)[at].manual_rate is some(manual) {
+        plan.rate == manual
+          or (plan.rate > manual and (plan.is_relieving_queue or @queue_status(at) == :lost))
+      }
     }
   }
 
@@ -320,10 +355,10 @@ pub fn Meter.update_with_unknowns(edit self, readings: [Reading?], queues: [Size
     }
 
     invariant every done in at..@gates.size {
-      if needs_help(done, @line, @tuning, bottlenecks[done], lengths) {
-        (if are_lost(lengths, at, done) { appeal?.needs_another == true })
+      if needs_help(done, old @gates, @line, @tuning, bottlenecks[done], lengths) {
+        (if are_passed_by(at, done, old @gates, lengths) { appeal?.needs_another == true })
           and every helper in at..done {
-            if lengths[helper] is not none and are_lost(lengths, helper + 1, done) {
+            if is_nearest_helper(helper, done, old @gates, lengths) {
               @gates[helper].plan.recruited_for is not none
             }
           }
@@ -459,6 +494,7 @@ spec fn is_worth_helping(section: Int, tuning: Tuning, sections: [Crowding?]) ->
 
 spec fn needs_help(
   inlet: Int,
+  gates: [Gate],
   line: Line,
   tuning: Tuning,
   bottleneck: Bottleneck?,
@@ -466,12 +502,19 @@ spec fn needs_help(
 ) -> Bool {
   load = bottleneck?.load
   tuning.recruits_upstream
+    and gates[inlet].manual_rate is none
     and queues[inlet] is some(waiting)
     and recruiting.calls_for_help(waiting, line.inlets[inlet].queue_limit, load, tuning)
 }
 
-spec fn are_lost(queues: [Size?], first: Int, end: Int) -> Bool {
-  every at in first..end { queues[at] is none }
+spec fn is_nearest_helper(helper: Int, inlet: Int, gates: [Gate], queues: [Size?]) -> Bool {
+  queues[helper] is not none
+    and gates[helper].manual_rate is none
+    and are_passed_by(helper + 1, inlet, gates, queues)
+}
+
+spec fn are_passed_by(first: Int, end: Int, gates: [Gate], queues: [Size?]) -> Bool {
+  every at in first..end { queues[at] is none or gates[at].manual_rate is not none }
 }
 
 // A recruit's items pass through the bottleneck, and so do those of a later inlet that has a queue.

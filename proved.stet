@@ -83,6 +83,27 @@ pub fn plans_with_and_without(
   (asked.plan, left_alone.plan)
 }
 
+// Returns the plans that an inlet with a manual rate makes under any two states of the line.
+pub fn manual_plans_despite(
+  bottlenecks: (Bottleneck?, Bottleneck?),
+  appeals: (Appeal?, Appeal?),
+  before: Gate,
+  inlet: Inlet,
+  period: Period,
+  tuning: Tuning,
+  queue: Size?,
+) -> (Plan, Plan) {
+  require has_sound_rates(inlet) and before.manual_rate is not none
+
+  // Neither crowding nor an appeal changes its rate or its releases.
+  claim result.0.rate == result.1.rate and result.0.releases == result.1.releases
+
+  var first = copy before, second = copy before
+  _ = first.advance(inlet, period, tuning, bottlenecks.0, queue, appeals.0)
+  _ = second.advance(inlet, period, tuning, bottlenecks.1, queue, appeals.1)
+  (first.plan, second.plan)
+}
+
 // Runs a new inlet through its earlier reports, and returns whether the present one finds it idle.
 pub fn is_idle_after(
   earlier: [Size?],
