@@ -43,10 +43,13 @@ demo/main.stet runs this loop through rush hours on a simulated road. There, the
 | `Meter.new(line, tuning)` | Makes a meter. It fails with a `LineError` if an inlet feeds no section, is out of order, has its bounds reversed or has a `fallback_rate` outside them. `tuning` is optional. |
 | `meter.update(readings, queues)` | Returns a `Plan` for each inlet. It fails with a `ReportError` if a list is the wrong size. |
 | `meter.update_with_unknowns(readings, queues)` | The same, but any reading or queue may be `none`. You can use either call for each report. |
+| `meter.set_manual_rate(inlet, rate)` | Runs the inlet at that rate from the next accepted report. It fails with `ManualRateError.out_of_bounds(inlet)` if the rate is outside the inlet's bounds. |
+| `meter.clear_manual_rate(inlet)` | Has the inlet metered again. It does nothing if there's no manual rate. |
 | `meter.section_status(section)`, `meter.queue_status(inlet)` | Whether it's `:live`, `:bridged` or `:lost`. |
 | `meter.critical_occupancy(section)` | The present estimate of the occupancy at which that section's flow peaks. |
 | `plan.rate`, `plan.recruited_for`, `plan.is_relieving_queue` | The rate, the bottleneck that the inlet is holding back for, and whether its own queue needs more than it would otherwise have been given, even if `max_rate` then stops it. |
 | `plan.is_falling_back` | Whether the inlet's queue is lost, or all the sections that it looks after are. |
+| `plan.has_manual_rate` | Whether the inlet had a manual rate when the plan was made, even if its queue raised that. |
 | `plan.releases.count`, `.time(i)`, `.times()` | How many items may go, and when. |
 
 A `Rate` is an exact decimal with three places, up to one item a microsecond, and a `Percent` has two places. Convert a sensor's float with `PerHour.from_float(x, :half_even)` or `Hundredths.from_float(x, :half_even)`, and check its range with `Rate.of` or `Percent.of`, since a value that's out of range panics where it's stored.
@@ -65,7 +68,7 @@ A `Rate` is an exact decimal with three places, up to one item a microsecond, an
 | `memory` | 480 | How many busy readings an estimate is made from. With 0, your guess stands |
 | `min_peak_flow` | 85 | The percentage of `capacity` that a peak has to carry to lower an estimate. With 0, any flow may |
 | `overflow_mark` | 80 | The percentage of `queue_limit` that a queue is kept under. In items, the mark is always at least one under the limit |
-| `recruits_upstream` | true | Whether inlets help each other. If not, nobody looks after an idle inlet's sections either, nor those of one whose queue is lost |
+| `recruits_upstream` | true | Whether inlets help each other. If not, nobody looks after an idle inlet's sections either, nor those of one whose queue is lost or that has a manual rate |
 | `bridged_reports` | 3 | For how many unknown reports in a row the last live value stands in. It may be 0 |
 | `stuck_after` | 0 | A reading is stuck if it's the same as this many known ones before it. With 0, none is |
 
@@ -124,6 +127,43 @@ These are the limits:
 
 If a program that was written before fallback rates matches every case of `LineError`, it needs an arm for `:fallback_out_of_bounds`.
 
+## Setting a rate by hand
+During roadworks or an incident, you can run any inlet at a rate of your own. Keep reporting and following its plans as usual, and the meter goes on learning and counting arrivals.
+
+```stet
+import local/metering { Inlet, Line, Meter, Reading, Section }
+
+fn main() {
+  var meter = Meter.new(Line {
+    period: 30s,
+    sections: [Section { capacity: 6000, critical_occupancy: 20 }],
+    inlets: [Inlet { section: 0, min_rate: 200, max_rate: 1800, queue_limit: 120 }],
+  })
+
+  for report in 0..4 {
+    if report == 1 { meter.set_manual_rate(0, 900) }
+    if report == 3 { meter.clear_manual_rate(0) }
+    plan = meter.update([Reading { occupancy: 24, flow: 5000 }], [10])[0]
+    Console.print("{plan.rate}, manual: {plan.has_manual_rate}")
+  }
+}
+```
+```
+1380.000, manual: false
+900.000, manual: true
+900.000, manual: true
+480.000, manual: false
+```
+A manual rate applies from the next accepted report, until it's cleared or replaced, and holds whether the inlet's sections are crowded, clear or lost. Once it's cleared, the inlet goes on from its last plan's rate.
+
+Meanwhile the inlet makes no appeal and is never recruited. An appeal passes it by, and with recruiting on, earlier inlets look past it as they do an idle one. It still takes its share of its section's correction, so other inlets that feed the same section don't make up for it.
+
+**Its own queue can still raise the rate,** so tell your operators:
+- A nearly overflowing queue is let out as fast as it needs, and the plan has `is_relieving_queue` set. If the overflow mark is under one period's releases, even an empty queue can count as that, so a low rate may take a few periods to reach. With a mark of no items, it may never be reached.
+- While the queue is lost, the inlet gets the higher of its manual and fallback rates, and the plan has `is_falling_back` set. With no `fallback_rate`, that's `max_rate`.
+
+If a program that was written before manual rates has a pattern that lists every field of `Plan`, it needs `has_manual_rate` or `..` too.
+
 ## What's proved
 These hold for every line, tuning and report, by either call. The promises on queues cover those that are live or bridged. For a bridged one they're about the length that stands in, and not the real one, and for one that's back from lost, about a queue that was steady. A lost queue is only promised its fallback rate.
 
@@ -131,14 +171,14 @@ These hold for every line, tuning and report, by either call. The promises on qu
 - Every rate is within its inlet's bounds.
 - Unless an inlet is at its highest rate, it gets enough releases to end the period at or under its overflow mark, provided that each release finds an item waiting, and that no more arrive than in the last period. Those are counted as the queue's growth plus the releases that it was given.
 - A queue that's reported full gets more releases than arrived in the last period, counted in the same way, or else its inlet's highest rate.
-- An inlet is idle just when its queue was 0, and not lost, in each of the last ten accepted reports. Each inlet's most crowded section is the worst that isn't lost, from its own up to the first later one that's fed by an inlet that isn't idle and whose queue isn't lost, or with `recruits_upstream` off, by any inlet. So an inlet is only ever slowed for a section that its items pass through.
-- Within its bounds, a rate is the last one plus the inlet's share of the change that the tuning asks for at its most crowded section, judged by that section's own estimate and capacity, or its fallback rate if all of its sections are lost. Only being recruited lowers it from there, and only the inlet's own queue raises it, or its fallback rate if that queue is lost.
+- An inlet is idle just when its queue was 0, and not lost, in each of the last ten accepted reports. Each inlet's most crowded section is the worst that isn't lost, from its own up to the first later one that's fed by an inlet that isn't idle, has no manual rate and whose queue isn't lost, or with `recruits_upstream` off, by any inlet. So the meter only ever slows an inlet for a section that its items pass through.
+- Within its bounds, a rate is the last one plus the inlet's share of the change that the tuning asks for at its most crowded section, judged by that section's own estimate and capacity, or its fallback rate if all of its sections are lost. A manual rate takes the place of either. Only being recruited lowers it from there, and only the inlet's own queue raises it, or its fallback rate if that queue is lost.
 - `is_relieving_queue` is set just when the rate would otherwise have been too slow for the queue. The rate is then no higher than the queue needs.
 - Readings from upstream of an inlet's section, and the queues of earlier inlets, never change its plan, then or later.
 
 **Recruiting**
 - An inlet is only recruited for a section that its items pass through and that's at 80% of the target or more, and only while a later inlet, also upstream of that section, has a queue. With `recruits_upstream` off, none is.
-- With it on, a queue that isn't empty and is filled to half of the `overflow_mark` percentage, at an inlet whose worst section is at 95% of the target, always recruits the nearest inlet before it whose queue isn't lost, if there is one. Nothing less starts an appeal.
+- With it on, a queue that isn't empty and is filled to half of the `overflow_mark` percentage, at an inlet that has no manual rate and whose worst section is at 95% of the target, always recruits the nearest inlet before it that has no manual rate and whose queue isn't lost, if there is one. Nothing less starts an appeal.
 - An appeal never raises the rate that an inlet is given in that period, and does nothing to the plan of one that isn't recruited.
 
 **Releases**
@@ -158,6 +198,12 @@ These hold for every line, tuning and report, by either call. The promises on qu
 - `is_falling_back` is set just when the inlet's queue is lost, or all of the sections that it looks after are.
 - `update` answers just as `update_with_unknowns` does for the same values. With `stuck_after` at 0, it leaves every section and queue live, and no plan falling back.
 
+**Manual rates**
+- A manual rate is refused just when it's outside its inlet's bounds. The refusal names the inlet, and changes nothing.
+- A new meter has none, and no report sets, changes or clears one. Setting or clearing one changes nothing else in the meter.
+- `has_manual_rate` is set just when the inlet has one. It then runs at exactly that rate, unless it's relieving its queue or that queue is lost, and never under it.
+- Neither crowding nor an appeal changes such an inlet's rate or its releases. It's never recruited, and passes on just the appeal that it hears.
+
 **Refusals and crashes**
 - A line or a report is refused just for the reasons above, and a refused report changes nothing.
 - `update` and `update_with_unknowns` never panic. Elsewhere, no arithmetic overflows and no index is out of range. Neither covers running out of memory, as `times()` could for billions of releases.
@@ -170,6 +216,8 @@ These hold for every line, tuning and report, by either call. The promises on qu
 - That the rates hold the line near its target.
 - How far a recruit is slowed, when the one after it is recruited, that recruits stay while an appeal lasts, and which of two appeals goes on.
 - That an appeal which a lost queue has ended has to be started again, and that the queue's mean of arrivals is as it was when it comes back.
+- The same of an appeal that a manual rate has ended, and that the mean of arrivals goes on under one.
+- That a meter that has never had a manual rate gives every plan and estimate as it did before they were added. What's proved above holds for it as before, and the earlier tests give the same answers.
 - That a queue doesn't overflow when arrivals surge. The proof stops at arrivals that don't rise.
 - That metering saves time, and about as much with a tenth of the values unknown. The only evidence is the simulated road, and no real line has been tried.
 - That the examples above print what's shown. test/readme.sh runs them in a new project.

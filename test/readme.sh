@@ -18,7 +18,7 @@ mkdir src
 block 1 > src/main.stet
 stet add "$package" local/metering
 
-for example in 1 3; do
+for example in 1 3 5; do
   block "$example" > src/main.stet
   block "$((example + 1))" > expected.txt
   test -s expected.txt
