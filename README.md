@@ -165,20 +165,25 @@ Meanwhile the inlet makes no appeal and is never recruited. An appeal passes it 
 If a program that was written before manual rates has a pattern that lists every field of `Plan`, it needs `has_manual_rate` or `..` too.
 
 ## What's proved
-These hold for every line, tuning and report, by either call. The promises on queues cover those that are live or bridged. For a bridged one they're about the length that stands in, and not the real one, and for one that's back from lost, about a queue that was steady. A lost queue is only promised its fallback rate.
+These hold for every line, tuning and report, by either call. The promises on queues go by what the meter can see:
+- A period's **arrivals** are counted as the queue's growth plus the releases that it was given. Unused releases count too, so even an empty queue can seem to need a high rate.
+- What a queue **needs** is the rate that would end the coming period at its overflow mark, if as many arrived again.
+- A bridged queue is taken to be as long as it last was, and one that's new or back from lost to be steady. A lost queue is only promised its fallback rate.
 
 **Rates**
 - Every rate is within its inlet's bounds.
-- Unless an inlet is at its highest rate, it gets enough releases to end the period at or under its overflow mark, provided that each release finds an item waiting, and that no more arrive than in the last period. Those are counted as the queue's growth plus the releases that it was given.
-- A queue that's reported full gets more releases than arrived in the last period, counted in the same way, or else its inlet's highest rate.
-- An inlet is idle just when its queue was 0, and not lost, in each of the last ten accepted reports. Each inlet's most crowded section is the worst that isn't lost, from its own up to the first later one that's fed by an inlet that isn't idle, has no manual rate and whose queue isn't lost, or with `recruits_upstream` off, by any inlet. So the meter only ever slows an inlet for a section that its items pass through.
-- Within its bounds, a rate is the last one plus the inlet's share of the change that the tuning asks for at its most crowded section, judged by that section's own estimate and capacity, or its fallback rate if all of its sections are lost. A manual rate takes the place of either. Only being recruited lowers it from there, and only the inlet's own queue raises it, or its fallback rate if that queue is lost.
+- Unless an inlet is at its highest rate, it gets enough releases to end the period at or under its overflow mark, provided that each release finds an item waiting, and that no more arrive than in the last period.
+- A queue that's reported full gets more releases than arrived in the last period, or else its inlet's highest rate.
+- An inlet is idle just when its queue was 0, and not lost, in each of the last ten accepted reports.
+- An inlet looks after the sections from its own up to the next one that another inlet feeds. With `recruits_upstream` on, it looks past inlets that are idle, have manual rates or have lost their queues. So it's only ever slowed for a section that its items pass through.
+- Within its bounds, a rate is the last one plus the inlet's share of the change that `gain` and `damping` ask for. That change is for the most crowded of its sections that isn't lost, judged by that section's own estimate and capacity. If all of them are lost, the fallback rate is used instead, and a manual rate takes the place of either.
+- Only being recruited lowers a rate from there. Only the inlet's own queue raises it, or its fallback rate if that queue is lost.
 - `is_relieving_queue` is set just when the rate would otherwise have been too slow for the queue. The rate is then no higher than the queue needs.
 - Readings from upstream of an inlet's section, and the queues of earlier inlets, never change its plan, then or later.
 
 **Recruiting**
 - An inlet is only recruited for a section that its items pass through and that's at 80% of the target or more, and only while a later inlet, also upstream of that section, has a queue. With `recruits_upstream` off, none is.
-- With it on, a queue that isn't empty and is filled to half of the `overflow_mark` percentage, at an inlet that has no manual rate and whose worst section is at 95% of the target, always recruits the nearest inlet before it that has no manual rate and whose queue isn't lost, if there is one. Nothing less starts an appeal.
+- With it on, an inlet always appeals for help when its queue isn't empty and is filled to half of the `overflow_mark` percentage, and its most crowded section is at 95% of the target. The nearest inlet before it is then recruited, if there is one. Inlets that have manual rates or lost queues neither appeal nor count as the nearest. That nothing less starts an appeal is only tested.
 - An appeal never raises the rate that an inlet is given in that period, and does nothing to the plan of one that isn't recruited.
 
 **Releases**
@@ -187,7 +192,8 @@ These hold for every line, tuning and report, by either call. The promises on qu
 
 **Estimates**
 - A reading under half of a section's estimate, or one that's taken while the next section is over its own, changes neither the estimate nor what's remembered.
-- An estimate starts at your guess, never rises past the highest occupancy that it remembers, and never falls past the lowest. It only rises if one of the readings that it remembers carried more than another did at a lower occupancy, which in a jam only sensor noise can cause.
+- An estimate starts at your guess, never rises past the highest occupancy that it remembers, and never falls past the lowest.
+- An estimate only rises if one of the readings that it remembers carried more than another did at a lower occupancy. A jam can still raise it, if it carries more than the lighter traffic before it, or if its flows are noisy.
 - An estimate only falls if one of the readings that it remembers carried at least `min_peak_flow` of the section's capacity. That one wild count isn't enough is only tested, like the rest of where an estimate goes.
 
 **Failed sensors**
@@ -213,7 +219,7 @@ These hold for every line, tuning and report, by either call. The promises on qu
 
 ## What's only tested
 - That the estimate finds the peak. It's tested on four shapes of flow curve with noise in the flow, with one wild count among good ones, and on the simulated road, both at the narrows and in the sections that its jam backs up into. A jam is only recognized as backing up while the next section reads over its own estimate, and the last section has no next one. Otherwise the flow that the jam lets through can pass for the peak.
-- That the rates hold the line near its target.
+- That the rates hold the line near its target. They don't always: if traffic or readings are uneven, an inlet that looks after several sections can be driven to `min_rate` on a clear line. REVIEWS.md has the case.
 - How far a recruit is slowed, when the one after it is recruited, that recruits stay while an appeal lasts, and which of two appeals goes on.
 - That an appeal which a lost queue has ended has to be started again, and that the queue's mean of arrivals is as it was when it comes back.
 - The same of an appeal that a manual rate has ended, and that the mean of arrivals goes on under one.
