@@ -1,9 +1,7 @@
 # Notes
 
 ## Open questions
-- Should a manual rate hold while its queue is about to overflow? The ticket on manual rates only shields one from crowding and appeals, so rules 2 and 12 stand: the queue raises the rate as far as it needs, and the plan says that it's both manual and relieving its queue. So an operator can't hold an inlet under its arrivals for longer than its queue has room.
-- Should a manual rate hold while its queue is lost? The ticket speaks of lost sections but not of lost queues, so rule 14 stands: the inlet gets the higher of its manual and fallback rates. With no `fallback_rate` given, that's `max_rate`.
-- May `Plan` gain a field? `has_manual_rate` has a default, as `is_falling_back` does, so programs that read or build a plan work unchanged. One that takes a plan apart with a pattern that lists every field, and has no `..`, needs one more name to compile.
+None.
 
 ## What must always hold
 1. An inlet is never given a rate outside its bounds.
@@ -62,3 +60,4 @@
 - A low manual rate may take a few periods to reach at an inlet whose overflow mark is under one period's releases, even if its queue is empty, since every release is taken to have been used.
 - An inlet with a manual rate makes no appeal and is never recruited, and an appeal passes it by unchanged. It still takes its share of a section's correction, so the other inlets that feed its section make only their own shares. Its mean of arrivals and its count of empty reports go on.
 - Once its manual rate is cleared, an inlet goes on from its last plan's rate, and an appeal of its own has to be started again. It's only a recruit again if the appeal needs another. If not, the appeal stops there, and the recruits before it are let go.
+- `Plan` may gain a field that has a default. A program that takes a plan apart with a pattern that lists every field then needs that name, or `..`.
