@@ -1,4 +1,4 @@
-import metering { Inlet, Line, Meter, Percent, Reading, Section }
+import metering { Inlet, Line, Meter, Percent, Reading, Section, Tuning }
 
 // With the default tuning, this section's target is 18.4%.
 pub const section = Section { capacity: 6000, critical_occupancy: 20 }
@@ -13,4 +13,10 @@ pub fn meter_for(section_count: Size, inlets: [Inlet]) -> Meter {
 
 pub fn readings(occupancies: [Percent]) -> List<Reading> {
   occupancies.map(occupancy => Reading { occupancy, flow: 5000 })
+}
+
+// One inlet feeds the first of these sections, and looks after all of them.
+pub fn meter_over(sections: [Section], tuning: Tuning = Tuning {}) -> Meter {
+  inlet = Inlet { section: 0, min_rate: 200, max_rate: 1800, queue_limit: 120 }
+  Meter.new(Line { period: 30s, sections, inlets: [inlet] }, tuning)
 }
