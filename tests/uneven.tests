@@ -1,5 +1,5 @@
 // Checks that uneven traffic on a clear line doesn't hold an inlet down.
-import metering { Hundredths, Percent, Reading }
+import metering { Hundredths, PerHour, Percent, Reading, Section, Tuning }
 import random
 import ./helpers { meter_over, section }
 
@@ -26,4 +26,41 @@ test "random unevenness on a long clear stretch builds no queue" {
   }
 
   expect total < 5 * 1000
+}
+
+type Count = Int where 1 <= it <= 21
+type Turns = Int where 1 <= it <= 6
+
+// A rise may cut a rate, but the fall after it has to give that back, or the cuts would add up.
+test "on a clear line, a rate is never down by more than one section's swing would cut it" (
+  seed: Int,
+  count: Count,
+  turn_count: Turns,
+  are_alike: Bool,
+) {
+  var rng = random.new(seed)
+  sections = List.filled_by<Section>(count, _ => {
+    if are_alike {
+      section
+    } else {
+      Section { ..section, capacity: PerHour(3000 + rng.below(6001)) }
+    }
+  })
+
+  // The same few reports come in turn. No section swings by over three points, or passes 18.4%.
+  lightest = rng.below(1541)
+  turns = List.filled_by(turn_count, _ => List.filled_by(count, _ => {
+    Reading { occupancy: Hundredths.units(lightest + rng.below(301)), flow: 4200 }
+  }))
+
+  // Three points are 15% of the peak, and the damping is 75%.
+  largest = sections.map(each => each.capacity.units).max() else panic("there's a section")
+  deepest_cut = largest * 15 * 75 / 10_000
+  var meter = meter_over(sections, Tuning { memory: 0 })
+  for now in 0..200 {
+    rate = meter.update(turns[now % turn_count], [10])[0].rate
+
+    // Each period's change may be rounded by a thousandth of an item an hour.
+    expect rate.units >= 1_800_000 - deepest_cut - now
+  }
 }
