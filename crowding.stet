@@ -6,8 +6,8 @@ import ./units { Percent }
 // An occupancy as a share of the critical one, in the units of a Percent, so 10,000 is critical.
 pub type Load = Int where 0 <= it <= 100_000_000
 
-// In the units of a Rate. It's at most the highest capacity times twice the highest load.
-pub type RateChange = i128 where -(1 << 57) <= it <= 1 << 57
+// In the units of a Rate. It's at most a few times the highest capacity times the highest load.
+pub type RateChange = i128 where -(1 << 58) <= it <= 1 << 58
 
 const whole = 10_000
 
@@ -67,26 +67,92 @@ pub spec fn is_in_stretch(section: Int, from: Int, starts: [Bool]) -> Bool {
   0 <= from <= section < starts.size and every at in from + 1..section + 1 { not starts[at] }
 }
 
-// Returns the change of rate for each of the inlets that share a section.
-pub fn rate_change(section: Crowding, inlet_count: Int, tuning: Tuning) -> RateChange {
-  require inlet_count >= 1
-  claim if section.load >= tuning.target.units and section.load >= section.previous_load {
-    result <= 0
+// How much more a section could carry before it reached its target, or less than 0 if it's over.
+// Below the peak, flow is about capacity times load, so it's in the units of a Rate times a Load.
+type Room = i128 where -(1 << 69) <= it <= 1 << 69
+
+// In the latest report, and in the one before it.
+pub data Rooms { now: Room, previous: Room }
+
+pub fn Crowding.rooms(self, tuning: Tuning) -> Rooms {
+  claim result.now == @capacity.units * (tuning.target.units - @load)
+  claim result.previous == @capacity.units * (tuning.target.units - @previous_load)
+
+  Rooms {
+    now: i128(@capacity.units) * (tuning.target.units - @load),
+    previous: i128(@capacity.units) * (tuning.target.units - @previous_load),
+  }
+}
+
+// Returns, for each section, the least room of any from there up to the next start of a stretch, or
+// none if they're all lost. The two reports may have their least in different sections.
+pub fn least_rooms(sections: [Crowding?], starts: [Bool], tuning: Tuning) -> List<Rooms?> {
+  require starts.size == sections.size
+  claim result.size == sections.size
+  claim every from, least in result { are_least(least, from, sections, starts, tuning) }
+
+  var least = List.filled<Rooms?>(sections.size, none)
+  for at in reverse 0..sections.size {
+    invariant every done in at..sections.size {
+      are_least(least[done], done, sections, starts, tuning)
+    }
+
+    own = sections[at].map(section => section.rooms(tuning))
+    beyond = if at + 1 == sections.size or starts[at + 1] { none } else { least[at + 1] }
+    least[at] = if own is some(a) and beyond is some(b) {
+      Rooms { now: min(a.now, b.now), previous: min(a.previous, b.previous) }
+    } else {
+      own else beyond
+    }
   }
 
-  claim if section.load <= tuning.target.units and section.load <= section.previous_load {
-    result >= 0
-  }
+  least
+}
+
+// Each is the room of some section of the stretch, and none that isn't lost has less.
+pub spec fn are_least(
+  least: Rooms?,
+  from: Int,
+  sections: [Crowding?],
+  starts: [Bool],
+  tuning: Tuning,
+) -> Bool {
+  starts.size == sections.size
+    and (every at, each in sections {
+      if is_in_stretch(at, from, starts) and each is some(own) {
+        least is some(rooms)
+          and rooms.now <= own.rooms(tuning).now
+          and rooms.previous <= own.rooms(tuning).previous
+      }
+    })
+    and if least is some(rooms) {
+      (any at, each in sections {
+        is_in_stretch(at, from, starts) and each is some(own) and own.rooms(tuning).now == rooms.now
+      })
+        and any at, each in sections {
+          is_in_stretch(at, from, starts)
+            and each is some(own)
+            and own.rooms(tuning).previous == rooms.previous
+        }
+    }
+}
+
+// Returns the change of rate for each of the inlets that share a section, given the most crowded
+// section of their stretch, and its least rooms.
+//
+// Damping goes by the whole stretch, so that what one report cuts, a later one gives back. The most
+// crowded section is often so because it has just risen, and its own fall would go unseen.
+pub fn rate_change(worst: Crowding, least: Rooms, inlet_count: Int, tuning: Tuning) -> RateChange {
+  require inlet_count >= 1
+  claim if worst.load >= tuning.target.units and least.now <= least.previous { result <= 0 }
+  claim if worst.load <= tuning.target.units and least.now >= least.previous { result >= 0 }
 
   // Between them, the inlets make the whole of the change that the tuning asks for.
-  spec pull = tuning.gain.units * (tuning.target.units - section.load)
-    + tuning.damping.units * (section.previous_load - section.load)
-  claim (result * inlet_count * 100_000_000 - section.capacity.units * pull).abs()
-    < inlet_count * 100_000_000
+  spec pull = tuning.gain.units * worst.capacity.units * (tuning.target.units - worst.load)
+    + tuning.damping.units * (least.now - least.previous)
+  claim (result * inlet_count * 100_000_000 - pull).abs() < inlet_count * 100_000_000
 
-  // Below the peak, flow is about capacity times load, which turns a load into a rate.
-  gap = tuning.target.units - section.load
-  rise = section.load - section.previous_load
-  correction = tuning.gain.units * gap - tuning.damping.units * rise
-  i128(section.capacity.units) * correction / (whole * whole) / inlet_count
+  gap = worst.rooms(tuning).now
+  correction = gap * tuning.gain.units + (least.now - least.previous) * tuning.damping.units
+  correction / (whole * whole) / inlet_count
 }

@@ -402,13 +402,16 @@ fn bottlenecks_of(
   claim terminates
   claim never panics
   claim result.size == line.inlets.size
+
+  spec leasts = crowding.least_rooms(sections, stretch_starts(gates, line, tuning, queues), tuning)
   claim every inlet, found in result {
     if found is some(worst) {
       looks_after(inlet, worst.section, gates, line, tuning, queues)
         and sections[worst.section] is some(crowded)
         and worst.load == crowded.load
+        and leasts[line.inlets[inlet].section] is some(least)
         and worst.rate_change
-          == crowding.rate_change(crowded, description.sharers_of(line, inlet), tuning)
+          == crowding.rate_change(crowded, least, description.sharers_of(line, inlet), tuning)
     }
   }
 
@@ -424,6 +427,33 @@ fn bottlenecks_of(
     if result[at] is none { sections[inlet.section] is none }
   }
 
+  starts = stretch_starts(gates, line, tuning, queues)
+  worst_from = crowding.bottlenecks(sections, starts)
+  least_from = crowding.least_rooms(sections, starts, tuning)
+  List.filled_by<Bottleneck?>(gates.size, at => {
+    first = line.inlets[at].section
+    section = try worst_from[first]
+    worst = sections[section] else panic("a bottleneck isn't lost")
+    least = least_from[first] else panic("a bottleneck has room to compare")
+    rate_change = crowding.rate_change(worst, least, description.sharers_of(line, at), tuning)
+    Bottleneck { section, load: worst.load, rate_change }
+  })
+}
+
+// Says of each section whether the inlets before it stop looking there.
+fn stretch_starts(gates: [Gate], line: Line, tuning: Tuning, queues: [Size?]) -> List<Bool> {
+  require gates.size == queues.size == line.inlets.size
+  proved require description.is_sound(line)
+  claim terminates
+  claim never panics
+  claim result.size == line.sections.size
+  claim every inlet, fed in line.inlets {
+    every at in 0..line.sections.size {
+      looks_after(inlet, at, gates, line, tuning, queues)
+        == crowding.is_in_stretch(at, fed.section, result)
+    }
+  }
+
   // An inlet whose queue is lost, or that has a manual rate, can't be relied on to hold back, any
   // more than an idle one.
   in_use = List.filled_by(gates.size, at => {
@@ -432,21 +462,7 @@ fn bottlenecks_of(
     not (tuning.recruits_upstream and is_passive)
   })
 
-  starts = description.stretch_starts(line, in_use)
-  prove every inlet, fed in line.inlets {
-    every at in 0..sections.size {
-      looks_after(inlet, at, gates, line, tuning, queues)
-        == crowding.is_in_stretch(at, fed.section, starts)
-    }
-  }
-
-  worst_from = crowding.bottlenecks(sections, starts)
-  List.filled_by<Bottleneck?>(gates.size, at => {
-    section = try worst_from[line.inlets[at].section]
-    worst = sections[section] else panic("a bottleneck isn't lost")
-    rate_change = crowding.rate_change(worst, description.sharers_of(line, at), tuning)
-    Bottleneck { section, load: worst.load, rate_change }
-  })
+  description.stretch_starts(line, in_use)
 }
 
 // An inlet's items pass through the section, and any inlets that feed a section in between, or that

@@ -67,26 +67,25 @@ fn operate(edit rng: random.Rng, edit meter: Meter, edit models: [InletModel]) {
   }
 }
 
-// The most crowded section that an inlet looks after and that isn't lost, and its occupancy.
-fn worst_section(
+// The position and occupancy of each section that an inlet looks after and that isn't lost.
+fn stretch_of(
   inlet: Int,
   meter: Meter,
   models: [InletModel],
   occupancies: [Percent?],
-) -> (Int, Percent)? {
+) -> List<(Int, Percent)> {
   inlets = meter.line.inlets
-  var worst: (Int, Percent)? = none
+  var stretch = List<(Int, Percent)>()
   for at in inlets[inlet].section..occupancies.size {
     for other, each in inlets {
       if each.section != at or at == inlets[inlet].section { continue }
-      if not meter.tuning.recruits_upstream or not models[other].is_looked_past() { return worst }
+      if not meter.tuning.recruits_upstream or not models[other].is_looked_past() { return stretch }
     }
 
-    occupancy = occupancies[at] else continue
-    if occupancy >= (worst?.1 else 0) { worst = (at, occupancy) }
+    if occupancies[at] is some(occupancy) { stretch.push((at, occupancy)) }
   }
 
-  worst
+  stretch
 }
 
 // Checks a plan against the rate that the operator, crowding or else the fallback rate asks for.
@@ -153,15 +152,18 @@ test "statuses, rates and appeals follow the model as sensors fail" (
 
     var appealed_for = List<Int>()
     for at, plan in reverse plans {
-      worst = worst_section(at, meter, models, occupancies)
+      stretch = stretch_of(at, meter, models, occupancies)
+      worst = stretch.max_by(((position, occupancy)) => (occupancy, position))
       edit model = models[at]
       expect plan.is_falling_back == (worst is none or model.lengths[now] is none)
 
-      // The target is 18.4%. Each point from it is worth 75 an hour, and each point of rise 225.
+      // The target is 18.4%. Each point from it is worth 75 an hour, and each point by which the
+      // stretch's highest occupancy has risen is worth 225.
       fallback = (inlets[at].fallback_rate else 1800).units
       var asked = fallback
-      if worst is some((position, occupancy)) {
-        rise = occupancy.units - (previous[position] else occupancy).units
+      if worst is some((_, occupancy)) {
+        earlier = stretch.map(((position, present)) => previous[position] else present)
+        rise = occupancy.units - (earlier.max() else panic("it has a section")).units
         sharers = inlets.count(other => other.section == inlets[at].section)
         asked = model.rate + ((1840 - occupancy.units) * 750 - rise * 2250) / sharers
       }
