@@ -3,6 +3,10 @@ import metering { Inlet, Line, Meter, Percent, Reading, Section, Tuning }
 // With the default tuning, this section's target is 18.4%.
 pub const section = Section { capacity: 6000, critical_occupancy: 20 }
 
+// These targets are 27.6% and 16.56%.
+pub const wide = Section { capacity: 9000, critical_occupancy: 30 }
+pub const narrows = Section { capacity: 5400, critical_occupancy: 18 }
+
 pub fn inlet_at(position: Size) -> Inlet {
   Inlet { section: position, min_rate: 240, max_rate: 1800, queue_limit: 100 }
 }

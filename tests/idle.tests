@@ -1,9 +1,7 @@
 // Checks that an inlet that stands unused doesn't hide the sections after it.
-import metering { Hundredths, Inlet, Line, Meter, Percent, Plan, Rate, Section, Tuning }
+import metering { Hundredths, Inlet, Line, Meter, Percent, Plan, Rate, Tuning }
 import random
-import ./helpers { inlet_at, readings, section }
-
-const narrows = Section { capacity: 5400, critical_occupancy: 18 }
+import ./helpers { inlet_at, narrows, readings, section }
 
 // Each of the clear sections has an inlet, and the narrows that follow have the rest.
 fn meter_before_narrows(
