@@ -22,6 +22,7 @@ None.
 16. Neither crowding nor an appeal changes the rate of an inlet that has a manual rate.
 17. A meter that has never had a manual rate gives every plan and estimate as it would without the rules on manual rates.
 18. Uneven traffic on a clear line doesn't hold an inlet down.
+19. Under steady demand a rate settles, even twenty sections from its bottleneck.
 
 ## Other rules
 - An inlet starts from its highest rate, and the first report is read as if items had been arriving at that rate.
@@ -31,6 +32,7 @@ None.
 - The overflow mark, in items, is rounded down and is always at least one under the limit. The fills at which an appeal starts or is passed on, and the fill that a recruit is asked for, go by the tuned percentage alone.
 - A release that finds no item waiting isn't saved. Only the fraction of an item is carried, since saved-up releases would let a burst onto the line.
 - A section's room is its capacity times the gap from its load up to the target, where load is occupancy as a share of the estimate. Damping goes by the change in the least room of any section that an inlet looks after and that isn't lost. Both reports are judged by the present estimates and the present stretch, so a change of either isn't a rise.
+- A bottleneck's distance is how many sections it lies past the inlet's own, counting lost ones. Where that's more than two, its gap counts for 2 / distance of what it otherwise would. Damping isn't scaled.
 - A rate may rise while its section is still jammed, if the jam is easing fast.
 - Inlets that feed the same section share its correction equally, and the one that's listed first counts as upstream. Sections before the first inlet are estimated, but steer nothing.
 - An inlet is idle when its queue was 0 in each of the last ten accepted reports, counting the present one, so none is idle before the tenth. A bridged 0 counts, and a report in which the queue is lost starts the count again. One whose items never have to wait is idle too.

@@ -11,6 +11,9 @@ pub type RateChange = i128 where -(1 << 58) <= it <= 1 << 58
 
 const whole = 10_000
 
+// A bottleneck that's up to this many sections past an inlet's own is steered at the full gain.
+const near = 2
+
 pub data Crowding { load: Load, previous_load: Load, capacity: Capacity }
 
 pub fn load_of(occupancy: Percent, critical: CriticalOccupancy) -> Load {
@@ -138,21 +141,32 @@ pub spec fn are_least(
 }
 
 // Returns the change of rate for each of the inlets that share a section, given the most crowded
-// section of their stretch, and its least rooms.
+// section of their stretch, how many sections on that is, and the stretch's least rooms.
 //
 // Damping goes by the whole stretch, so that what one report cuts, a later one gives back. The most
 // crowded section is often so because it has just risen, and its own fall would go unseen.
-pub fn rate_change(worst: Crowding, least: Rooms, inlet_count: Int, tuning: Tuning) -> RateChange {
+pub fn rate_change(
+  worst: Crowding,
+  distance: Int,
+  least: Rooms,
+  inlet_count: Int,
+  tuning: Tuning,
+) -> RateChange {
   require inlet_count >= 1
   claim if worst.load >= tuning.target.units and least.now <= least.previous { result <= 0 }
   claim if worst.load <= tuning.target.units and least.now >= least.previous { result >= 0 }
 
   // Between them, the inlets make the whole of the change that the tuning asks for.
-  spec pull = tuning.gain.units * worst.capacity.units * (tuning.target.units - worst.load)
+  spec room = worst.capacity.units * (tuning.target.units - worst.load)
+  spec pull = tuning.gain.units * (if distance <= 2 { room } else { room * 2 / distance })
     + tuning.damping.units * (least.now - least.previous)
   claim (result * inlet_count * 100_000_000 - pull).abs() < inlet_count * 100_000_000
 
-  gap = worst.rooms(tuning).now
+  // A change takes about a period for each section to show, and the gap is acted on again in each
+  // of them. So a distant gap is spread over that wait, or the rate would overshoot for good.
+  var gap = worst.rooms(tuning).now
+  if distance > near { gap = gap * near / distance }
+
   correction = gap * tuning.gain.units + (least.now - least.previous) * tuning.damping.units
   correction / (whole * whole) / inlet_count
 }

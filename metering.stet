@@ -410,8 +410,13 @@ fn bottlenecks_of(
         and sections[worst.section] is some(crowded)
         and worst.load == crowded.load
         and leasts[line.inlets[inlet].section] is some(least)
-        and worst.rate_change
-          == crowding.rate_change(crowded, least, description.sharers_of(line, inlet), tuning)
+        and worst.rate_change == crowding.rate_change(
+          crowded,
+          worst.section - line.inlets[inlet].section,
+          least,
+          description.sharers_of(line, inlet),
+          tuning,
+        )
     }
   }
 
@@ -435,7 +440,8 @@ fn bottlenecks_of(
     section = try worst_from[first]
     worst = sections[section] else panic("a bottleneck isn't lost")
     least = least_from[first] else panic("a bottleneck has room to compare")
-    rate_change = crowding.rate_change(worst, least, description.sharers_of(line, at), tuning)
+    sharers = description.sharers_of(line, at)
+    rate_change = crowding.rate_change(worst, section - first, least, sharers, tuning)
     Bottleneck { section, load: worst.load, rate_change }
   })
 }

@@ -149,7 +149,9 @@ fn lose_a_tenth(edit report: Report, edit rng: random.Rng) {
 
 test "with a tenth of the values unknown, metering saves about as much" {
   var rng = random.new(1), whole = 0.0, patchy = 0.0
-  for seed in 100..120 {
+
+  // Whether a rush hour jams is partly luck, so it takes many to compare them this closely.
+  for seed in 100..300 {
     whole += hours_with_meter(Tuning {}, seed)
     patchy += run_with_failures(
       Tuning {},

@@ -158,14 +158,16 @@ test "statuses, rates and appeals follow the model as sensors fail" (
       expect plan.is_falling_back == (worst is none or model.lengths[now] is none)
 
       // The target is 18.4%. Each point from it is worth 75 an hour, and each point by which the
-      // stretch's highest occupancy has risen is worth 225.
+      // stretch's highest occupancy has risen is worth 225. The first is less from three sections
+      // on.
       fallback = (inlets[at].fallback_rate else 1800).units
       var asked = fallback
-      if worst is some((_, occupancy)) {
-        earlier = stretch.map(((position, present)) => previous[position] else present)
+      if worst is some((position, occupancy)) {
+        earlier = stretch.map(((each, present)) => previous[each] else present)
         rise = occupancy.units - (earlier.max() else panic("it has a section")).units
         sharers = inlets.count(other => other.section == inlets[at].section)
-        asked = model.rate + ((1840 - occupancy.units) * 750 - rise * 2250) / sharers
+        lag = max(position - inlets[at].section, 2)
+        asked = model.rate + ((1840 - occupancy.units) * 750 * 2 / lag - rise * 2250) / sharers
       }
 
       expect plan.has_manual_rate == (model.manual_rate is not none)

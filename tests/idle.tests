@@ -99,7 +99,11 @@ test "on a long line of idle inlets, all of them steer by a jam at its end" {
   var meter = meter_before_narrows(50_000)
   queues = List.filled<Size>(50_001, 0)
   for _ in 0..9 { _ = step(edit meter, queues) }
-  expect step(edit meter, queues)[..50_000].all(plan => plan.rate == 567.09)
+
+  // The cut is 332.91 an hour from up to two sections away, and is spread over a longer way.
+  for at, plan in step(edit meter, queues)[..50_000] {
+    expect plan.rate.units == 900_000 - 332_910 * 2 / max(50_000 - at, 2)
+  }
 }
 
 // The rest is a slow model of who looks after what. `history` has the queues of every report.
@@ -150,8 +154,9 @@ test "each inlet steers by, and appeals for, the worst section up to the next in
       worst = worst_section(at, meter, occupancies, history)
       sharers = inlets.count(other => other.section == inlets[at].section)
 
-      // The target is 18.4%, and each point from it is worth 75 an hour.
-      change = (1840 - occupancies[worst].units) * 750 / sharers
+      // The target is 18.4%, and each point from it is worth 75 an hour, up to two sections on.
+      lag = max(worst - inlets[at].section, 2)
+      change = (1840 - occupancies[worst].units) * 750 * 2 / lag / sharers
       alone = (rates[at].units + change).clamp(240_000, 1_800_000)
       if plan.recruited_for is some(bottleneck) {
         expect bottleneck >= inlets[at].section and queues[at + 1..].any(queue => queue > 0)
