@@ -140,14 +140,62 @@ pub spec fn are_least(
     }
 }
 
+// How much more some sections carry than they did in the last report, in the units of a Room.
+type Rise = i128 where -(1 << 126) <= it <= 1 << 126
+
+// Returns, for each section and for the end of the line, the rise from there on.
+pub fn rises(sections: [Crowding?]) -> List<Rise> {
+  claim result.size == sections.size + 1
+  claim every from, rise in result {
+    rise == sections[from..].sum(each => rise_of(each)) and rise.abs() <= 1 << 125
+  }
+
+  var totals = List.filled<Rise>(sections.size + 1, 0)
+  for at, section in reverse sections {
+    invariant every done in at..totals.size {
+      totals[done] == sections[done..].sum(each => rise_of(each))
+        and totals[done].abs() <= (sections.size - done) * (1 << 69)
+    }
+
+    totals[at] = totals[at + 1] + rise_of(section)
+  }
+
+  totals
+}
+
+pub fn rise_of(section: Crowding?) -> Room {
+  known = section else return 0
+  i128(known.capacity.units) * (known.load - known.previous_load)
+}
+
+// The sections from an inlet's own up to its bottleneck: how many there are, the first of them, and
+// their rise in all.
+pub data Approach { distance: Int, first: Crowding?, rise: Rise }
+
+// Returns the surplus that's seen to be on its way to a distant bottleneck that's over its target.
+// Waiting for it to arrive would be too slow for a rush.
+pub fn surge(worst: Crowding, approach: Approach, tuning: Tuning) -> Room {
+  claim 0 <= result <= max(approach.rise, 0)
+  claim if approach.distance <= 2 or worst.load <= tuning.target.units { result == 0 }
+
+  if approach.distance <= near or worst.load <= tuning.target.units { return 0 }
+  first = approach.first else return 0
+  carried = i128(first.capacity.units) * first.load
+  surplus = carried - i128(worst.capacity.units) * tuning.target.units
+
+  // Each of the two can overstate it. A surplus that doesn't show as a rise may be leaving by an
+  // exit, and a rise is counted again in each section that items cross within one period.
+  max(min(surplus, approach.rise), 0)
+}
+
 // Returns the change of rate for each of the inlets that share a section, given the most crowded
-// section of their stretch, how many sections on that is, and the stretch's least rooms.
+// section of their stretch, the way to it, and the stretch's least rooms.
 //
 // Damping goes by the whole stretch, so that what one report cuts, a later one gives back. The most
 // crowded section is often so because it has just risen, and its own fall would go unseen.
 pub fn rate_change(
   worst: Crowding,
-  distance: Int,
+  approach: Approach,
   least: Rooms,
   inlet_count: Int,
   tuning: Tuning,
@@ -158,14 +206,16 @@ pub fn rate_change(
 
   // Between them, the inlets make the whole of the change that the tuning asks for.
   spec room = worst.capacity.units * (tuning.target.units - worst.load)
-  spec pull = tuning.gain.units * (if distance <= 2 { room } else { room * 2 / distance })
+  spec spread = if approach.distance <= 2 { room } else { room * 2 / approach.distance }
+  spec pull = tuning.gain.units * (spread - surge(worst, approach, tuning))
     + tuning.damping.units * (least.now - least.previous)
   claim (result * inlet_count * 100_000_000 - pull).abs() < inlet_count * 100_000_000
 
   // A change takes about a period for each section to show, and the gap is acted on again in each
   // of them. So a distant gap is spread over that wait, or the rate would overshoot for good.
   var gap = worst.rooms(tuning).now
-  if distance > near { gap = gap * near / distance }
+  if approach.distance > near { gap = gap * near / approach.distance }
+  gap -= surge(worst, approach, tuning)
 
   correction = gap * tuning.gain.units + (least.now - least.previous) * tuning.damping.units
   correction / (whole * whole) / inlet_count

@@ -12,7 +12,7 @@ must only panic explicitly
 
 part proofs/upstream
 
-import ./crowding { Crowding }
+import ./crowding { Approach, Crowding }
 import ./gate { Bottleneck, Gate }
 import ./line as description
 import ./pacing
@@ -412,7 +412,7 @@ fn bottlenecks_of(
         and leasts[line.inlets[inlet].section] is some(least)
         and worst.rate_change == crowding.rate_change(
           crowded,
-          worst.section - line.inlets[inlet].section,
+          approach_to(worst.section, line.inlets[inlet].section, sections),
           least,
           description.sharers_of(line, inlet),
           tuning,
@@ -435,15 +435,25 @@ fn bottlenecks_of(
   starts = stretch_starts(gates, line, tuning, queues)
   worst_from = crowding.bottlenecks(sections, starts)
   least_from = crowding.least_rooms(sections, starts, tuning)
+  rise_from = crowding.rises(sections)
   List.filled_by<Bottleneck?>(gates.size, at => {
     first = line.inlets[at].section
     section = try worst_from[first]
     worst = sections[section] else panic("a bottleneck isn't lost")
     least = least_from[first] else panic("a bottleneck has room to compare")
+    rise = rise_from[first] - rise_from[section]
+    approach = Approach { distance: section - first, first: sections[first], rise }
     sharers = description.sharers_of(line, at)
-    rate_change = crowding.rate_change(worst, section - first, least, sharers, tuning)
+    rate_change = crowding.rate_change(worst, approach, least, sharers, tuning)
     Bottleneck { section, load: worst.load, rate_change }
   })
+}
+
+spec fn approach_to(bottleneck: Int, from: Int, sections: [Crowding?]) -> Approach {
+  require 0 <= from <= bottleneck < sections.size
+
+  rise = sections[from..bottleneck].sum(each => crowding.rise_of(each))
+  Approach { distance: bottleneck - from, first: sections[from], rise }
 }
 
 // Says of each section whether the inlets before it stop looking there.

@@ -112,6 +112,44 @@ test "the ramp before an unused one holds the narrows just below congestion" {
   expect total / 500.0 > 16.0
 }
 
+// The mean of 20 rush hours at one ramp, whose narrows are this many sections on.
+fn hours_with_distant_narrows(distance: Int, is_metered: Bool) -> F64 {
+  var sections = List.filled(distance + 2, Section { capacity: 6000, critical_occupancy: 20 })
+  sections[distance] = Section { capacity: 5400, critical_occupancy: 18 }
+  inlet = Inlet { section: 0, min_rate: 200, max_rate: 1800, queue_limit: 2000 }
+  var total = 0.0
+  for seed in 0..20 {
+    var meter = Meter.new(Line { period: road.period, sections, inlets: [inlet] })
+    var street = Road.new(sections.map(each => each.capacity.to_int(:down)), [0], seed)
+    var plans = List<Plan>()
+    for period in 0..periods_per_rush {
+      upstream = 1200 + 55 * min(period, 180 - period).clamp(0, 60)
+      readings = street.run(Demand { upstream, inlets: [1200] }, plans)
+      if is_metered { plans = meter.update(readings, street.queues) }
+    }
+
+    total += street.hours_spent
+  }
+
+  total / 20.0
+}
+
+test "a steep rush at distant narrows costs no more than README.md says" {
+  (distance, open, metered) = each((3, 725.0, 727.0), (6, 860.0, 910.0), (20, 1488.0, 1859.0))
+  expect hours_with_distant_narrows(distance, is_metered: false).round() == open
+  expect hours_with_distant_narrows(distance, is_metered: true).round() <= metered
+}
+
+test "the demo's rush hours take at most 5% over 629 and 510 hours" {
+  (recruits_upstream, hours) = each((false, 629.0), (true, 510.0))
+  var total = 0.0
+  for seed in 0..20 {
+    total += hours_with_meter(Tuning { recruits_upstream }, seed)
+  }
+
+  expect total / 20.0 <= 1.05 * hours
+}
+
 test "the demo prints its comparison" {
   var stdout = FakeStdout.new()
   code = with Console = edit stdout, Log = FakeLog.new() { main() }

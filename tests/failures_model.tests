@@ -2,7 +2,7 @@
 // whole history of reports.
 import metering { Hundredths, Inlet, Line, Meter, PerHour, Percent, Plan, Reading, Status, Tuning }
 import random
-import ./helpers { inlet_at, section }
+import ./helpers { change_for_gap, inlet_at, section }
 
 // The status after the last of these values, and the value to go by.
 fn judge<Value: Plain>(history: [Value?], tuning: Tuning) -> (Status, Value?) {
@@ -157,17 +157,15 @@ test "statuses, rates and appeals follow the model as sensors fail" (
       edit model = models[at]
       expect plan.is_falling_back == (worst is none or model.lengths[now] is none)
 
-      // The target is 18.4%. Each point from it is worth 75 an hour, and each point by which the
-      // stretch's highest occupancy has risen is worth 225. The first is less from three sections
-      // on.
+      // Each point by which the stretch's highest occupancy has risen is worth 225 an hour.
       fallback = (inlets[at].fallback_rate else 1800).units
       var asked = fallback
       if worst is some((position, occupancy)) {
         earlier = stretch.map(((each, present)) => previous[each] else present)
         rise = occupancy.units - (earlier.max() else panic("it has a section")).units
         sharers = inlets.count(other => other.section == inlets[at].section)
-        lag = max(position - inlets[at].section, 2)
-        asked = model.rate + ((1840 - occupancy.units) * 750 * 2 / lag - rise * 2250) / sharers
+        change = change_for_gap(inlets[at].section, position, occupancies, previous) - rise * 2250
+        asked = model.rate + change / sharers
       }
 
       expect plan.has_manual_rate == (model.manual_rate is not none)

@@ -24,3 +24,19 @@ pub fn meter_over(sections: [Section], tuning: Tuning = Tuning {}) -> Meter {
   inlet = Inlet { section: 0, min_rate: 200, max_rate: 1800, queue_limit: 120 }
   Meter.new(Line { period: 30s, sections, inlets: [inlet] }, tuning)
 }
+
+// A slow model of the change that the gain asks of an inlet that feeds `own` and steers by `worst`,
+// in thousandths of an item an hour. Every section is a `section`, and a lost one is none.
+pub fn change_for_gap(own: Int, worst: Int, present: [Percent?], previous: [Percent?]) -> Int {
+  // The target is 18.4%, and each point from it is worth 75 an hour, up to two sections on.
+  gap = 1840 - (present[worst] else panic("it isn't lost")).units
+  if worst - own <= 2 { return gap * 750 }
+
+  var rise = 0
+  for at in own..worst {
+    if present[at] is some(now) and previous[at] is some(before) { rise += (now - before).units }
+  }
+
+  surge = if present[own] is some(first) { max(min(first.units - 1840, rise), 0) } else { 0 }
+  gap * 750 * 2 / (worst - own) - surge * 750
+}

@@ -1,7 +1,7 @@
 // Checks that an inlet that stands unused doesn't hide the sections after it.
 import metering { Hundredths, Inlet, Line, Meter, Percent, Plan, Rate, Tuning }
 import random
-import ./helpers { inlet_at, narrows, readings, section }
+import ./helpers { change_for_gap, inlet_at, narrows, readings, section }
 
 // Each of the clear sections has an inlet, and the narrows that follow have the rest.
 fn meter_before_narrows(
@@ -141,6 +141,7 @@ test "each inlet steers by, and appeals for, the worst section up to the next in
   var history = List<List<Size>>()
   var rates = inlets.map(each => each.max_rate)
   var queues = List.filled<Size>(5, 0)
+  var previous = List.filled<Percent?>(6, none)
   for _ in 0..80 {
     // A queue stays empty for about ten reports at a time. At 400 it appeals.
     for edit queue in queues {
@@ -149,14 +150,12 @@ test "each inlet steers by, and appeals for, the worst section up to the next in
 
     history.push(queues)
     occupancies = List.filled_by<Percent>(6, _ => Hundredths(15 + rng.below(6)))
+    present = occupancies.map(occupancy => some(occupancy))
     plans = meter.update(readings(occupancies), queues)
     for at, plan in plans {
       worst = worst_section(at, meter, occupancies, history)
       sharers = inlets.count(other => other.section == inlets[at].section)
-
-      // The target is 18.4%, and each point from it is worth 75 an hour, up to two sections on.
-      lag = max(worst - inlets[at].section, 2)
-      change = (1840 - occupancies[worst].units) * 750 * 2 / lag / sharers
+      change = change_for_gap(inlets[at].section, worst, present, previous) / sharers
       alone = (rates[at].units + change).clamp(240_000, 1_800_000)
       if plan.recruited_for is some(bottleneck) {
         expect bottleneck >= inlets[at].section and queues[at + 1..].any(queue => queue > 0)
@@ -171,5 +170,6 @@ test "each inlet steers by, and appeals for, the worst section up to the next in
     }
 
     rates = plans.map(plan => plan.rate)
+    previous = present
   }
 }

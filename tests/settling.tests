@@ -1,28 +1,52 @@
 // Checks that a rate settles under steady demand, however far its inlet is from the bottleneck.
-import metering { Hundredths, PerHour, Rate, Reading, Section, Tuning }
+import metering { Hundredths, PerHour, Percent, Rate, Reading, Section, Tuning }
 import random
-import ./helpers { meter_over, narrows, section, wide }
+import ./helpers { meter_over, narrows, readings, section, wide }
 
 // Traffic flows freely, at 300 an hour for each point of occupancy.
 fn reading_of(flow: Rate) -> Reading {
   Reading { occupancy: Hundredths.units((flow.units + 1500) / 3000), flow }
 }
 
-test "a rate settles where it holds distant narrows at their target" {
-  distance = each(4, 5, 10, 20)
-  sections = List.filled(distance, each(wide, section)) + [narrows]
+// With 4,000 an hour from upstream, the narrows at the end are at their target with a rate of 968.
+fn check_settles(sections: [Section], reports_to_settle: Int) {
   var meter = meter_over(sections, Tuning { memory: 0 })
   var flows = List.filled<Rate>(sections.size, 4600)
-  for now in 0..1200 {
+  for now in 0..reports_to_settle + 600 {
     report = flows.map(flow => reading_of(flow))
     rate = meter.update(report, [10])[0].rate
-    if now >= 600 {
-      expect 943 <= rate <= 993 and report[distance].occupancy <= 18
+    if now >= reports_to_settle {
+      expect 943 <= rate <= 993 and report[report.size - 1].occupancy <= 18
     }
 
     flows.insert(0, rate + 4000)
     _ = flows.pop()
   }
+}
+
+test "a rate settles where it holds distant narrows at their target" {
+  check_settles(List.filled(each(4, 5, 10, 20), each(wide, section)) + [narrows], 600)
+}
+
+test "it still does if every capacity is overstated by a tenth, which makes it react harder" {
+  before = List.filled(each(3, 6, 20), Section { ..wide, capacity: 9900 })
+  check_settles(before + [Section { ..narrows, capacity: 5940 }], 1000)
+}
+
+// Three wide sections before the narrows read 17.1%. Returns the rate once two of them change.
+fn rate_after(first: Percent, second: Percent, at_narrows: Percent) -> Rate {
+  var meter = meter_over(List.filled(3, wide) + [narrows], Tuning { memory: 0, damping: 0 })
+  _ = meter.update(readings([17.1, 17.1, 17.1, 10]), [10])
+  meter.update(readings([first, second, 17.1, at_narrows]), [10])[0].rate
+}
+
+test "once distant narrows are over their target, what's on its way to them is cut for too" {
+  // Each point over 16.56% is worth 50 an hour at the narrows, and 75 on its way there.
+  expect rate_after(17.1, 17.1, 18) == 1728
+  expect rate_after(18, 17.1, 18) == 1660.5
+  expect rate_after(18, 19, 18) == 1620
+  expect rate_after(15, 17.1, 18) == 1728
+  expect rate_after(18, 19, 16.56) == 1800
 }
 
 test "traffic that leaves by an exit before the narrows isn't held back for them" {
