@@ -1,5 +1,5 @@
-import metering { Line, Meter, Mismatch, Reading, Section, Tuning }
-import ./helpers { inlet_at, meter_for, readings, section }
+import metering { Line, Meter, Mismatch, Percent, Plan, Rate, Reading, Section, Tuning }
+import ./helpers { inlet_at, meter_for, meter_over, readings, section }
 
 test "the rate falls above the target, holds at it and rises below it" {
   line = Line { period: 30s, sections: [section], inlets: [inlet_at(0)] }
@@ -87,4 +87,25 @@ test "the target follows the estimate" {
 test "a report with too few readings is refused" {
   var meter = meter_for(2, [inlet_at(0)])
   expect meter.update(readings([20]), [0]) fails :reading_count(Mismatch { expected: 2, given: 1 })
+}
+
+// Returns the plan for each of these occupancies and queues at a lone section.
+fn plans_in_a_jam(reports: [(Percent, Size)]) -> List<Plan> {
+  var meter = meter_over([section], Tuning { memory: 0 })
+  reports.map(((occupancy, queue)) => meter.update([Reading { occupancy, flow: 3000 }], [queue])[0])
+}
+
+test "stop-and-go traffic doesn't open an inlet" {
+  reports = List.filled_by<(Percent, Size)>(100, now => (if now % 2 == 0 { 50 } else { 35 }, 10))
+  expect plans_in_a_jam(reports).all(plan => plan.rate == 200)
+}
+
+test "a jam that eases only raises a rate once it's under 130% of the estimate" {
+  (occupancy, rate): (Percent, Rate) = each((26, 200), (25.99, 1800))
+  expect plans_in_a_jam([(50, 10), (occupancy, 10)]).map(plan => plan.rate) == [200, rate]
+}
+
+test "a queue still raises a rate in stop-and-go traffic" {
+  plans = plans_in_a_jam([(50, 10), (35, 100)])
+  expect plans.map(plan => plan.rate) == [200, 1800] and plans[1].is_relieving_queue
 }
