@@ -81,7 +81,8 @@ pub type Meter {
   claim description.is_sound(@line)
   claim @sections.size == @line.sections.size and @queues.size == @gates.size == @line.inlets.size
   claim every at, inlet in @line.inlets {
-    if @gates[at].manual_rate is some(rate) { inlet.min_rate <= rate <= inlet.max_rate }
+    inlet.min_rate <= @gates[at].plan.rate
+      and if @gates[at].manual_rate is some(rate) { inlet.min_rate <= rate <= inlet.max_rate }
   }
 
 // Each inlet is taken to have been running at its highest rate, with a steady queue.
@@ -288,6 +289,18 @@ pub fn Meter.update_with_unknowns(edit self, readings: [Reading?], queues: [Size
     every at, inlet in @line.inlets {
       if result[at].is_falling_back {
         @queue_status(at) == :lost or @section_status(inlet.section) == :lost
+      }
+    }
+  }
+
+  // While the section that an inlet steers by is at 130% of its estimate or more, only its queue,
+  // its fallback rate or an operator raises its rate.
+  claim if succeeds {
+    crowded = crowdings(old @sections, @sections, @line)
+    worst = bottlenecks_of(old @gates, @line, @tuning, crowded, lengths_of(@queues))
+    every at, plan in result {
+      if worst[at] is some(jam) and jam.load >= 13_000 and plan.rate > (old @gates)[at].plan.rate {
+        plan.is_relieving_queue or @queue_status(at) == :lost or plan.has_manual_rate
       }
     }
   }
