@@ -14,6 +14,10 @@ const whole = 10_000
 // A bottleneck that's up to this many sections past an inlet's own is steered at the full gain.
 const near = 2
 
+// A surge counts for at most this many times what its bottleneck is over the target. With more, an
+// inlet can take its own last rise for a surge, and swing for good.
+const surge_limit = 3
+
 pub data Crowding { load: Load, previous_load: Load, capacity: Capacity }
 
 pub fn load_of(occupancy: Percent, critical: CriticalOccupancy) -> Load {
@@ -168,25 +172,8 @@ pub fn rise_of(section: Crowding?) -> Room {
   i128(known.capacity.units) * (known.load - known.previous_load)
 }
 
-// The sections from an inlet's own up to its bottleneck: how many there are, the first of them, and
-// their rise in all.
-pub data Approach { distance: Int, first: Crowding?, rise: Rise }
-
-// Returns the surplus that's seen to be on its way to a distant bottleneck that's over its target.
-// Waiting for it to arrive would be too slow for a rush.
-pub fn surge(worst: Crowding, approach: Approach, tuning: Tuning) -> Room {
-  claim 0 <= result <= max(approach.rise, 0)
-  claim if approach.distance <= 2 or worst.load <= tuning.target.units { result == 0 }
-
-  if approach.distance <= near or worst.load <= tuning.target.units { return 0 }
-  first = approach.first else return 0
-  carried = i128(first.capacity.units) * first.load
-  surplus = carried - i128(worst.capacity.units) * tuning.target.units
-
-  // Each of the two can overstate it. A surplus that doesn't show as a rise may be leaving by an
-  // exit, and a rise is counted again in each section that items cross within one period.
-  max(min(surplus, approach.rise), 0)
-}
+// The sections from an inlet's own up to its bottleneck: how many there are, and their rise in all.
+pub data Approach { distance: Int, rise: Rise }
 
 // Returns the change of rate for each of the inlets that share a section, given the most crowded
 // section of their stretch, the way to it, and the stretch's least rooms.
@@ -206,16 +193,19 @@ pub fn rate_change(
 
   // Between them, the inlets make the whole of the change that the tuning asks for.
   spec room = worst.capacity.units * (tuning.target.units - worst.load)
-  spec spread = if approach.distance <= 2 { room } else { room * 2 / approach.distance }
-  spec pull = tuning.gain.units * (spread - surge(worst, approach, tuning))
-    + tuning.damping.units * (least.now - least.previous)
+  spec surge = max(min(approach.rise, -3 * room), 0)
+  spec sought = if approach.distance <= 2 { room } else { room * 2 / approach.distance - surge }
+  spec pull = tuning.gain.units * sought + tuning.damping.units * (least.now - least.previous)
   claim (result * inlet_count * 100_000_000 - pull).abs() < inlet_count * 100_000_000
 
-  // A change takes about a period for each section to show, and the gap is acted on again in each
-  // of them. So a distant gap is spread over that wait, or the rate would overshoot for good.
   var gap = worst.rooms(tuning).now
-  if approach.distance > near { gap = gap * near / approach.distance }
-  gap -= surge(worst, approach, tuning)
+  if approach.distance > near {
+    // A change takes about a period for each section to show, and the gap is acted on again in each
+    // of them. So the gap is spread over that wait, or the rate would overshoot for good. That's
+    // too slow for a rush, so over the target, a surge that's still on its way is cut for as well.
+    on_its_way = max(min(approach.rise, -gap * surge_limit), 0)
+    gap = gap * near / approach.distance - on_its_way
+  }
 
   correction = gap * tuning.gain.units + (least.now - least.previous) * tuning.damping.units
   correction / (whole * whole) / inlet_count

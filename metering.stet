@@ -455,7 +455,7 @@ fn bottlenecks_of(
     worst = sections[section] else panic("a bottleneck isn't lost")
     least = least_from[first] else panic("a bottleneck has room to compare")
     rise = rise_from[first] - rise_from[section]
-    approach = Approach { distance: section - first, first: sections[first], rise }
+    approach = Approach { distance: section - first, rise }
     sharers = description.sharers_of(line, at)
     rate_change = crowding.rate_change(worst, approach, least, sharers, tuning)
     Bottleneck { section, load: worst.load, rate_change }
@@ -466,7 +466,7 @@ spec fn approach_to(bottleneck: Int, from: Int, sections: [Crowding?]) -> Approa
   require 0 <= from <= bottleneck < sections.size
 
   rise = sections[from..bottleneck].sum(each => crowding.rise_of(each))
-  Approach { distance: bottleneck - from, first: sections[from], rise }
+  Approach { distance: bottleneck - from, rise }
 }
 
 // Says of each section whether the inlets before it stop looking there.

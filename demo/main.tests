@@ -135,7 +135,7 @@ fn hours_with_distant_narrows(distance: Int, is_metered: Bool) -> F64 {
 }
 
 test "a steep rush at distant narrows costs no more than README.md says" {
-  (distance, open, metered) = each((3, 725.0, 727.0), (6, 860.0, 910.0), (20, 1488.0, 1859.0))
+  (distance, open, metered) = each((3, 725.0, 710.0), (6, 860.0, 937.0), (20, 1488.0, 1856.0))
   expect hours_with_distant_narrows(distance, is_metered: false).round() == open
   expect hours_with_distant_narrows(distance, is_metered: true).round() <= metered
 }
@@ -186,10 +186,11 @@ fn lose_a_tenth(edit report: Report, edit rng: random.Rng) {
 }
 
 test "with a tenth of the values unknown, metering saves about as much" {
+  set_time_limit(120s)
   var rng = random.new(1), whole = 0.0, patchy = 0.0
 
   // Whether a rush hour jams is partly luck, so it takes many to compare them this closely.
-  for seed in 100..300 {
+  for seed in 100..1100 {
     whole += hours_with_meter(Tuning {}, seed)
     patchy += run_with_failures(
       Tuning {},

@@ -41,10 +41,12 @@ fn rate_after(first: Percent, second: Percent, at_narrows: Percent) -> Rate {
 }
 
 test "once distant narrows are over their target, what's on its way to them is cut for too" {
-  // Each point over 16.56% is worth 50 an hour at the narrows, and 75 on its way there.
+  // Each point over 16.56% is worth 50 an hour at the narrows, and each point of rise on the way
+  // there 75, up to three times as many points.
   expect rate_after(17.1, 17.1, 18) == 1728
   expect rate_after(18, 17.1, 18) == 1660.5
-  expect rate_after(18, 19, 18) == 1620
+  expect rate_after(18, 18, 18) == 1593
+  expect rate_after(21, 21, 18) == 1404
   expect rate_after(15, 17.1, 18) == 1728
   expect rate_after(18, 19, 16.56) == 1800
 }
@@ -59,7 +61,7 @@ type Distance = Int where 0 <= it <= 20
 type Spare = Int where 300 <= it <= 1700
 
 // The narrows have room for `spare` an hour from the inlet. Items cross `speed` sections a period.
-test "on any stretch of up to twenty sections, a rate settles at what there's room for" (
+fn check_stretch(
   seed: Int,
   distance: Distance,
   beyond: Distance,
@@ -94,4 +96,18 @@ test "on any stretch of up to twenty sections, a rate settles at what there's ro
     entered.insert(0, rate + PerHour(4968 - spare))
     _ = entered.pop()
   }
+}
+
+test "on any stretch of up to twenty sections, a rate settles at what there's room for" (
+  seed: Int,
+  distance: Distance,
+  beyond: Distance,
+  spare: Spare,
+  has_dead_sensors: Bool,
+) {
+  check_stretch(seed, distance, beyond, spare, has_dead_sensors)
+}
+
+test "it does where fast traffic shows each change of rate in two sections before an exit" {
+  check_stretch(1, 3, 0, 592, has_dead_sensors: false)
 }
