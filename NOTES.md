@@ -23,6 +23,7 @@ None.
 17. A meter that has never had a manual rate gives every plan and estimate as it would without the rules on manual rates.
 18. Uneven traffic on a clear line doesn't hold an inlet down.
 19. Under steady demand a rate settles, even twenty sections from its bottleneck.
+20. Crowding never raises a rate while the section that it steers by is at 130% of its estimate or more.
 
 ## Other rules
 - An inlet starts from its highest rate, and the first report is read as if items had been arriving at that rate.
@@ -34,7 +35,7 @@ None.
 - A section's room is its capacity times the gap from its load up to the target, where load is occupancy as a share of the estimate. Damping goes by the change in the least room of any section that an inlet looks after and that isn't lost. Both reports are judged by the present estimates and the present stretch, so a change of either isn't a rise.
 - A bottleneck's distance is how many sections it lies past the inlet's own, counting lost ones. Where that's more than two, its gap counts for 2 / distance of what it otherwise would. Damping isn't scaled.
 - While such a distant bottleneck is over its target, the gain also cuts for a surge on its way there. That's the net rise since the last report, in capacity times load, of the sections from the inlet's own up to the bottleneck. It counts for at most three times what the bottleneck is over its target, and never raises a rate.
-- A rate may rise while its section is still jammed, if the jam is easing fast.
+- A rate may rise while its section is still jammed, if the jam is easing fast and is under 130% of the estimate. A rise that's withheld at 130% or more isn't saved for later.
 - Inlets that feed the same section share its correction equally, and the one that's listed first counts as upstream. Sections before the first inlet are estimated, but steer nothing.
 - An inlet is idle when its queue was 0 in each of the last ten accepted reports, counting the present one, so none is idle before the tenth. A bridged 0 counts, and a report in which the queue is lost starts the count again. One whose items never have to wait is idle too.
 - An inlet, idle or not, looks after the sections from its own up to the first later one that's fed by an inlet that isn't idle, has no manual rate and whose queue isn't lost, or else to the end of the line. With recruiting off, it stops at any inlet. Several inlets can so steer by one section, and each only shares its correction with those that feed its own section.

@@ -18,6 +18,9 @@ const near = 2
 // inlet can take its own last rise for a surge, and swing for good.
 const surge_limit = 3
 
+// From this load on, a fall is as likely to be a lull in stop-and-go traffic as the end of the jam.
+const jammed_load = 13_000
+
 pub data Crowding { load: Load, previous_load: Load, capacity: Capacity }
 
 pub fn load_of(occupancy: Percent, critical: CriticalOccupancy) -> Load {
@@ -191,12 +194,15 @@ pub fn rate_change(
   claim if worst.load >= tuning.target.units and least.now <= least.previous { result <= 0 }
   claim if worst.load <= tuning.target.units and least.now >= least.previous { result >= 0 }
 
-  // Between them, the inlets make the whole of the change that the tuning asks for.
+  // Between them, the inlets make the whole of the change that the tuning asks for, unless that's a
+  // rise into a jam.
   spec room = worst.capacity.units * (tuning.target.units - worst.load)
   spec surge = max(min(approach.rise, -3 * room), 0)
   spec sought = if approach.distance <= 2 { room } else { room * 2 / approach.distance - surge }
   spec pull = tuning.gain.units * sought + tuning.damping.units * (least.now - least.previous)
-  claim (result * inlet_count * 100_000_000 - pull).abs() < inlet_count * 100_000_000
+  spec allowed = if worst.load >= 13_000 { min(pull, 0) } else { pull }
+  claim (result * inlet_count * 100_000_000 - allowed).abs() < inlet_count * 100_000_000
+  claim if worst.load >= 13_000 { result <= 0 }
 
   var gap = worst.rooms(tuning).now
   if approach.distance > near {
@@ -208,5 +214,6 @@ pub fn rate_change(
   }
 
   correction = gap * tuning.gain.units + (least.now - least.previous) * tuning.damping.units
+  if worst.load >= jammed_load and correction > 0 { return 0 }
   correction / (whole * whole) / inlet_count
 }

@@ -135,7 +135,7 @@ fn hours_with_distant_narrows(distance: Int, is_metered: Bool) -> F64 {
 }
 
 test "a steep rush at distant narrows costs no more than README.md says" {
-  (distance, open, metered) = each((3, 725.0, 710.0), (6, 860.0, 937.0), (20, 1488.0, 1856.0))
+  (distance, open, metered) = each((3, 725.0, 716.0), (6, 860.0, 951.0), (20, 1488.0, 1880.0))
   expect hours_with_distant_narrows(distance, is_metered: false).round() == open
   expect hours_with_distant_narrows(distance, is_metered: true).round() <= metered
 }
