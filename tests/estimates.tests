@@ -1,6 +1,6 @@
 // Checks which readings reach each section's estimate. peak.tests checks what it makes of them.
 import metering { Hundredths, Line, Meter, PerHour, Percent, Rate, Reading, Section, Tuning }
-import ./helpers { inlet_at, meter_for, section }
+import ./helpers { inlet_at, meter_for, meter_over, section }
 
 // The first of two sections carries less at 24% than at 15%, while the second stays as it's given.
 fn show_early_peak(edit meter: Meter, next_occupancy: Percent) {
@@ -128,4 +128,27 @@ test "an estimate rises on flows that are far under capacity" {
   }
 
   expect meter.critical_occupancy(0) == 16
+}
+
+// Returns the rate after the last of these reports.
+fn repeat(edit meter: Meter, count: Int, occupancy: Percent, flow: Rate) -> Rate {
+  for _ in 1..count { _ = meter.update([Reading { occupancy, flow }], [10]) }
+
+  meter.update([Reading { occupancy, flow }], [10])[0].rate
+}
+
+test "a jam after light traffic doesn't pass for a higher peak" {
+  var meter = meter_over([section])
+  _ = repeat(edit meter, 60, 11, 3300)
+  _ = repeat(edit meter, 60, 25, each(4000, 4999, 4999.999))
+  expect meter.critical_occupancy(0) == 20
+  expect repeat(edit meter, 30, 22, 3900) == 200
+}
+
+test "a band is a higher peak at two-thirds of the flow for each point, or near capacity" {
+  (flow, min_peak_flow): (Rate, Percent) = each((5000, 85), (4000, 0), (4200, 70))
+  var meter = meter_over([section], Tuning { min_peak_flow })
+  _ = repeat(edit meter, 60, 11, 3300)
+  _ = repeat(edit meter, 60, 25, flow)
+  expect meter.critical_occupancy(0) == 25
 }
