@@ -1,5 +1,6 @@
 // Checks which readings reach each section's estimate. peak.tests checks what it makes of them.
 import metering { Hundredths, Line, Meter, PerHour, Percent, Rate, Reading, Section, Tuning }
+import random
 import ./helpers { inlet_at, meter_for, meter_over, section }
 
 // The first of two sections carries less at 24% than at 15%, while the second stays as it's given.
@@ -151,4 +152,40 @@ test "a band is a higher peak at two-thirds of the flow for each point, or near 
   _ = repeat(edit meter, 60, 11, 3300)
   _ = repeat(edit meter, 60, 25, flow)
   expect meter.critical_occupancy(0) == 25
+}
+
+type Guess = Int where 8 <= it <= 60
+type FreeFlow = Int where 3000 <= it <= 9000
+
+// Traffic flows freely up to the guess, where it would carry `free_flow`. Past it, items move at
+// under two-thirds of that speed, and the flow is under 85% of the capacity.
+test "slow traffic that's well under capacity never raises an estimate that has seen free flow" (
+  seed: Int,
+  guess: Guess,
+  free_flow: FreeFlow,
+) {
+  var meter = meter_over([Section { ..section, critical_occupancy: Hundredths(guess) }])
+  var rng = random.new(seed)
+  for spell in 0..8 {
+    is_slow = spell > 0 and rng.below(2) == 0
+    percent = if is_slow { 106 + rng.below(24) } else { 50 + rng.below(30) }
+    free = free_flow * percent / 100
+    flow = if is_slow { min(free * (40 + rng.below(26)) / 100, 5099) } else { free }
+    _ = repeat(edit meter, 3 + rng.below(40), Hundredths.units(guess * percent), PerHour(flow))
+    expect meter.critical_occupancy(0) <= Hundredths(guess)
+  }
+}
+
+test "a guess that's far too low is corrected, though traffic slows as it nears its peak" {
+  var meter = meter_over([Section { ..section, critical_occupancy: each(3, 5, 10) }])
+
+  // The flow is a parabola with its top at 20%, where items move at half of their free speed.
+  for _ in 0..10 {
+    for tenths in 10..=250 {
+      flow = PerHour(6000 * tenths * (400 - tenths) / 40_000)
+      _ = repeat(edit meter, 1, Hundredths.units(10 * tenths), flow)
+    }
+  }
+
+  expect 16.5 <= meter.critical_occupancy(0) <= 20
 }
