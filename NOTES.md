@@ -48,7 +48,7 @@ None.
 - A reading under half of a section's estimate is ignored, and one at 130% or more doesn't count toward it, though it takes a place in the memory and counts later if the estimate rises far enough. The estimate only falls once flow has been seen to stop rising, and only rises toward an occupancy at which flow has been seen to be higher than at a lower one.
 - The meter doesn't explore above a guess that's too low, since that could congest the line. Where the queue has room, such a guess stands for good.
 - Readings are grouped by occupancy, in bands a twentieth of the estimate wide. A band needs three readings to count, and its highest and lowest flows are left out. So one wrong count is ignored, but two in the same band aren't.
-- An estimate only falls if the highest mean flow among the bands that count is at least `min_peak_flow` of the section's capacity. A rise needs no such flow.
+- An estimate only falls if the highest mean flow among the bands that count is at least `min_peak_flow` of the section's capacity. Short of that flow, it doesn't rise toward a band whose mean flow for each point of occupancy is under two-thirds of that of the least occupied band that counts. It then stays as it is, and doesn't rise toward some other band instead.
 - A section's peak is its own, and not what a jam further on lets through. So it learns nothing from a period in which the next section is over its own estimate, since a jam that backs up holds its flow down. It's still metered.
 - Every report needs an entry for every section and queue, though any may be unknown, and periods are all the same length. A reading is unknown as a whole, and not just its occupancy or its flow.
 - A section or a queue is live if the latest accepted report gave its value, unless it's stuck. It's bridged for up to `bridged_reports` unknown reports in a row after a live one, and is otherwise lost, as it is before its first value.

@@ -6,7 +6,9 @@
 // once flow has been seen to rise, or a long jam would teach it that the line has room.
 //
 // Steady traffic with noisy occupancies gives the same readings as a flat peak. So the estimate
-// also only moves down if the highest flow is a fair share of what the section can carry.
+// also only moves down if the highest flow is a fair share of what the section can carry. And a jam
+// can carry more than light traffic did, so short of that share, it only moves up toward a band in
+// which items still move at a fair speed.
 import ./line { Capacity, CriticalOccupancy, Reading }
 import ./units { Hundredths, PerHour, Percent, Rate }
 
@@ -325,6 +327,17 @@ fn peak_of(curve: [Point], estimate: CriticalOccupancy, min_flow: Rate) -> Criti
   is_near_capacity = highest.flow >= min_flow
   has_risen = at > 0
 
-  is_borne_out = if peak > estimate { has_risen } else { has_stopped_rising and is_near_capacity }
+  is_borne_out = if peak > estimate {
+    has_risen and (is_near_capacity or keeps_pace(curve[at], curve[0]))
+  } else {
+    has_stopped_rising and is_near_capacity
+  }
+
   if is_borne_out { peak } else { estimate }
+}
+
+// Flow for each point of occupancy is a speed, and the busier band's is at least two-thirds of the
+// lighter one's.
+fn keeps_pace(busier: Point, lighter: Point) -> Bool {
+  3 * busier.flow.units * lighter.occupancy.units >= 2 * lighter.flow.units * busier.occupancy.units
 }
