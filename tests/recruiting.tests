@@ -1,4 +1,4 @@
-import metering { Inlet, Line, Meter, Percent, Plan, Tuning }
+import metering { Inlet, Line, Meter, Percent, Plan, Rate, Tuning }
 import ./helpers { inlet_at, meter_for, readings, section }
 
 // Each of four sections has an inlet, and the third section is the one that gets crowded.
@@ -209,4 +209,35 @@ test "recruiting can be turned off" {
   line = Line { period: 30s, sections: List.filled(4, section), inlets: [inlet_at(0), inlet_at(2)] }
   var meter = Meter.new(line, Tuning { recruits_upstream: false })
   expect recruits(step(edit meter, 19, [5, 70])) == []
+}
+
+// Starts an appeal to an inlet that may be shut, whose queue of 40 then follows its plans. Returns
+// those, while the inlet that appealed runs at its highest rate with this section and queue.
+fn plans_after_appeal(occupancy: Percent, queue: Size) -> List<Plan> {
+  first = Inlet { section: 0, min_rate: 0, max_rate: 1800, queue_limit: 120 }
+  inlets = [first, Inlet { ..first, section: 1, min_rate: 200 }]
+  line = Line { period: 30s, sections: [section, section], inlets }
+  var meter = Meter.new(line, Tuning { memory: 0 }), waiting: Size = 40
+  List.filled_by(1000, now => {
+    plans = if now == 0 {
+      meter.update(readings([10, 18]), [waiting, 48])
+    } else {
+      meter.update(readings([10, occupancy]), [waiting, queue])
+    }
+
+    expect plans[1].rate == 1800
+    waiting = max(waiting - plans[0].releases.count, 0)
+    plans[0]
+  })
+}
+
+test "a recruit is let go once the inlet that appealed is fully open and its section has eased" {
+  plans = plans_after_appeal(each(15, 17.47), each(1, 60))
+  rates: List<Rate> = [330, 960, 1590, 1800]
+  expect plans[..4].map(plan => plan.rate) == rates
+  expect recruits(plans) == [0]
+}
+
+test "it stays while that section is at 95% of the target" {
+  expect plans_after_appeal(17.48, each(1, 60)).all(plan => plan.recruited_for == 1)
 }
