@@ -207,6 +207,11 @@ pub fn Gate.advance(
 
   claim if not tuning.recruits_upstream { result is none }
 
+  // It asks nobody to hold back while it's fully open and its section has room to spare.
+  claim if result is some(sent) and appeal?.bottleneck != sent.bottleneck {
+    old @plan.rate != inlet.max_rate or recruiting.is_near_target(bottleneck?.load, tuning)
+  }
+
   // A call for help is always sent, and always answered, unless the queue is lost or the rate is
   // manual. An appeal then passes by.
   spec is_passed_by = queue is none or old @manual_rate is not none

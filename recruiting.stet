@@ -47,8 +47,11 @@ pub fn Member.new() -> Member { Member {} }
 pub spec fn calls_for_help(queue: Size, limit: QueueLimit, load: Load?, tuning: Tuning) -> Bool {
   queue > 0
     and 2 * (queue * 10_000 / limit) >= tuning.overflow_mark.units
-    and load is some(known)
-    and 100 * known >= 95 * tuning.target.units
+    and is_near_target(load, tuning)
+}
+
+pub spec fn is_near_target(load: Load?, tuning: Tuning) -> Bool {
+  load is some(known) and 100 * known >= 95 * tuning.target.units
 }
 
 // Nobody is held back for a section that's lost, or under 80% of the target.

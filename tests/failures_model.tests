@@ -173,7 +173,8 @@ test "statuses, rates and appeals follow the model as sensors fail" (
       check_rate(plan, model, model.manual_rate else asked, fallback)
       if plan.recruited_for is some(bottleneck) { expect appealed_for.has(bottleneck) }
 
-      (least_queue, least_occupancy) = if model.is_appealing { (1, 1472) } else { (40, 1748) }
+      least_queue = if model.is_appealing { 1 } else { 40 }
+      least_occupancy = if model.is_appealing and model.rate < 1_800_000 { 1472 } else { 1748 }
       model.is_appealing = recruits_upstream
         and model.manual_rate is none
         and model.lengths[now] is some(queue)
