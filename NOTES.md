@@ -39,7 +39,7 @@ None.
 - Inlets that feed the same section share its correction equally, and the one that's listed first counts as upstream. Sections before the first inlet are estimated, but steer nothing.
 - An inlet is idle when its queue was 0 in each of the last ten accepted reports, counting the present one, so none is idle before the tenth. A bridged 0 counts, and a report in which the queue is lost starts the count again. One whose items never have to wait is idle too.
 - An inlet, idle or not, looks after the sections from its own up to the first later one that's fed by an inlet that isn't idle, has no manual rate and whose queue isn't lost, or else to the end of the line. With recruiting off, it stops at any inlet. Several inlets can so steer by one section, and each only shares its correction with those that feed its own section.
-- An inlet appeals for help when, in the same report, its queue is at half of its overflow mark and its worst section is at 95% of the target. The appeal ends when the queue is empty or lost, when that section is under 80% of the target, when all of its sections are lost, or when a report finds the inlet with a manual rate.
+- An inlet appeals for help when, in the same report, its queue is at half of its overflow mark and its worst section is at 95% of the target. The appeal ends when the queue is empty or lost, when that section is under 80% of the target, when it's under 95% and the inlet's last plan was at its highest rate, for whatever reason, when all of its sections are lost, or when a report finds the inlet with a manual rate.
 - The bottleneck that a recruit is told of is the most crowded section, relative to its peak, among those that the appealing inlet looks after and that aren't lost. If two sections tie, it's the one downstream. If two appeals meet, the one from the fuller queue goes on upstream, and queues past their marks count as equally full. If those tie, it's the one from downstream.
 - The next inlet is recruited when a recruit's queue is at half of its overflow mark, or when the recruit is down to its lowest rate. Recruits stay for as long as an appeal reaches them. They aren't asked to drain their queues meanwhile, though a queue shrinks for a while if its arrivals fall.
 - One appeal may recruit every inlet before it at once, since a recruit that drops to its lowest rate passes the appeal on in the same period.

@@ -241,7 +241,8 @@ pub fn Gate.advance(
 
   // With a manual rate, it has no section to appeal for, and answers nobody else's appeal.
   (load, offered) = if has_manual_rate { (none, none) } else { (bottleneck?.load, appeal) }
-  @member.observe(waiting, inlet.queue_limit, arrivals, load, tuning)
+  was_at_max_rate = @plan.rate == inlet.max_rate
+  @member.observe(waiting, inlet.queue_limit, arrivals, load, was_at_max_rate, tuning)
 
   answered = recruiting.answer(offered, was_recruited: @plan.recruited_for is not none)
   if answered is some(heard) {

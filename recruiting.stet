@@ -12,7 +12,9 @@ import ./units { Hundredths, Percent, Period, parts_per_item }
 // it's empty. Ending sooner would let the recruits' queues out into a line that's still full.
 const starting_fill = 50
 
-// It also needs a load of this percentage of the crowding target to start, and less to last.
+// It also needs a load of this percentage of the crowding target to start, and less to last. But
+// an inlet at its highest rate can't use the room that recruits make, so its appeal needs as much
+// to last as to start.
 const starting_load = 95
 const lasting_load = 80
 
@@ -67,12 +69,21 @@ pub fn Member.observe(
   limit: QueueLimit,
   arrivals: Int,
   load: Load?,
+  was_at_max_rate: Bool,
   tuning: Tuning,
 ) {
   require arrivals >= 0
   claim if calls_for_help(queue, limit, load, tuning) { @is_appealing and @is_filling }
   claim if @is_appealing and not old @is_appealing { calls_for_help(queue, limit, load, tuning) }
   claim if @is_appealing { queue > 0 and is_crowded(load, tuning) }
+  claim if @is_appealing and was_at_max_rate { is_near_target(load, tuning) }
+
+  // Nothing else ends an appeal.
+  claim if old @is_appealing and queue > 0 {
+    @is_appealing
+      == if was_at_max_rate { is_near_target(load, tuning) } else { is_crowded(load, tuning) }
+  }
+
   claim @fill <= tuning.overflow_mark and @fill.units * limit <= queue * 10_000
 
   // The mean only moves toward what arrived, and an empty queue never raises it.
@@ -85,9 +96,10 @@ pub fn Member.observe(
   @fill = Hundredths.units(Int(min(i128(queue) * 10_000 / limit, mark)))
 
   @is_filling = queue > 0 and @fill.units * 100 >= mark * starting_fill
+  load_to_last = if was_at_max_rate { starting_load } else { lasting_load }
   @is_appealing = match load {
     none => false
-    some(known) if @is_appealing => queue > 0 and known * 100 >= tuning.target.units * lasting_load
+    some(known) if @is_appealing => queue > 0 and known * 100 >= tuning.target.units * load_to_last
     some(known) => @is_filling and known * 100 >= tuning.target.units * starting_load
   }
 

@@ -143,7 +143,16 @@ test "an appeal starts and ends at shares of the tuned target and mark" {
   expect recruits(meter.update(readings([5, 12]), [5, 29])) == []
   expect recruits(meter.update(readings([5, 9.49]), [5, 30])) == []
   expect recruits(meter.update(readings([5, 9.5]), [5, 30])) == [0]
-  expect recruits(meter.update(readings([5, 8]), [5, 30])) == [0]
+
+  // The inlet is at its highest rate, so the appeal needs as much to last as it did to start.
+  var open = copy meter
+  expect recruits(open.update(readings([5, 9.5]), [5, 30])) == [0]
+  expect recruits(open.update(readings([5, 9.49]), [5, 30])) == []
+
+  // Once it's being held back, the appeal needs less.
+  expect meter.update(readings([5, 12]), [5, 30])[1].rate < 1800
+  var held = copy meter
+  expect recruits(held.update(readings([5, 8]), [5, 30])) == [0]
   expect recruits(meter.update(readings([5, 7.99]), [5, 30])) == []
   expect recruits(meter.update(readings([5, 9.49]), [5, 30])) == []
 }
