@@ -204,6 +204,11 @@ pub fn rate_change(
   claim (result * inlet_count * 100_000_000 - allowed).abs() < inlet_count * 100_000_000
   claim if worst.load >= 13_000 { result <= 0 }
 
+  // On a clear line, only damping cuts a rate, and it gives back all the room that's regained.
+  claim if worst.load <= tuning.target.units {
+    (result + 1) * inlet_count * 100_000_000 > tuning.damping.units * (least.now - least.previous)
+  }
+
   var gap = worst.rooms(tuning).now
   if approach.distance > near {
     // A change takes about a period for each section to show, and the gap is acted on again in each

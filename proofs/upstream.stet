@@ -130,6 +130,36 @@ proof fn same_bottleneck(
     looks_after(inlet, at, gates_a, line, tuning, queues_a)
       == looks_after(inlet, at, gates_b, line, tuning, queues_b)
   }
+
+  // Its least rooms, and the way to its bottleneck, are made from just those sections too.
+  spec own = line.inlets[inlet].section
+  spec starts_a = stretch_starts(gates_a, line, tuning, queues_a)
+  spec starts_b = stretch_starts(gates_b, line, tuning, queues_b)
+  same_least_rooms(own, crowded_a, crowded_b, starts_a, starts_b, tuning)
+  prove worst_a?.section == worst_b?.section
+  if worst_a is some(worst) {
+    prove crowded_a[own..worst.section] == crowded_b[own..worst.section]
+    prove approach_to(worst.section, own, crowded_a) == approach_to(worst.section, own, crowded_b)
+  }
+}
+
+proof fn same_least_rooms(
+  from: Int,
+  crowded_a: [Crowding?],
+  crowded_b: [Crowding?],
+  starts_a: [Bool],
+  starts_b: [Bool],
+  tuning: Tuning,
+) {
+  require crowded_a.size == crowded_b.size == starts_a.size == starts_b.size
+  require 0 <= from < crowded_a.size
+  require every at in from..crowded_a.size {
+    crowded_a[at] == crowded_b[at]
+      and crowding.is_in_stretch(at, from, starts_a) == crowding.is_in_stretch(at, from, starts_b)
+  }
+
+  claim crowding.least_rooms(crowded_a, starts_a, tuning)[from]
+    == crowding.least_rooms(crowded_b, starts_b, tuning)[from]
 }
 
 proof fn same_turn(
