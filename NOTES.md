@@ -32,6 +32,7 @@ None.
 - A mark of no items, as when `queue_limit` is 1, is accepted, and the inlet is then hardly metered.
 - The overflow mark, in items, is rounded down and is always at least one under the limit. The fills at which an appeal starts or is passed on, and the fill that a recruit is asked for, go by the tuned percentage alone.
 - A release that finds no item waiting isn't saved. Only the fraction of an item is carried, since saved-up releases would let a burst onto the line.
+- A line is clear, for rule 18, while none of an inlet's sections is over its target.
 - A section's room is its capacity times the gap from its load up to the target, where load is occupancy as a share of the estimate. Damping goes by the change in the least room of any section that an inlet looks after and that isn't lost. Both reports are judged by the present estimates and the present stretch, so a change of either isn't a rise.
 - A bottleneck's distance is how many sections it lies past the inlet's own, counting lost ones. Where that's more than two, its gap counts for 2 / distance of what it otherwise would. Damping isn't scaled.
 - While such a distant bottleneck is over its target, the gain also cuts for a surge on its way there. That's the net rise since the last report, in capacity times load, of the sections from the inlet's own up to the bottleneck. It counts for at most three times what the bottleneck is over its target, and never raises a rate.
@@ -63,7 +64,7 @@ None.
 - A manual rate applies from the next accepted report, until it's cleared or replaced. So one that's set and cleared between two reports has no effect, and doesn't end an appeal. Clearing an inlet that has none does nothing.
 - A manual rate outside its inlet's bounds is refused, naming the inlet, and any earlier one stands. Naming an inlet that doesn't exist panics, as it does in other calls.
 - A manual rate takes the place of what crowding asks for, whether the inlet's sections are crowded, clear or lost. Only rules 2, 12 and 14 raise it, and only in the periods that they apply to. The plan says that it's manual even then.
-- A low manual rate may take a few periods to reach at an inlet whose overflow mark is under one period's releases, even if its queue is empty, since every release is taken to have been used.
+- A low manual rate takes time to reach, even over an hour, at an inlet whose overflow mark is under one period's releases, even if its queue is empty, since every release is taken to have been used.
 - An inlet with a manual rate makes no appeal and is never recruited, and an appeal passes it by unchanged. It still takes its share of a section's correction, so the other inlets that feed its section make only their own shares. Its mean of arrivals and its count of empty reports go on.
 - Once its manual rate is cleared, an inlet goes on from its last plan's rate, and an appeal of its own has to be started again. It's only a recruit again if the appeal needs another. If not, the appeal stops there, and the recruits before it are let go.
 - `Plan` may gain a field that has a default. A program that takes a plan apart with a pattern that lists every field then needs that name, or `..`.

@@ -113,13 +113,15 @@ pub fn sharers_of(line: Line, inlet: Int) -> Int {
 pub data Tuning {
   // The occupancy to hold, as a share of each section's critical occupancy.
   target: Percent = 92,
-  // How much of the gap to the target each period's change of rate aims to close.
+  // How much of the gap to the target each period's change of rate aims to close. It's less for a
+  // section that's over two sections past the inlet's own.
   gain: Percent = 25,
   // How much of the latest rise or fall in occupancy that change aims to undo.
   damping: Percent = 75,
   // How many busy readings each section's estimate is made from. With 0, the first guess stands.
   memory: Size = 480,
   // An estimate only falls toward a peak that carries this share of the section's capacity.
+  // Short of that, it doesn't rise toward slow traffic either.
   min_peak_flow: Percent = 85,
   // A queue is nearly overflowing if it's on course to pass this share of its limit, or to fill.
   overflow_mark: Percent = 80,
