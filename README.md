@@ -244,7 +244,7 @@ These hold for every line, tuning and report, by either call. The promises on qu
 - That the estimate finds the peak. It's tested on four shapes of flow curve with noise in the flow, with one wild count among good ones, and on the simulated road, both at the narrows and in the sections that its jam backs up into. A jam is only recognized as backing up while the next section reads over its own estimate, and the last section has no next one. Otherwise the flow that the jam lets through can pass for the peak.
 - That the rates hold the line near its target.
 - That uneven traffic on a clear line doesn't hold an inlet down. On stretches of up to 21 sections, a rate never falls by more than one swing of one section would cut it.
-- That a rate settles under steady demand. It's tested with the default gain and damping, up to twenty sections from the bottleneck, with exits and dead sensors, and with items crossing one to four sections a period.
+- That a rate settles under steady demand. It's tested with the default gain and damping, up to twenty sections from the bottleneck, with exits and dead sensors, and with items crossing one to four sections a period. At twenty, it can take several hundred reports.
 - That an appeal ends when its inlet is fully open and its section is under 95% of the target.
 - How far a recruit is slowed, when the one after it is recruited, that recruits stay while an appeal lasts, and which of two appeals goes on.
 - That an appeal which a lost queue has ended has to be started again, and that the queue's mean of arrivals is as it was when it comes back.

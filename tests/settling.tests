@@ -85,14 +85,14 @@ fn check_stretch(
   // 4,968 an hour.
   var entered = List.filled<Rate>(sections.size, PerHour(2000 + rng.below(4000)))
   var meter = meter_over(sections, Tuning { memory: 0 })
-  for now in 0..800 {
+  for now in 0..1200 {
     report = List.filled_by<Reading?>(sections.size, at => {
       flow = entered[at / speed] + if at < exit { leaving } else { 0 }
       if is_dead[at] { none } else { reading_of(flow) }
     })
 
     rate = meter.update_with_unknowns(report, [10])[0].rate
-    if now >= 600 { expect (rate - PerHour(spare)).abs() <= 25 }
+    if now >= 1000 { expect (rate - PerHour(spare)).abs() <= 25 }
     entered.insert(0, rate + PerHour(4968 - spare))
     _ = entered.pop()
   }
@@ -110,4 +110,8 @@ test "on any stretch of up to twenty sections, a rate settles at what there's ro
 
 test "it does where fast traffic shows each change of rate in two sections before an exit" {
   check_stretch(1, 3, 0, 592, has_dead_sensors: false)
+}
+
+test "it does, though slowly, from far too high a rate and with most of the way unseen" {
+  check_stretch(131_076_001, 20, 0, 300, has_dead_sensors: true)
 }
