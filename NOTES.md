@@ -35,7 +35,7 @@ None.
 - A line is clear, for rule 18, while none of an inlet's sections is over its target.
 - A section's room is its capacity times the gap from its load up to the target, where load is occupancy as a share of the estimate. Damping goes by the change in the least room of any section that an inlet looks after and that isn't lost. Both reports are judged by the present estimates and the present stretch, so a change of either isn't a rise.
 - A bottleneck's distance is how many sections it lies past the inlet's own, counting lost ones. Where that's more than two, its gap counts for 2 / distance of what it otherwise would. Damping isn't scaled.
-- While such a distant bottleneck is over its target, the gain also cuts for a surge on its way there. That's the net rise since the last report, in capacity times load, of the sections from the inlet's own up to the bottleneck. It counts for at most three times what the bottleneck is over its target, and never raises a rate.
+- While such a distant bottleneck is over its target, the gain also cuts for a surge on its way there. That's the net rise since the last report, in capacity times load, of the sections from the inlet's own up to the bottleneck. It counts for at most three times what the bottleneck is over its target, and never raises a rate. None is counted if any of those sections is lost.
 - A rate may rise while its section is still jammed, if the jam is easing fast and is under 130% of the estimate. A rise that's withheld at 130% or more isn't saved for later.
 - Inlets that feed the same section share its correction equally, and the one that's listed first counts as upstream. Sections before the first inlet are estimated, but steer nothing.
 - An inlet is idle when its queue was 0 in each of the last ten accepted reports, counting the present one, so none is idle before the tenth. A bridged 0 counts, and a report in which the queue is lost starts the count again. One whose items never have to wait is idle too.

@@ -79,7 +79,7 @@ Choose a period in which an item crosses about one section, and in which fewer i
 An update takes about 2.5 microseconds for each section, and a section keeps about 9 KB, as measured on a line of 10,000.
 
 ### Distant bottlenecks
-A change of rate takes about a period for each section to show. So that the rate settles, an inlet whose bottleneck is over two sections on acts on only 2 / distance of the gap to the target. While the bottleneck is over its target, it also cuts for any rise that's on its way there. This needs no tuning.
+A change of rate takes about a period for each section to show. So that the rate settles, an inlet whose bottleneck is over two sections on acts on only 2 / distance of the gap to the target. While the bottleneck is over its target, it also cuts for any rise that's on its way there, unless a section on the way is lost. This needs no tuning.
 
 **The cost is that such an inlet is slower to meet a rush,** and to reopen after one. On the simulated road, with 1,200 arrivals an hour, a limit of 2,000, and upstream demand that climbs from 1,200 to 4,500 in half an hour, these are the mean hours spent in 20 runs:
 

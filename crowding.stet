@@ -150,33 +150,59 @@ pub spec fn are_least(
 // How much more some sections carry than they did in the last report, in the units of a Room.
 type Rise = i128 where -(1 << 126) <= it <= 1 << 126
 
-// Returns, for each section and for the end of the line, the rise from there on.
-pub fn rises(sections: [Crowding?]) -> List<Rise> {
+// The rise of some sections in all, and how many of them are lost.
+pub data Tally { rise: Rise = 0, lost: Size = 0 }
+
+// Returns, for each section and for the end of the line, the tally from there on.
+pub fn tallies(sections: [Crowding?]) -> List<Tally> {
   claim result.size == sections.size + 1
-  claim every from, rise in result {
-    rise == sections[from..].sum(each => rise_of(each)) and rise.abs() <= 1 << 125
-  }
+  claim every from, tally in result { is_tally(tally, sections[from..]) }
 
-  var totals = List.filled<Rise>(sections.size + 1, 0)
+  var totals = List.filled(sections.size + 1, Tally {})
   for at, section in reverse sections {
-    invariant every done in at..totals.size {
-      totals[done] == sections[done..].sum(each => rise_of(each))
-        and totals[done].abs() <= (sections.size - done) * (1 << 69)
-    }
+    invariant every done in at..totals.size { is_tally(totals[done], sections[done..]) }
 
-    totals[at] = totals[at + 1] + rise_of(section)
+    later = totals[at + 1]
+    lost = later.lost + if section is none { 1 } else { 0 }
+    totals[at] = Tally { rise: later.rise + rise_of(section), lost }
   }
 
   totals
 }
 
-pub fn rise_of(section: Crowding?) -> Room {
+pub spec fn is_tally(tally: Tally, sections: [Crowding?]) -> Bool {
+  tally.rise == sections.sum(each => rise_of(each))
+    and tally.rise.abs() <= sections.size * (1 << 69)
+    and tally.lost == sections.count(each => each is none)
+}
+
+fn rise_of(section: Crowding?) -> Room {
   known = section else return 0
   i128(known.capacity.units) * (known.load - known.previous_load)
 }
 
 // The sections from an inlet's own up to its bottleneck: how many there are, and their rise in all.
 pub data Approach { distance: Int, rise: Rise }
+
+pub fn Approach.new(
+  bottleneck: Int,
+  from: Int,
+  sections: [Crowding?],
+  totals: [Tally],
+) -> Approach {
+  require 0 <= from <= bottleneck < sections.size and totals.size == sections.size + 1
+  proved require every at, tally in totals { is_tally(tally, sections[at..]) }
+  spec way = sections[from..bottleneck]
+  claim result.distance == way.size
+  claim result.rise
+    == if way.count(each => each is none) == 0 { way.sum(each => rise_of(each)) } else { 0 }
+
+  // If part of the way is lost, the inlet's own changes seem to be surges as they come back into
+  // view, and its rate could swing for good. So no rise is counted.
+  is_all_seen = totals[from].lost == totals[bottleneck].lost
+  rise = if is_all_seen { totals[from].rise - totals[bottleneck].rise } else { 0 }
+  Approach { distance: bottleneck - from, rise }
+}
 
 // Returns the change of rate for each of the inlets that share a section, given the most crowded
 // section of their stretch, the way to it, and the stretch's least rooms.

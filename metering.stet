@@ -425,7 +425,12 @@ fn bottlenecks_of(
         and leasts[line.inlets[inlet].section] is some(least)
         and worst.rate_change == crowding.rate_change(
           crowded,
-          approach_to(worst.section, line.inlets[inlet].section, sections),
+          Approach.new(
+            worst.section,
+            line.inlets[inlet].section,
+            sections,
+            crowding.tallies(sections),
+          ),
           least,
           description.sharers_of(line, inlet),
           tuning,
@@ -448,25 +453,17 @@ fn bottlenecks_of(
   starts = stretch_starts(gates, line, tuning, queues)
   worst_from = crowding.bottlenecks(sections, starts)
   least_from = crowding.least_rooms(sections, starts, tuning)
-  rise_from = crowding.rises(sections)
+  tallies = crowding.tallies(sections)
   List.filled_by<Bottleneck?>(gates.size, at => {
     first = line.inlets[at].section
     section = try worst_from[first]
     worst = sections[section] else panic("a bottleneck isn't lost")
     least = least_from[first] else panic("a bottleneck has room to compare")
-    rise = rise_from[first] - rise_from[section]
-    approach = Approach { distance: section - first, rise }
+    approach = Approach.new(section, first, sections, tallies)
     sharers = description.sharers_of(line, at)
     rate_change = crowding.rate_change(worst, approach, least, sharers, tuning)
     Bottleneck { section, load: worst.load, rate_change }
   })
-}
-
-spec fn approach_to(bottleneck: Int, from: Int, sections: [Crowding?]) -> Approach {
-  require 0 <= from <= bottleneck < sections.size
-
-  rise = sections[from..bottleneck].sum(each => crowding.rise_of(each))
-  Approach { distance: bottleneck - from, rise }
 }
 
 // Says of each section whether the inlets before it stop looking there.

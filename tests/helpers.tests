@@ -37,6 +37,6 @@ pub fn change_for_gap(own: Int, worst: Int, present: [Percent?], previous: [Perc
     if present[at] is some(now) and previous[at] is some(before) { rise += (now - before).units }
   }
 
-  surge = if gap < 0 { rise.clamp(0, -3 * gap) } else { 0 }
+  surge = if gap < 0 and not present[own..worst].has(none) { rise.clamp(0, -3 * gap) } else { 0 }
   gap * 750 * 2 / (worst - own) - surge * 750
 }

@@ -115,3 +115,7 @@ test "it does where fast traffic shows each change of rate in two sections befor
 test "it does, though slowly, from far too high a rate and with most of the way unseen" {
   check_stretch(131_076_001, 20, 0, 300, has_dead_sensors: true)
 }
+
+test "it does where its own changes go out of view, and come back into it just before the narrows" {
+  check_stretch(2000, 18, 0, 740, has_dead_sensors: true)
+}
