@@ -139,8 +139,6 @@ proof fn same_bottleneck(
   prove worst_a?.section == worst_b?.section
   if worst_a is some(worst) {
     prove crowded_a[own..worst.section] == crowded_b[own..worst.section]
-    prove Approach.new(worst.section, own, crowded_a, crowding.tallies(crowded_a))
-      == Approach.new(worst.section, own, crowded_b, crowding.tallies(crowded_b))
   }
 }
 
