@@ -68,6 +68,9 @@ internal fn plans_despite_upstream(
   spec worst_a = bottlenecks_of((old a).gates, line, a.tuning, crowded_a, lengths_a)
   spec worst_b = bottlenecks_of((old b).gates, line, a.tuning, crowded_b, lengths_b)
   prove every at in inlet..line.inlets.size { lengths_a[at] == lengths_b[at] }
+
+  // The next step can do without this one, but then needs a long search.
+  prove worst_a.size == worst_b.size == line.inlets.size
   prove every at in inlet..line.inlets.size { worst_a[at] == worst_b[at] } by {
     same_bottleneck(
       at,
