@@ -1,9 +1,6 @@
-fn inlet_at(section: Size) -> Inlet {
-  Inlet { section, min_rate: 200, max_rate: 1800, queue_limit: 50 }
-}
+import ./test/helpers { inlet_at, section }
 
 fn five_sections(inlets: [Inlet]) -> Line {
-  section = Section { capacity: 6000, critical_occupancy: 20 }
   Line { period: 30s, sections: List.filled(5, section), inlets }
 }
 

@@ -1,9 +1,8 @@
 import metering { Line, Meter, Mismatch, Percent, Plan, Rate, Reading, Section, Tuning }
-import ./helpers { inlet_at, meter_for, meter_over, readings, section }
+import ./helpers { inlet_at, meter_for, meter_over, no_memory, rates_of, readings, section }
 
 test "the rate falls above the target, holds at it and rises below it" {
-  line = Line { period: 30s, sections: [section], inlets: [inlet_at(0)] }
-  var meter = Meter.new(line, Tuning { damping: 0 })
+  var meter = meter_for(1, [inlet_at(0)], Tuning { damping: 0 })
 
   // Two points of occupancy are worth 600 an hour, and the gain is 25%.
   expect meter.update(readings([20.4]), [0])[0].rate == 1650
@@ -26,12 +25,12 @@ test "a long jam stops at the lowest rate, and leaves nothing to unwind" {
 
 test "an inlet answers to the worst section between it and the next inlet" {
   var meter = meter_for(4, [inlet_at(1), inlet_at(3)])
-  expect meter.update(readings([90, 10, 20.4, 10]), [0, 0]).map(plan => plan.rate) == [1650, 1800]
+  expect rates_of(meter.update(readings([90, 10, 20.4, 10]), [0, 0])) == [1650, 1800]
 }
 
 test "inlets that feed the same section share the correction" {
   var meter = meter_for(1, [inlet_at(0), inlet_at(0)])
-  expect meter.update(readings([20.4]), [0, 0]).map(plan => plan.rate) == [1725, 1725]
+  expect rates_of(meter.update(readings([20.4]), [0, 0])) == [1725, 1725]
 }
 
 test "each section is judged by its own capacity and peak" {
@@ -41,22 +40,20 @@ test "each section is judged by its own capacity and peak" {
   var meter = Meter.new(Line { period: 30s, sections: [section, small, large], inlets })
 
   // The first and the last are a tenth of their peaks over the target.
-  expect meter.update(readings([20.4, 5, 40.8]), [0, 0]).map(plan => plan.rate) == [1650, 1500]
+  expect rates_of(meter.update(readings([20.4, 5, 40.8]), [0, 0])) == [1650, 1500]
 
   // Now the small one is, though its occupancy is the lowest.
   meter = Meter.new(meter.line)
-  expect meter.update(readings([20.4, 10.2, 30]), [0, 0]).map(plan => plan.rate) == [1650, 1762.5]
+  expect rates_of(meter.update(readings([20.4, 10.2, 30]), [0, 0])) == [1650, 1762.5]
 }
 
 test "the target and the gain can be tuned" {
-  line = Line { period: 30s, sections: [section], inlets: [inlet_at(0)] }
-  var meter = Meter.new(line, Tuning { target: 80, gain: 50 })
+  var meter = meter_for(1, [inlet_at(0)], Tuning { target: 80, gain: 50 })
   expect meter.update(readings([18]), [0])[0].rate == 1500
 }
 
 test "an estimate that moves isn't taken for a change in occupancy" {
-  line = Line { period: 30s, sections: [section], inlets: [inlet_at(0)] }
-  var meter = Meter.new(line, Tuning { gain: 0 })
+  var meter = meter_for(1, [inlet_at(0)], Tuning { gain: 0 })
   for _ in 0..3 {
     _ = meter.update([Reading { occupancy: 15, flow: 5400 }], [0])
   }
@@ -91,7 +88,7 @@ test "a report with too few readings is refused" {
 
 // Returns the plan for each of these occupancies and queues at a lone section.
 fn plans_in_a_jam(reports: [(Percent, Size)]) -> List<Plan> {
-  var meter = meter_over([section], Tuning { memory: 0 })
+  var meter = meter_over([section], no_memory)
   reports.map(((occupancy, queue)) => meter.update([Reading { occupancy, flow: 3000 }], [queue])[0])
 }
 
@@ -102,10 +99,10 @@ test "stop-and-go traffic doesn't open an inlet" {
 
 test "a jam that eases only raises a rate once it's under 130% of the estimate" {
   (occupancy, rate): (Percent, Rate) = each((26, 200), (25.99, 1800))
-  expect plans_in_a_jam([(50, 10), (occupancy, 10)]).map(plan => plan.rate) == [200, rate]
+  expect rates_of(plans_in_a_jam([(50, 10), (occupancy, 10)])) == [200, rate]
 }
 
 test "a queue still raises a rate in stop-and-go traffic" {
   plans = plans_in_a_jam([(50, 10), (35, 100)])
-  expect plans.map(plan => plan.rate) == [200, 1800] and plans[1].is_relieving_queue
+  expect rates_of(plans) == [200, 1800] and plans[1].is_relieving_queue
 }

@@ -29,7 +29,7 @@ test "a section that a jam has backed up into is still metered" {
 test "the meter remembers as many readings as its tuning says" {
   // It takes three readings at each of two occupancies to see that flow has stopped rising.
   memory = each(0, 5, 6)
-  var meter = Meter.new(meter_for(2, [inlet_at(0)]).line, Tuning { memory })
+  var meter = meter_for(2, [inlet_at(0)], Tuning { memory })
   show_early_peak(edit meter, 0)
   expect (meter.critical_occupancy(0) < 20) == (memory == 6)
 }
@@ -86,7 +86,7 @@ test "steady traffic with noisy occupancies doesn't pass for a peak" {
 
 test "a flat top is a peak once it carries the tuned share of the capacity" {
   (min_peak_flow, flow): (Percent, Rate) = each((85, 5100), (70, 4200), (0, 4200))
-  var meter = Meter.new(meter_for(1, [inlet_at(0)]).line, Tuning { min_peak_flow })
+  var meter = meter_for(1, [inlet_at(0)], Tuning { min_peak_flow })
   show_steady_traffic(edit meter, flow)
   expect meter.critical_occupancy(0) == 12.5
 }
@@ -111,7 +111,7 @@ test "one wild count doesn't make steady traffic a peak" {
 }
 
 test "a peak that has been forgotten doesn't let steady traffic lower the estimate" {
-  var meter = Meter.new(meter_for(1, [inlet_at(0)]).line, Tuning { memory: 30 })
+  var meter = meter_for(1, [inlet_at(0)], Tuning { memory: 30 })
   for _ in 0..30 {
     _ = meter.update([Reading { occupancy: 20, flow: 6000 }], [0])
   }

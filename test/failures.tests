@@ -1,40 +1,24 @@
 // Checks how the meter carries on when sensors fail.
-import metering {
-  Inlet, Line, LineError, Meter, PerHour, Percent, Plan, Rate, Reading, Section, Status, Tuning,
-}
-import ./helpers { section }
-
-fn inlet_at(position: Size, fallback_rate: Rate? = 1000) -> Inlet {
-  Inlet { section: position, min_rate: 200, max_rate: 1800, queue_limit: 120, fallback_rate }
-}
-
-fn meter_for(section_count: Size, inlets: [Inlet], tuning: Tuning = Tuning { memory: 0 }) -> Meter {
-  Meter.new(Line { period: 30s, sections: List.filled(section_count, section), inlets }, tuning)
-}
-
-fn step(edit meter: Meter, occupancies: [Percent?], queues: [Size?] = [10]) -> List<Plan> {
-  readings = occupancies.map(each => each.map(occupancy => Reading { occupancy, flow: 5000 }))
-  meter.update_with_unknowns(readings, queues)
-}
-
-// Gives a lone section one report for each occupancy, and returns its inlet's rates.
-fn rates_for(edit meter: Meter, occupancies: [Percent?]) -> List<Rate> {
-  occupancies.map(occupancy => step(edit meter, [occupancy])[0].rate)
+import metering { Line, LineError, Meter, PerHour, Percent, Rate, Reading, Section, Status, Tuning }
+import ./helpers {
+  meter_for, meter_with_fallbacks, no_memory, rates_for, rates_of, recruited_for, roomy_inlet_at,
+  step,
 }
 
 test "a fallback rate outside its inlet's bounds has the line refused" {
-  inlets = [inlet_at(0), inlet_at(1, each(199.999, 1800.001))]
+  inlets = [roomy_inlet_at(0, 1000), roomy_inlet_at(1, each(199.999, 1800.001))]
   expect meter_for(2, inlets) fails LineError.fallback_out_of_bounds(1)
   expect "{LineError.fallback_out_of_bounds(1)}" == "inlet 1 has a fallback_rate outside its bounds"
 }
 
 test "a fallback rate may be at either bound" {
   rate: Rate = each(200, 1800)
-  expect meter_for(2, [inlet_at(0), inlet_at(1, rate)]).line.inlets[1].fallback_rate == rate
+  inlets = [roomy_inlet_at(0, 1000), roomy_inlet_at(1, rate)]
+  expect meter_for(2, inlets).line.inlets[1].fallback_rate == rate
 }
 
 test "a section is bridged for three unknown reports, and is then lost until its next reading" {
-  var meter = meter_for(1, [inlet_at(0)])
+  var meter = meter_with_fallbacks(1)
   expect meter.section_status(0) == :lost
 
   reports: List<(Percent?, Status, Rate)> = [
@@ -59,33 +43,29 @@ test "a section is bridged for three unknown reports, and is then lost until its
 }
 
 test "with no fallback rate given, an inlet falls back on its highest" {
-  var meter = meter_for(1, [inlet_at(0, none)])
+  var meter = meter_for(1, [roomy_inlet_at(0, none)], no_memory)
   expect rates_for(edit meter, [20, none, none, none, none, 22])[4..] == [1800, 1530]
 }
 
 test "a reading that ends a bridged gap is compared with the one that stood in" {
-  var meter = meter_for(1, [inlet_at(0)])
+  var meter = meter_with_fallbacks(1)
   expect rates_for(edit meter, [20, none, none, none, 22]) == [1680, 1560, 1440, 1320, 600]
 }
 
 test "with no bridging, the first unknown reading loses its section" {
-  var meter = meter_for(1, [inlet_at(0)], Tuning { memory: 0, bridged_reports: 0 })
+  var meter = meter_with_fallbacks(1, Tuning { memory: 0, bridged_reports: 0 })
   expect rates_for(edit meter, [20, none]) == [1680, 1000]
 }
 
 test "an inlet steers by the worst of its sections that isn't lost" {
-  var meter = meter_for(2, [inlet_at(0)])
+  var meter = meter_for(2, [roomy_inlet_at(0, 1000)], no_memory)
   plans = List.filled_by(6, now => step(edit meter, [14, if now == 0 { 20 } else { none }])[0])
-  expect plans.map(plan => plan.rate) == [1680, 1560, 1440, 1320, 1650, 1800]
+  expect rates_of(plans) == [1680, 1560, 1440, 1320, 1650, 1800]
   expect plans.all(plan => not plan.is_falling_back)
 }
 
-fn three_inlets(tuning: Tuning = Tuning { memory: 0 }) -> Meter {
-  meter_for(3, [inlet_at(0), inlet_at(1), inlet_at(2)], tuning)
-}
-
 test "nobody is recruited for a lost section, and a queue can still raise a fallback rate" {
-  var meter = three_inlets()
+  var meter = meter_with_fallbacks(3)
   (queue, rate): (Size, Rate) = each((48, 1000), (90, 1080))
   plans = step(edit meter, [14, 14, none], [10, 10, queue])
   expect plans.all(plan => plan.recruited_for is none)
@@ -94,7 +74,7 @@ test "nobody is recruited for a lost section, and a queue can still raise a fall
 }
 
 test "an appeal ends when its sections are lost, and has to be started again" {
-  var meter = three_inlets(Tuning { memory: 0, bridged_reports: 1 })
+  var meter = meter_with_fallbacks(3, Tuning { memory: 0, bridged_reports: 1 })
   occupancies: List<Percent?> = [20, none, none, 16]
   recruited =
     occupancies.map(last => step(edit meter, [14, 14, last], [10, 10, 48])[1].recruited_for)
@@ -102,7 +82,7 @@ test "an appeal ends when its sections are lost, and has to be started again" {
 }
 
 test "being recruited can lower a fallback rate" {
-  var meter = three_inlets()
+  var meter = meter_with_fallbacks(3)
   plan = step(edit meter, [14, none, 20], [10, 10, 48])[1]
   expect plan.recruited_for == 2 and plan.is_falling_back and plan.rate == 200
 }
@@ -129,14 +109,14 @@ test "a section only learns while it's live, and so is the next one" {
 }
 
 test "before its first report, every section and queue is lost" {
-  meter = three_inlets()
+  meter = meter_with_fallbacks(3)
   for at in 0..3 {
     expect meter.section_status(at) == :lost and meter.queue_status(at) == :lost
   }
 }
 
 test "a lost queue gets its fallback rate, and comes back as a steady queue" {
-  var meter = meter_for(1, [inlet_at(0)])
+  var meter = meter_with_fallbacks(1)
   reports: List<(Size?, Status, Rate)> = [
     (10, :live, 1380),
     (none, :bridged, 960),
@@ -160,33 +140,33 @@ test "a lost queue gets its fallback rate, and comes back as a steady queue" {
 }
 
 test "with its queue and its sections all lost, an inlet gets just its fallback rate" {
-  var meter = meter_for(1, [inlet_at(0), inlet_at(0, 300)])
-  expect step(edit meter, [none], [none, none]).map(plan => plan.rate) == [1000, 300]
+  var meter = meter_for(1, [roomy_inlet_at(0, 1000), roomy_inlet_at(0, 300)], no_memory)
+  expect rates_of(step(edit meter, [none], [none, none])) == [1000, 300]
 }
 
 test "an appeal passes a lost queue by" {
-  var meter = three_inlets()
+  var meter = meter_with_fallbacks(3)
   plans = step(edit meter, [each(14, none), 14, 20], [10, none, 48])
-  expect plans.map(plan => plan.rate) == [200, 1800, 1680]
-  expect plans.map(plan => plan.recruited_for) == [2, none, none]
+  expect rates_of(plans) == [200, 1800, 1680]
+  expect recruited_for(plans) == [2, none, none]
 }
 
 test "an appeal that needs nobody else still needs nobody after passing a lost queue" {
-  var meter = meter_for(4, [inlet_at(0), inlet_at(1), inlet_at(2), inlet_at(3)])
+  var meter = meter_with_fallbacks(4)
   for _ in 0..20 { _ = step(edit meter, [14, 14, 14, 14], [10, none, 10, 10]) }
   plans = step(edit meter, [14, 14, 14, 20], [10, none, 10, 48])
-  expect plans.map(plan => plan.recruited_for) == [none, none, 3, none]
+  expect recruited_for(plans) == [none, none, 3, none]
 }
 
 test "an appeal ends when its queue is lost, and has to be started again" {
-  var meter = three_inlets(Tuning { memory: 0, bridged_reports: 1 })
+  var meter = meter_with_fallbacks(3, Tuning { memory: 0, bridged_reports: 1 })
   queues: List<Size?> = [48, none, none, 47]
   recruited = queues.map(last => step(edit meter, [14, 14, 20], [10, 10, last])[1].recruited_for)
   expect recruited == [2, 2, none, none]
 }
 
 test "a lost queue leaves its mean of arrivals as it was" {
-  var meter = three_inlets(Tuning { memory: 0, bridged_reports: 0 })
+  var meter = meter_with_fallbacks(3, Tuning { memory: 0, bridged_reports: 0 })
   _ = step(edit meter, [14, 14, 14], [10, 50, 10])
   for _ in 0..20 { _ = step(edit meter, [14, 14, 14], [10, none, 10]) }
 
@@ -196,7 +176,7 @@ test "a lost queue leaves its mean of arrivals as it was" {
 
 test "earlier inlets look past a lost queue, but its reports aren't empty ones" {
   recruits_upstream = each(true, false)
-  var meter = meter_for(2, [inlet_at(0), inlet_at(1)], Tuning { memory: 0, recruits_upstream })
+  var meter = meter_with_fallbacks(2, Tuning { memory: 0, recruits_upstream })
   plans =
     List.filled_by(12, now => step(edit meter, [14, 20], [10, if now < 2 { none } else { 0 }])[0])
   rates = plans.map(plan => plan.rate)
@@ -212,7 +192,7 @@ test "earlier inlets look past a lost queue, but its reports aren't empty ones" 
 
 test "a bridged empty queue counts toward being idle, and a lost one starts the count again" {
   bridged_reports: Size = each(0, 1)
-  var meter = meter_for(2, [inlet_at(0), inlet_at(1)], Tuning { memory: 0, bridged_reports })
+  var meter = meter_with_fallbacks(2, Tuning { memory: 0, bridged_reports })
   for _ in 0..8 { _ = step(edit meter, [14, 20], [10, 0]) }
   _ = step(edit meter, [14, 14], [10, none])
   is_idle = step(edit meter, [14, 20], [10, 0])[0].rate < 1800
@@ -220,7 +200,7 @@ test "a bridged empty queue counts toward being idle, and a lost one starts the 
 }
 
 test "a stuck reading loses its section until a different one comes" {
-  var meter = meter_for(1, [inlet_at(0)], Tuning { memory: 0, stuck_after: 2 })
+  var meter = meter_with_fallbacks(1, Tuning { memory: 0, stuck_after: 2 })
   same = Reading { occupancy: 24, flow: 5000 }
   reports: List<(Reading?, Status, Rate)> = [
     (same, :live, 1380),
@@ -242,7 +222,7 @@ test "a stuck reading loses its section until a different one comes" {
 }
 
 test "an empty section is never stuck" {
-  var meter = meter_for(1, [inlet_at(0)], Tuning { stuck_after: 2 })
+  var meter = meter_with_fallbacks(1, Tuning { stuck_after: 2 })
   flow: Rate = each(0, 5000)
   for _ in 0..100 {
     _ = meter.update([Reading { occupancy: 0, flow }], [0])
@@ -251,7 +231,7 @@ test "an empty section is never stuck" {
 }
 
 test "unknown reports neither count toward a stuck reading nor end the run" {
-  var meter = meter_for(1, [inlet_at(0)], Tuning { bridged_reports: 1, stuck_after: 2 })
+  var meter = meter_with_fallbacks(1, Tuning { bridged_reports: 1, stuck_after: 2 })
   occupancies: List<Percent?> = [24, none, 24, none, none, 24]
   statuses = occupancies.map(occupancy => {
     _ = step(edit meter, [occupancy])

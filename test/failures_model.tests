@@ -1,8 +1,8 @@
 // Checks runs with failing sensors and manual rates against a slow model, which works from the
 // whole history of reports.
-import metering { Hundredths, Inlet, Line, Meter, PerHour, Percent, Plan, Reading, Status, Tuning }
+import metering { Hundredths, Inlet, Meter, PerHour, Percent, Plan, Reading, Status, Tuning }
 import random
-import ./helpers { change_for_gap, inlet_at, section }
+import ./helpers { change_for_gap, inlet_at, meter_for }
 
 // The status after the last of these values, and the value to go by.
 fn judge<Value: Plain>(history: [Value?], tuning: Tuning) -> (Status, Value?) {
@@ -127,7 +127,7 @@ test "statuses, rates and appeals follow the model as sensors fail" (
   })
 
   tuning = Tuning { memory: 0, recruits_upstream, bridged_reports, stuck_after }
-  var meter = Meter.new(Line { period: 30s, sections: List.filled(5, section), inlets }, tuning)
+  var meter = meter_for(5, inlets, tuning)
   var readings = List.filled(5, List<Reading?>()), queues = List.filled(4, List<Size?>())
   var models = List.filled(4, InletModel {}), previous = List.filled<Percent?>(5, none)
   for now in 0..60 {
@@ -200,8 +200,8 @@ test "a section learns what it would from just the readings that it's allowed" (
   stuck_after: Few,
 ) {
   tuning = Tuning { bridged_reports, stuck_after }
-  var meter = Meter.new(Line { period: 30s, sections: List.filled(3, section), inlets: [] }, tuning)
-  var twins = List.filled(3, Meter.new(Line { period: 30s, sections: [section], inlets: [] }))
+  var meter = meter_for(3, [], tuning)
+  var twins = List.filled(3, meter_for(1, []))
   var rng = random.new(seed), readings = List.filled(3, List<Reading?>())
   for now in 0..100 {
     for edit history in readings { history.push(draw_reading(edit rng, history)) }

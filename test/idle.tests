@@ -1,14 +1,12 @@
 // Checks that an inlet that stands unused doesn't hide the sections after it.
 import metering { Hundredths, Inlet, Line, Meter, Percent, Plan, Rate, Tuning }
 import random
-import ./helpers { change_for_gap, inlet_at, narrows, readings, section }
+import ./helpers {
+  change_for_gap, inlet_at, meter_for, narrows, no_memory, readings, recruited_for, section,
+}
 
 // Each of the clear sections has an inlet, and the narrows that follow have the rest.
-fn meter_before_narrows(
-  clear: Size,
-  at_narrows: Size = 1,
-  tuning: Tuning = Tuning { memory: 0 },
-) -> Meter {
+fn meter_before_narrows(clear: Size, at_narrows: Size = 1, tuning: Tuning = no_memory) -> Meter {
   inlets = List.filled_by(clear + at_narrows, at => Inlet {
     section: min(at, clear),
     min_rate: 200,
@@ -19,8 +17,8 @@ fn meter_before_narrows(
   Meter.new(Line { period: 30s, sections: List.filled(clear, section) + [narrows], inlets }, tuning)
 }
 
-// Only the narrows are crowded.
-fn step(edit meter: Meter, queues: [Size]) -> List<Plan> {
+// Gives a report in which only the narrows are crowded.
+fn crowd_narrows(edit meter: Meter, queues: [Size]) -> List<Plan> {
   var report = readings(List.filled(meter.line.sections.size, 14))
   report[report.size - 1].occupancy = 21
   meter.update(report, queues)
@@ -30,32 +28,35 @@ test "from its tenth empty report, an inlet's sections are looked after by the o
   var meter = meter_before_narrows(1)
   rates: List<Rate> = List.filled<Rate>(9, 900) + [567.09, 234.18, 200, 200]
   for rate in rates {
-    plan = step(edit meter, [10, 0])[0]
+    plan = crowd_narrows(edit meter, [10, 0])[0]
     expect plan.rate == rate and plan.recruited_for is none
   }
 }
 
 test "one item in its queue gives an inlet its sections back for ten reports" {
   var meter = meter_before_narrows(1)
-  rates = List.filled_by(21, now => step(edit meter, [10, if now == 10 { 1 } else { 0 }])[0].rate)
+  rates = List.filled_by(
+    21,
+    now => crowd_narrows(edit meter, [10, if now == 10 { 1 } else { 0 }])[0].rate,
+  )
   expect rates[9..] == [567.09, 897.09, 900, 900, 900, 900, 900, 900, 900, 900, 900, 567.09]
 }
 
 test "with recruiting off, nobody looks after an idle inlet's sections" {
   var meter = meter_before_narrows(1, tuning: Tuning { memory: 0, recruits_upstream: false })
-  for _ in 0..30 { expect step(edit meter, [10, 0])[0].rate == 900 }
+  for _ in 0..30 { expect crowd_narrows(edit meter, [10, 0])[0].rate == 900 }
 }
 
 test "a section is left to its own inlets while any of them is in use" {
   var meter = meter_before_narrows(1, at_narrows: 2)
   queues: [Size; 3] = each([10, 0, 1], [10, 1, 0])
-  for _ in 0..30 { expect step(edit meter, queues)[0].rate == 900 }
+  for _ in 0..30 { expect crowd_narrows(edit meter, queues)[0].rate == 900 }
 }
 
 test "an inlet's own queue comes before an idle inlet's sections" {
   var meter = meter_before_narrows(1)
   for _ in 0..30 {
-    plan = step(edit meter, [100, 0])[0]
+    plan = crowd_narrows(edit meter, [100, 0])[0]
     expect plan.rate == 900 and plan.is_relieving_queue
   }
 }
@@ -68,17 +69,17 @@ test "a refused report neither counts toward being idle nor ends it" {
       expect meter.update([], [10, refused_queue]) fails :reading_count(_)
     }
 
-    expect step(edit meter, [10, 0]) == step(edit twin, [10, 0])
+    expect crowd_narrows(edit meter, [10, 0]) == crowd_narrows(edit twin, [10, 0])
   }
 }
 
 test "an idle inlet looks after the next one's sections too, and each makes the whole change" {
   var meter = meter_before_narrows(2)
   for _ in 0..9 {
-    expect step(edit meter, [10, 0, 0])[..2].all(plan => plan.rate == 900)
+    expect crowd_narrows(edit meter, [10, 0, 0])[..2].all(plan => plan.rate == 900)
   }
 
-  plans = step(edit meter, [10, 0, 0])
+  plans = crowd_narrows(edit meter, [10, 0, 0])
   expect plans[0].rate == 567.09 and plans[1].rate == 567.09
   expect plans.all(plan => plan.recruited_for is none)
 }
@@ -86,22 +87,22 @@ test "an idle inlet looks after the next one's sections too, and each makes the 
 test "an inlet appeals for a section that it has taken over" {
   var meter = meter_before_narrows(2)
   for _ in 0..9 {
-    expect step(edit meter, [10, 48, 0]).all(plan => plan.recruited_for is none)
+    expect crowd_narrows(edit meter, [10, 48, 0]).all(plan => plan.recruited_for is none)
   }
 
-  plans = step(edit meter, [10, 48, 0])
+  plans = crowd_narrows(edit meter, [10, 48, 0])
   expect plans[1].rate == 567.09
-  expect plans.map(plan => plan.recruited_for) == [2, none, none]
+  expect recruited_for(plans) == [2, none, none]
 }
 
 // Every stretch reaches the far end, so searching each one by itself would take too long.
 test "on a long line of idle inlets, all of them steer by a jam at its end" {
   var meter = meter_before_narrows(50_000)
   queues = List.filled<Size>(50_001, 0)
-  for _ in 0..9 { _ = step(edit meter, queues) }
+  for _ in 0..9 { _ = crowd_narrows(edit meter, queues) }
 
   // The cut is 332.91 an hour from up to two sections away, and is spread over a longer way.
-  for at, plan in step(edit meter, queues)[..50_000] {
+  for at, plan in crowd_narrows(edit meter, queues)[..50_000] {
     expect plan.rate.units == 900_000 - 332_910 * 2 / max(50_000 - at, 2)
   }
 }
@@ -135,8 +136,7 @@ test "each inlet steers by, and appeals for, the worst section up to the next in
   recruits_upstream: Bool,
 ) {
   inlets = positions.sorted().map(position => Inlet { ..inlet_at(position), queue_limit: 1000 })
-  line = Line { period: 30s, sections: List.filled(6, section), inlets }
-  var meter = Meter.new(line, Tuning { memory: 0, damping: 0, recruits_upstream })
+  var meter = meter_for(6, inlets, Tuning { memory: 0, damping: 0, recruits_upstream })
   var rng = random.new(seed)
   var history = List<List<Size>>()
   var rates = inlets.map(each => each.max_rate)

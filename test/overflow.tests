@@ -1,5 +1,5 @@
-import metering { Inlet, Line, Meter, Mismatch, Percent, Rate, Tuning }
-import ./helpers { inlet_at, meter_for, readings, section }
+import metering { Inlet, Mismatch, Percent, Rate, Tuning }
+import ./helpers { inlet_at, meter_for, readings }
 
 test "a nearly overflowing queue is let out into a jam" {
   var meter = meter_for(1, [inlet_at(0)])
@@ -49,8 +49,7 @@ test "the first report assumes that items arrive at the highest rate" {
 }
 
 test "the mark can be moved" {
-  line = Line { period: 30s, sections: [section], inlets: [inlet_at(0)] }
-  var meter = Meter.new(line, Tuning { overflow_mark: 50 })
+  var meter = meter_for(1, [inlet_at(0)], Tuning { overflow_mark: 50 })
   expect meter.update(readings([100]), [45])[0].releases.count == 10
 }
 
@@ -62,8 +61,7 @@ test "a queue with little room is still metered" {
 
 test "with the mark at 100%, a queue that stays full gets a rate that keeps rising" {
   inlet = Inlet { section: 0, min_rate: 120, max_rate: 1200, queue_limit: 10 }
-  line = Line { period: 30s, sections: [section], inlets: [inlet] }
-  var meter = Meter.new(line, Tuning { memory: 0, overflow_mark: 100 })
+  var meter = meter_for(1, [inlet], Tuning { memory: 0, overflow_mark: 100 })
   rates = List.filled_by(18, now => meter.update(readings([40]), [min(now, 10)])[0].rate)
   expect rates == List.filled<Rate>(9, 120) + [240, 480, 600, 720, 840, 960, 1080, 1200, 1200]
 }
@@ -90,8 +88,8 @@ test "a queue whose count stops at its limit soon stops turning steady arrivals 
   mark: Percent,
 ) {
   overflow_mark: Percent = each(0, mark, 100)
-  line = Line { period: 30s, sections: [section], inlets: [Inlet { ..inlet_at(0), queue_limit }] }
-  var meter = Meter.new(line, Tuning { overflow_mark }), queue: Size = 0
+  var meter = meter_for(1, [Inlet { ..inlet_at(0), queue_limit }], Tuning { overflow_mark })
+  var queue: Size = 0
   for now in 0..100 {
     plan = meter.update(readings([100]), [queue])[0]
 

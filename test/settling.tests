@@ -1,7 +1,7 @@
 // Checks that a rate settles under steady demand, however far its inlet is from the bottleneck.
 import metering { Hundredths, PerHour, Percent, Rate, Reading, Section, Tuning }
 import random
-import ./helpers { meter_over, narrows, readings, section, wide }
+import ./helpers { meter_over, narrows, no_memory, readings, section, wide }
 
 // Traffic flows freely, at 300 an hour for each point of occupancy.
 fn reading_of(flow: Rate) -> Reading {
@@ -10,7 +10,7 @@ fn reading_of(flow: Rate) -> Reading {
 
 // With 4,000 an hour from upstream, the narrows at the end are at their target with a rate of 968.
 fn check_settles(sections: [Section], reports_to_settle: Int) {
-  var meter = meter_over(sections, Tuning { memory: 0 })
+  var meter = meter_over(sections, no_memory)
   var flows = List.filled<Rate>(sections.size, 4600)
   for now in 0..reports_to_settle + 600 {
     report = flows.map(flow => reading_of(flow))
@@ -84,7 +84,7 @@ fn check_stretch(
   // This has the flow that entered in each period, with the latest first. The narrows' target is
   // 4,968 an hour.
   var entered = List.filled<Rate>(sections.size, PerHour(2000 + rng.below(4000)))
-  var meter = meter_over(sections, Tuning { memory: 0 })
+  var meter = meter_over(sections, no_memory)
   for now in 0..1200 {
     report = List.filled_by<Reading?>(sections.size, at => {
       flow = entered[at / speed] + if at < exit { leaving } else { 0 }

@@ -1,7 +1,7 @@
 // Checks that uneven traffic on a clear line doesn't hold an inlet down.
-import metering { Hundredths, PerHour, Percent, Reading, Section, Tuning }
+import metering { Hundredths, PerHour, Percent, Reading, Section }
 import random
-import ./helpers { meter_over, section }
+import ./helpers { meter_over, no_memory, section }
 
 test "a denser group that moves along a clear line doesn't slow its inlet" {
   var meter = meter_over(List.filled(3, section))
@@ -56,7 +56,7 @@ test "on a clear line, a rate is never down by more than one section's swing wou
   // Three points are 15% of the peak, and the damping is 75%.
   largest = sections.map(each => each.capacity.units).max() else panic("there's a section")
   deepest_cut = largest * 15 * 75 / 10_000
-  var meter = meter_over(sections, Tuning { memory: 0 })
+  var meter = meter_over(sections, no_memory)
   for now in 0..200 {
     rate = meter.update(turns[now % turn_count], [10])[0].rate
 
