@@ -1,6 +1,6 @@
 // Meters three on-ramps through a rush hour on a simulated road, and compares that with leaving
 // them open. The road narrows in section 6, whose flow peaks at 18% occupancy.
-import metering { CriticalOccupancy, Inlet, Line, Meter, Plan, Section, Tuning }
+import metering { CriticalOccupancy, Inlet, Line, Meter, Plan, Reading, Section, Tuning }
 import ./road { Demand, Road }
 
 const narrows = 6
@@ -20,24 +20,39 @@ fn describe_line(guess: CriticalOccupancy) -> Line {
   }
 }
 
-fn new_road(seed: Int) -> Road {
-  Road.new([6000, 6000, 6000, 6000, 6000, 6000, 5400, 6000], [1, 3, 6], seed)
+fn new_road(seed: Int, ramps: [Size] = [1, 3, 6]) -> Road {
+  Road.new([6000, 6000, 6000, 6000, 6000, 6000, 5400, 6000], ramps, seed)
 }
 
-// Demand climbs for half an hour, stays at what the narrows can just carry for another, and falls.
+// It climbs from 0 to 60 in half an hour, stays there for another, and falls.
+fn busyness_at(period: Int) -> Int { min(period, 180 - period).clamp(0, 60) }
+
+// At its busiest, demand is what the narrows can just carry.
 fn demand_at(period: Int) -> Demand {
-  busyness = min(period, 180 - period).clamp(0, 60)
-  Demand { upstream: 1200 + 35 * busyness, inlets: [600, 600, 900] }
+  Demand { upstream: 1200 + 35 * busyness_at(period), inlets: [600, 600, 900] }
 }
 
 // This is the loop that a real program runs, with its own sensors and gates in place of the road.
-fn run_rush(edit meter: Meter, edit street: Road, watch: fn(Int, Road, [Plan])) {
+// `control` is given each period's number, the road and its readings, and returns the next plans.
+fn drive<E>(
+  edit street: Road,
+  periods: Int,
+  demand: fn(Int) -> Demand,
+  control: fn(Int, Road, [Reading]) -> List<Plan> fails E,
+) {
   var plans = List<Plan>()
-  for period in 0..periods_per_rush {
-    readings = street.run(demand_at(period), plans)
-    plans = meter.update(readings, street.queues)
-    watch(period, street, plans)
+  for period in 0..periods {
+    readings = street.run(demand(period), plans)
+    plans = control(period, street, readings)
   }
+}
+
+fn run_rush(edit meter: Meter, edit street: Road, watch: fn(Int, Road, [Plan])) {
+  drive(edit street, periods_per_rush, demand_at, (period, now, readings) => {
+    plans = meter.update(readings, now.queues)
+    watch(period, now, plans)
+    plans
+  })
 }
 
 fn hours_with_meter(tuning: Tuning, seed: Int) -> F64 {
@@ -48,7 +63,7 @@ fn hours_with_meter(tuning: Tuning, seed: Int) -> F64 {
 
 fn hours_without_meter(seed: Int) -> F64 {
   var street = new_road(seed)
-  for period in 0..periods_per_rush { _ = street.run(demand_at(period), []) }
+  drive(edit street, periods_per_rush, demand_at, (_, _, _) => [])
   street.hours_spent
 }
 

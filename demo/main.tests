@@ -1,5 +1,4 @@
 // These run the meter against the simulated road, so they test the whole loop.
-import metering { Reading }
 import random
 import system { FakeLog, FakeStdout }
 
@@ -74,42 +73,42 @@ test "the narrows are still learned when the next section's guess is wrong too" 
   expect 17 <= meter.critical_occupancy(narrows) <= 19.5
 }
 
+// The one ramp that's in use wants twice the room that's left, and has to be held to about half.
+fn check_holds_narrows(line: Line, arrivals: [Int]) {
+  var meter = Meter.new(line), total = 0.0
+  var street = new_road(each(0..5), line.inlets.map(inlet => inlet.section))
+  demand = Demand { upstream: 4000, inlets: arrivals }
+  drive(
+    edit street,
+    600,
+    _ => demand,
+    (period, now, readings) => {
+      if period >= 100 {
+        expect now.occupancies[narrows] < 18.0
+        total += now.occupancies[narrows]
+      }
+
+      meter.update(readings, now.queues)
+    },
+  )
+
+  expect total / 500.0 > 16.0
+}
+
 test "with room to queue, the narrows are held just below congestion" {
   var line = describe_line(18)
   line.inlets[2].queue_limit = 100_000
-  var meter = Meter.new(line), street = new_road(each(0..5))
-
-  // The last ramp wants twice the room that's left, and has to be held to about half.
-  demand = Demand { upstream: 4000, inlets: [0, 0, 2000] }
-  var plans = List<Plan>(), total = 0.0
-  for period in 0..600 {
-    plans = meter.update(street.run(demand, plans), street.queues)
-    if period >= 100 {
-      expect street.occupancies[narrows] < 18.0
-      total += street.occupancies[narrows]
-    }
-  }
-
-  expect total / 500.0 > 16.0
+  check_holds_narrows(line, [0, 0, 2000])
 }
 
 test "the ramp before an unused one holds the narrows just below congestion" {
   var line = describe_line(18)
   line.inlets[1] = Inlet { ..line.inlets[1], section: 5, queue_limit: 100_000 }
-  var meter = Meter.new(line)
-  var street = Road.new([6000, 6000, 6000, 6000, 6000, 6000, 5400, 6000], [1, 5, 6], each(0..5))
+  check_holds_narrows(line, [0, 2000, 0])
+}
 
-  demand = Demand { upstream: 4000, inlets: [0, 2000, 0] }
-  var plans = List<Plan>(), total = 0.0
-  for period in 0..600 {
-    plans = meter.update(street.run(demand, plans), street.queues)
-    if period >= 100 {
-      expect street.occupancies[narrows] < 18.0
-      total += street.occupancies[narrows]
-    }
-  }
-
-  expect total / 500.0 > 16.0
+fn steep_demand_at(period: Int) -> Demand {
+  Demand { upstream: 1200 + 55 * busyness_at(period), inlets: [1200] }
 }
 
 // The mean of 20 rush hours at one ramp, whose narrows are this many sections on.
@@ -121,12 +120,9 @@ fn hours_with_distant_narrows(distance: Int, is_metered: Bool) -> F64 {
   for seed in 0..20 {
     var meter = Meter.new(Line { period: road.period, sections, inlets: [inlet] })
     var street = Road.new(sections.map(each => each.capacity.to_int(:down)), [0], seed)
-    var plans = List<Plan>()
-    for period in 0..periods_per_rush {
-      upstream = 1200 + 55 * min(period, 180 - period).clamp(0, 60)
-      readings = street.run(Demand { upstream, inlets: [1200] }, plans)
-      if is_metered { plans = meter.update(readings, street.queues) }
-    }
+    drive(edit street, periods_per_rush, steep_demand_at, (_, now, readings) => {
+      if is_metered { meter.update(readings, now.queues) } else { [] }
+    })
 
     total += street.hours_spent
   }
@@ -163,14 +159,17 @@ data Outcome { hours: F64, longest_at_narrows: Size }
 // Runs a rush hour in which `spoil` may change each report, or leave values out of it.
 fn run_with_failures(tuning: Tuning, seed: Int, spoil: fn(edit Report)) -> Outcome {
   var meter = Meter.new(describe_line(18), tuning), street = new_road(seed)
-  var plans = List<Plan>(), longest_at_narrows: Size = 0
-  for period in 0..periods_per_rush {
-    readings = street.run(demand_at(period), plans).map(reading => some(reading))
-    var report = Report { readings, queues: street.queues.map(queue => some(queue)) }
+  var longest_at_narrows: Size = 0
+  drive(edit street, periods_per_rush, demand_at, (_, now, readings) => {
+    longest_at_narrows = max(longest_at_narrows, now.queues[2])
+    var report = Report {
+      readings: readings.map(reading => some(reading)),
+      queues: now.queues.map(queue => some(queue)),
+    }
+
     spoil(edit report)
-    plans = meter.update_with_unknowns(report.readings, report.queues)
-    longest_at_narrows = max(longest_at_narrows, street.queues[2])
-  }
+    meter.update_with_unknowns(report.readings, report.queues)
+  })
 
   Outcome { hours: street.hours_spent, longest_at_narrows }
 }
