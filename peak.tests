@@ -204,7 +204,7 @@ test "the estimate stays between the guess and the occupancies seen" (
   }
 }
 
-test "it's the highest band that has to carry enough, and not the start of a flat top" {
+test "to lower an estimate, the highest band has to carry enough, and not a flat top's start" {
   min_flow: Rate = each(5000, 5000.001)
   var estimator = Estimator.new(20)
   for _ in 0..3 {

@@ -136,7 +136,9 @@ test "a steep rush at distant narrows costs no more than README.md says" {
   expect hours_with_distant_narrows(distance, is_metered: true).round() <= metered
 }
 
-test "the demo's rush hours take at most 5% over 629 and 510 hours" {
+// These are the hours that the demo took without the rules on uneven traffic, distant bottlenecks
+// and jams. Those rules trade speed for steadiness, and the owner allowed them to cost 5% here.
+test "the rules that keep a rate steady add at most 5% to the demo's hours" {
   (recruits_upstream, hours) = each((false, 629.0), (true, 510.0))
   var total = 0.0
   for seed in 0..20 {
@@ -184,7 +186,7 @@ fn lose_a_tenth(edit report: Report, edit rng: random.Rng) {
   }
 }
 
-test "with a tenth of the values unknown, metering saves about as much" {
+test "a tenth of the values being unknown adds under 5% to the hours spent" {
   set_time_limit(120s)
   var rng = random.new(1), whole = 0.0, patchy = 0.0
 

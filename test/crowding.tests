@@ -1,3 +1,4 @@
+// Checks how the crowding of its sections steers an inlet's rate.
 import metering { Line, Meter, Mismatch, Percent, Plan, Rate, Reading, Section, Tuning }
 import ./helpers { inlet_at, meter_for, meter_over, no_memory, rates_of, readings, section }
 

@@ -1,3 +1,4 @@
+// Checks that a nearly overflowing queue is let out, whatever crowding asks for.
 import metering { Inlet, Mismatch, Percent, Rate, Tuning }
 import ./helpers { inlet_at, meter_for, readings }
 
@@ -48,7 +49,7 @@ test "the first report assumes that items arrive at the highest rate" {
   expect meter.update(readings([100]), [75])[0].releases.count == 10
 }
 
-test "the mark can be moved" {
+test "the overflow mark can be tuned" {
   var meter = meter_for(1, [inlet_at(0)], Tuning { overflow_mark: 50 })
   expect meter.update(readings([100]), [45])[0].releases.count == 10
 }

@@ -1,3 +1,4 @@
+// Checks when appeals start and end, who is recruited, and how far a recruit is slowed.
 import metering { Inlet, Meter, Percent, Plan, Rate, Tuning }
 import ./helpers {
   inlet_at, meter_for, no_memory, rates_of, readings, recruited_for, recruits, roomy_inlet_at,
@@ -125,7 +126,7 @@ test "with two bottlenecks, the fuller queue's appeal goes on" {
   expect recruited_for(meter.update(crowded, [5, 50, 60])) == [2, 2, none]
 }
 
-test "with two queues that are as full, or both past the mark, the earlier appeal goes on" {
+test "with two queues that are as full, or both past the mark, the downstream appeal goes on" {
   var meter = meter_for(3, [inlet_at(0), inlet_at(1), inlet_at(2)])
   (middle, last) = each((50, 50), (95, 85))
   expect meter.update(readings([10, 19, 19]), [5, middle, last])[0].recruited_for == 2
@@ -172,7 +173,7 @@ test "a recruit is told of the worst section, and of two that tie, the one downs
   expect meter.update(readings([10, 22, 10, 22]), [5, 50])[0].recruited_for == 3
 }
 
-test "a recruit stays when the one before it has room again" {
+test "a second recruit stays when the first has room again" {
   var meter = four_inlets()
   for _ in 0..20 { _ = crowd_third(edit meter, 19, [5, 5, 5, 5]) }
   expect recruits(crowd_third(edit meter, 19, [5, 40, 50, 5])) == [0, 1]
@@ -242,6 +243,6 @@ test "a recruit is let go once the inlet that appealed is fully open and its sec
   expect recruits(plans) == [0]
 }
 
-test "it stays while that section is at 95% of the target" {
+test "a recruit stays while the inlet that appealed is fully open but at 95% of the target" {
   expect plans_after_appeal(17.48, each(1, 60)).all(plan => plan.recruited_for == 1)
 }

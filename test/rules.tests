@@ -1,4 +1,5 @@
-// Checks the rules in NOTES.md from outside, on generated lines and reports.
+// Checks from outside, on generated lines and reports, some of the rules that must always hold.
+// It also checks refusals.
 import metering {
   Inlet, Line, LineError, Meter, Period, QueueLimit, Rate, Reading, Section, Tuning,
 }

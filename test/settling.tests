@@ -28,7 +28,7 @@ test "a rate settles where it holds distant narrows at their target" {
   check_settles(List.filled(each(4, 5, 10, 20), each(wide, section)) + [narrows], 600)
 }
 
-test "it still does if every capacity is overstated by a tenth, which makes it react harder" {
+test "a rate settles though every capacity is overstated by a tenth, so that it reacts harder" {
   before = List.filled(each(3, 6, 20), Section { ..wide, capacity: 9900 })
   check_settles(before + [Section { ..narrows, capacity: 5940 }], 1000)
 }
@@ -108,14 +108,14 @@ test "on any stretch of up to twenty sections, a rate settles at what there's ro
   check_stretch(seed, distance, beyond, spare, has_dead_sensors)
 }
 
-test "it does where fast traffic shows each change of rate in two sections before an exit" {
+test "a rate settles where fast traffic shows each of its changes in two sections before an exit" {
   check_stretch(1, 3, 0, 592, has_dead_sensors: false)
 }
 
-test "it does, though slowly, from far too high a rate and with most of the way unseen" {
+test "a rate that starts far too high settles, though slowly, with most of the way unseen" {
   check_stretch(131_076_001, 20, 0, 300, has_dead_sensors: true)
 }
 
-test "it does where its own changes go out of view, and come back into it just before the narrows" {
+test "a rate settles where its own changes go out of view, and come back just before the narrows" {
   check_stretch(2000, 18, 0, 740, has_dead_sensors: true)
 }

@@ -59,7 +59,7 @@ fn check_appeals(seed: Int) {
 
 test "an appeal only slows its recruits, and speeds nobody up" (seed: Int) { check_appeals(seed) }
 
-test "that holds in a run where a queue comes back after nine empty reports" {
+test "an appeal only slows its recruits in a run where a queue returns after nine empty reports" {
   check_appeals(151_167)
 }
 

@@ -1,5 +1,5 @@
-// Checks runs with failing sensors and manual rates against a slow model, which works from the
-// whole history of reports.
+// Checks crowding, appeals, learning, failed sensors and manual rates against a slow model of the
+// meter, which works from the whole history of reports.
 import metering { Hundredths, Inlet, Meter, PerHour, Percent, Plan, Reading, Status, Tuning }
 import random
 import ./helpers { change_for_gap, inlet_at, meter_for }
@@ -112,7 +112,7 @@ fn check_rate(plan: Plan, model: InletModel, asked: Int, fallback: Int) {
 type Position = Int where 0 <= it < 5
 type Few = Int where 0 <= it <= 3
 
-test "statuses, rates and appeals follow the model as sensors fail" (
+test "statuses, rates and appeals follow the model, with failed sensors and manual rates" (
   seed: Int,
   positions: [Position; 4],
   bridged_reports: Few,
@@ -194,7 +194,7 @@ test "statuses, rates and appeals follow the model as sensors fail" (
   }
 }
 
-test "a section learns what it would from just the readings that it's allowed" (
+test "a section learns just from its live readings, while the next is live and not over its peak" (
   seed: Int,
   bridged_reports: Few,
   stuck_after: Few,
