@@ -1,6 +1,8 @@
 // Checks how the crowding of its sections steers an inlet's rate.
 import metering { Line, Meter, Mismatch, Percent, Plan, Rate, Reading, Section, Tuning }
-import ./helpers { inlet_at, meter_for, meter_over, no_memory, rates_of, readings, section }
+import ./helpers {
+  inlet_at, meter_for, meter_over, no_memory, rates_for, rates_of, readings, section,
+}
 
 test "the rate falls above the target, holds at it and rises below it" {
   var meter = meter_for(1, [inlet_at(0)], Tuning { damping: 0 })
@@ -15,6 +17,14 @@ test "a quick rise cuts the rate before the target is reached" {
   var meter = meter_for(1, [inlet_at(0)])
   expect meter.update(readings([16.4]), [0])[0].rate == 1800
   expect meter.update(readings([18.4]), [0])[0].rate == 1350
+}
+
+test "damping goes by the least room, and not by the highest occupancy" {
+  smaller = Section { ..section, capacity: 3000 }
+  var meter = meter_over([section, smaller], Tuning { memory: 0, gain: 0 })
+  reports: List<[Percent; 2]> = [[14, 14], [18, 14], [18, 17], [14, 17], [14, 14]]
+  rates = reports.map(occupancies => meter.update(readings(occupancies), [10])[0].rate)
+  expect rates == [1800, 1395, 1395, 1462.5, 1800]
 }
 
 test "a long jam stops at the lowest rate, and leaves nothing to unwind" {
@@ -101,6 +111,11 @@ test "stop-and-go traffic doesn't open an inlet" {
 test "a jam that eases only raises a rate once it's under 130% of the estimate" {
   (occupancy, rate): (Percent, Rate) = each((26, 200), (25.99, 1800))
   expect rates_of(plans_in_a_jam([(50, 10), (occupancy, 10)])) == [200, rate]
+}
+
+test "a rise that's withheld in a jam isn't saved for later" {
+  var meter = meter_over([section], no_memory)
+  expect rates_for(edit meter, [50, 26, 25.99, 24, 20]) == [200, 200, 200, 227.75, 1007.75]
 }
 
 test "a queue still raises a rate in stop-and-go traffic" {

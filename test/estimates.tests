@@ -154,6 +154,14 @@ test "a band is a higher peak at two-thirds of the flow for each point, or near 
   expect meter.critical_occupancy(0) == 25
 }
 
+test "one wild count in a band is ignored, but two aren't" {
+  (second_flow, estimate): (Rate, Percent) = each((3600, 20), (9000, 19))
+  var meter = meter_over([section])
+  _ = repeat(edit meter, 3, 18, 5400)
+  for flow in [3600, second_flow, 9000] { _ = repeat(edit meter, 1, 12, flow) }
+  expect meter.critical_occupancy(0) == estimate
+}
+
 type Guess = Int where 8 <= it <= 60
 type FreeFlow = Int where 3000 <= it <= 9000
 

@@ -158,6 +158,17 @@ test "an appeal that needs nobody else still needs nobody after passing a lost q
   expect recruited_for(plans) == [none, none, 3, none]
 }
 
+test "a queue that comes back from lost stops an appeal that needs nobody else" {
+  inlets = List.filled_by(4, at => roomy_inlet_at(at))
+  var meter = meter_for(4, inlets, Tuning { memory: 0, bridged_reports: 0 })
+  for _ in 0..20 { _ = step(edit meter, [14, 14, 14, 14], [10, 10, 10, 10]) }
+
+  crowded: List<Percent?> = [14, 14, 14, 20]
+  expect recruited_for(step(edit meter, crowded, [10, 48, 48, 48])) == [3, 3, 3, none]
+  expect recruited_for(step(edit meter, crowded, [10, none, 10, 48])) == [3, none, 3, none]
+  expect recruited_for(step(edit meter, crowded, [10, 10, 10, 48])) == [none, none, 3, none]
+}
+
 test "an appeal ends when its queue is lost, and has to be started again" {
   var meter = meter_with_fallbacks(3, Tuning { memory: 0, bridged_reports: 1 })
   queues: List<Size?> = [48, none, none, 47]

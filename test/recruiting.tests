@@ -246,3 +246,22 @@ test "a recruit is let go once the inlet that appealed is fully open and its sec
 test "a recruit stays while the inlet that appealed is fully open but at 95% of the target" {
   expect plans_after_appeal(17.48, each(1, 60)).all(plan => plan.recruited_for == 1)
 }
+
+test "an inlet that its own queue has opened counts as fully open, which can end its appeal" {
+  var meter = meter_for(2, [roomy_inlet_at(0), roomy_inlet_at(1)], no_memory)
+  (occupancy, later): (Percent, List<Int>) = each((17.47, []), (17.48, [0]))
+  first = meter.update(readings([10, 24]), [10, 110])
+  second = meter.update(readings([10, occupancy]), [10, 110])
+  expect [first[1], second[1]].all(plan => plan.rate == 1800 and plan.is_relieving_queue)
+  expect recruits(first) == [0] and recruits(second) == later
+}
+
+test "of two inlets on one section, only the earlier helps the later" {
+  var meter = meter_for(1, [roomy_inlet_at(0), roomy_inlet_at(0)], no_memory)
+  var twin = copy meter
+  helped = meter.update(readings([20]), [10, 48])
+  expect rates_of(helped) == [200, 1740] and recruited_for(helped) == [0, none]
+
+  unhelped = twin.update(readings([20]), [48, 10])
+  expect rates_of(unhelped) == [1740, 1740] and recruits(unhelped) == []
+}

@@ -3,7 +3,7 @@
 import metering {
   Inlet, Line, LineError, Meter, Period, QueueLimit, Rate, Reading, Section, Tuning,
 }
-import ./helpers { inlet_at, meter_for, readings }
+import ./helpers { inlet_at, meter_for, no_memory, readings, roomy_inlet_at }
 
 type Position = Int where 0 <= it < 3
 data Sketch { section: Position, rates: (Rate, Rate), queue_limit: QueueLimit }
@@ -122,4 +122,15 @@ test "a refusal says what's wrong" {
 
   _ = meter.update(readings([20, 20]), []) catch e { message = "{e}" }
   expect message == "wrong number of queue lengths: expected 1, got 0"
+}
+
+test "a refusal names the first thing that's wrong" {
+  var meter = meter_for(1, [roomy_inlet_at(0)], no_memory), message = ""
+  _ = meter.update(readings([20, 20]), []) catch e { message = "{e}" }
+  expect message == "wrong number of readings: expected 1, got 2"
+
+  reversed = Inlet { ..roomy_inlet_at(0), min_rate: 1800, max_rate: 200 }
+  inlets = [roomy_inlet_at(1), reversed, roomy_inlet_at(5)]
+  _ = meter_for(2, inlets, no_memory) catch e { message = "{e}" }
+  expect message == "inlet 1 is upstream of the inlet that's listed before it"
 }

@@ -1,7 +1,7 @@
 // Checks that a rate settles under steady demand, however far its inlet is from the bottleneck.
 import metering { Hundredths, PerHour, Percent, Rate, Reading, Section, Tuning }
 import random
-import ./helpers { meter_over, narrows, no_memory, readings, section, wide }
+import ./helpers { meter_over, narrows, no_memory, readings, section, step, wide }
 
 // Traffic flows freely, at 300 an hour for each point of occupancy.
 fn reading_of(flow: Rate) -> Reading {
@@ -49,6 +49,14 @@ test "once distant narrows are over their target, what's on its way to them is c
   expect rate_after(21, 21, 18) == 1404
   expect rate_after(15, 17.1, 18) == 1728
   expect rate_after(18, 19, 16.56) == 1800
+}
+
+test "a lost section on the way to distant narrows hides a surge" {
+  tuning = Tuning { memory: 0, damping: 0, bridged_reports: 0 }
+  var meter = meter_over(List.filled(3, wide) + [narrows], tuning)
+  (second, rate): (Percent?, Rate) = each((none, 1728), (17.1, 1660.5))
+  _ = step(edit meter, [17.1, 17.1, 17.1, 10])
+  expect step(edit meter, [18, second, 17.1, 18])[0].rate == rate
 }
 
 test "traffic that leaves by an exit before the narrows isn't held back for them" {
