@@ -78,22 +78,21 @@ pub fn check(line: Line) fails LineError {
   }
 }
 
-// Says of each section whether an inlet that's in use feeds it. An inlet looks after a stretch of
-// the line, from its own section up to the next of those.
-pub fn stretch_starts(line: Line, in_use: [Bool]) -> List<Bool> {
+// Says of each section whether an inlet that's in use feeds it.
+pub fn sections_fed(line: Line, in_use: [Bool]) -> List<Bool> {
   require in_use.size == line.inlets.size
   proved require is_sound(line)
   claim result.size == line.sections.size
-  claim every section, is_start in result {
-    is_start == any at, inlet in line.inlets { inlet.section == section and in_use[at] }
+  claim every section, is_fed in result {
+    is_fed == any at, inlet in line.inlets { inlet.section == section and in_use[at] }
   }
 
-  var starts = List.filled(line.sections.size, false)
+  var fed = List.filled(line.sections.size, false)
   for at, inlet in line.inlets {
-    if in_use[at] { starts[inlet.section] = true }
+    if in_use[at] { fed[inlet.section] = true }
   }
 
-  starts
+  fed
 }
 
 // How many inlets feed the same section as this one, which is counted too.

@@ -12,14 +12,16 @@ must only panic explicitly
 
 part proofs/upstream
 
-import ./crowding { Approach, Crowding }
+import ./crowding { Crowding }
 import ./gate { Bottleneck, Gate }
+import ./learning { SectionState }
 import ./line as description
 import ./pacing
-import ./peak { Estimator }
+import ./peak
 import ./recruiting { Appeal }
-import ./sensing { Detector, Sensor }
+import ./sensing { Sensor }
 import ./units
+import ./stretches
 
 pub type Hundredths = units.Hundredths
 pub type PerHour = units.PerHour
@@ -69,8 +71,6 @@ ManualRateError is Shown {
   }
 }
 
-type SectionState { estimator: Estimator, detector: Detector }
-
 pub type Meter {
   pub readonly line: Line,
   pub readonly tuning: Tuning,
@@ -103,11 +103,7 @@ pub fn Meter.new(take line: Line, tuning: Tuning = Tuning {}) -> Meter fails Lin
   }
 
   description.check(line)
-  sections = line.sections.map(section => SectionState {
-    estimator: Estimator.new(section.critical_occupancy),
-    detector: Detector.new(),
-  })
-
+  sections = line.sections.map(section => SectionState.new(section))
   queues = line.inlets.map(_ => Sensor<Size>.lost())
   gates = line.inlets.map(inlet => Gate.new(inlet, line.period))
   Meter { line, tuning, sections, queues, gates }
@@ -226,9 +222,9 @@ pub fn Meter.update_with_unknowns(edit self, readings: [Reading?], queues: [Size
   }
 
   claim if succeeds {
-    crowded = crowdings(old @sections, @sections, @line)
+    crowded = learning.crowdings(old @sections, @sections, @line)
     lengths = lengths_of(@queues)
-    worst = bottlenecks_of(old @gates, @line, @tuning, crowded, lengths)
+    worst = stretches.bottlenecks_of(old @gates, @line, @tuning, crowded, lengths)
     every at in 0..@gates.size {
       answers_to_crowding(
         (old @gates)[at],
@@ -253,7 +249,14 @@ pub fn Meter.update_with_unknowns(edit self, readings: [Reading?], queues: [Size
   claim if succeeds {
     every at, reading in readings {
       @sections[at].detector == (old @sections)[at].detector.after(reading, @tuning)
-        and has_learned(at, old @sections, @sections[at].estimator, readings, @line, @tuning)
+        and learning.has_learned(
+          at,
+          old @sections,
+          @sections[at].estimator,
+          readings,
+          @line,
+          @tuning,
+        )
     }
   }
 
@@ -296,8 +299,8 @@ pub fn Meter.update_with_unknowns(edit self, readings: [Reading?], queues: [Size
   // While the section that an inlet steers by is at 130% of its estimate or more, only its queue,
   // its fallback rate or an operator raises its rate.
   claim if succeeds {
-    crowded = crowdings(old @sections, @sections, @line)
-    worst = bottlenecks_of(old @gates, @line, @tuning, crowded, lengths_of(@queues))
+    crowded = learning.crowdings(old @sections, @sections, @line)
+    worst = stretches.bottlenecks_of(old @gates, @line, @tuning, crowded, lengths_of(@queues))
     every at, plan in result {
       if worst[at] is some(jam) and jam.load >= 13_000 and plan.rate > (old @gates)[at].plan.rate {
         plan.is_relieving_queue or @queue_status(at) == :lost or plan.has_manual_rate
@@ -313,9 +316,9 @@ pub fn Meter.update_with_unknowns(edit self, readings: [Reading?], queues: [Size
   }
 
   claim if succeeds {
-    crowded = crowdings(old @sections, @sections, @line)
+    crowded = learning.crowdings(old @sections, @sections, @line)
     lengths = lengths_of(@queues)
-    worst = bottlenecks_of(old @gates, @line, @tuning, crowded, lengths)
+    worst = stretches.bottlenecks_of(old @gates, @line, @tuning, crowded, lengths)
     every at, after in @gates {
       identical(after, turn_of(at, old @gates, @line, @tuning, worst, lengths).0)
     }
@@ -329,14 +332,14 @@ pub fn Meter.update_with_unknowns(edit self, readings: [Reading?], queues: [Size
     fail :queue_count(Mismatch { expected: @gates.size, given: queues.size })
   }
 
-  sections = observe_sections(edit @sections, @line, readings, @tuning)
-  prove sections == crowdings(old @sections, @sections, @line)
+  sections = learning.observe_sections(edit @sections, @line, readings, @tuning)
+  prove sections == learning.crowdings(old @sections, @sections, @line)
   for at, queue in queues {
     @queues[at] = @queues[at].after(queue, @tuning.bridged_reports)
   }
 
   lengths = lengths_of(@queues)
-  bottlenecks = bottlenecks_of(@gates, @line, @tuning, sections, lengths)
+  bottlenecks = stretches.bottlenecks_of(@gates, @line, @tuning, sections, lengths)
 
   // Appeals travel upstream, so the last inlet is planned first.
   var appeal: Appeal? = none
@@ -401,118 +404,6 @@ pub fn Meter.update_with_unknowns(edit self, readings: [Reading?], queues: [Size
 // Returns the length to go by for each queue, or none if it's lost.
 fn lengths_of(queues: [Sensor<Size>]) -> List<Size?> { queues.map(queue => queue.value) }
 
-// Returns the most crowded of the sections that each inlet looks after, given the present queues.
-// Lost sections are left out, so an inlet that has only those gets none.
-fn bottlenecks_of(
-  gates: [Gate],
-  line: Line,
-  tuning: Tuning,
-  sections: [Crowding?],
-  queues: [Size?],
-) -> List<Bottleneck?> {
-  require gates.size == queues.size == line.inlets.size and sections.size == line.sections.size
-  proved require description.is_sound(line)
-  claim terminates
-  claim never panics
-  claim result.size == line.inlets.size
-
-  spec leasts = crowding.least_rooms(sections, stretch_starts(gates, line, tuning, queues), tuning)
-  claim every inlet, found in result {
-    if found is some(worst) {
-      looks_after(inlet, worst.section, gates, line, tuning, queues)
-        and sections[worst.section] is some(crowded)
-        and worst.load == crowded.load
-        and leasts[line.inlets[inlet].section] is some(least)
-        and worst.rate_change == crowding.rate_change(
-          crowded,
-          Approach.new(
-            worst.section,
-            line.inlets[inlet].section,
-            sections,
-            crowding.tallies(sections),
-          ),
-          least,
-          description.sharers_of(line, inlet),
-          tuning,
-        )
-    }
-  }
-
-  claim every inlet, worst in result {
-    every at in 0..sections.size {
-      if looks_after(inlet, at, gates, line, tuning, queues) {
-        crowding.gives_way(at, worst?.section, sections)
-      }
-    }
-  }
-
-  claim every at, inlet in line.inlets {
-    if result[at] is none { sections[inlet.section] is none }
-  }
-
-  starts = stretch_starts(gates, line, tuning, queues)
-  worst_from = crowding.bottlenecks(sections, starts)
-  least_from = crowding.least_rooms(sections, starts, tuning)
-  tallies = crowding.tallies(sections)
-  List.filled_by<Bottleneck?>(gates.size, at => {
-    first = line.inlets[at].section
-    section = try worst_from[first]
-    worst = sections[section] else panic("a bottleneck isn't lost")
-    least = least_from[first] else panic("a bottleneck has room to compare")
-    approach = Approach.new(section, first, sections, tallies)
-    sharers = description.sharers_of(line, at)
-    rate_change = crowding.rate_change(worst, approach, least, sharers, tuning)
-    Bottleneck { section, load: worst.load, rate_change }
-  })
-}
-
-// Says of each section whether the inlets before it stop looking there.
-fn stretch_starts(gates: [Gate], line: Line, tuning: Tuning, queues: [Size?]) -> List<Bool> {
-  require gates.size == queues.size == line.inlets.size
-  proved require description.is_sound(line)
-  claim terminates
-  claim never panics
-  claim result.size == line.sections.size
-  claim every inlet, fed in line.inlets {
-    every at in 0..line.sections.size {
-      looks_after(inlet, at, gates, line, tuning, queues)
-        == crowding.is_in_stretch(at, fed.section, result)
-    }
-  }
-
-  // An inlet whose queue is lost, or that has a manual rate, can't be relied on to hold back, any
-  // more than an idle one.
-  in_use = List.filled_by(gates.size, at => {
-    is_passive =
-      queues[at] is none or gates[at].manual_rate is not none or gates[at].is_idle(queues[at])
-    not (tuning.recruits_upstream and is_passive)
-  })
-
-  description.stretch_starts(line, in_use)
-}
-
-// An inlet's items pass through the section, and any inlets that feed a section in between, or that
-// one, are idle, have manual rates or have lost their queues. With recruiting off, there are no
-// such inlets.
-spec fn looks_after(
-  inlet: Int,
-  section: Int,
-  gates: [Gate],
-  line: Line,
-  tuning: Tuning,
-  queues: [Size?],
-) -> Bool {
-  own = line.inlets[inlet].section
-  own <= section < line.sections.size and every at, other in line.inlets {
-    if own < other.section <= section {
-      tuning.recruits_upstream
-        and (queues[at] is none
-          or gates[at].manual_rate is not none
-          or gates[at].is_idle(queues[at]))
-    }
-  }
-}
-
 // An inlet is steered by the worst of its own sections, and only holds back for one that's crowded.
 spec fn answers_to_crowding(
   before: Gate,
@@ -570,72 +461,5 @@ spec fn is_fairly_recruited(recruited_for: Int?, inlet: Int, line: Line, queues:
 spec fn has_queue_for(bottleneck: Int, first: Int, line: Line, queues: [Size?]) -> Bool {
   bottleneck < line.sections.size and any at in max(first, 0)..min(line.inlets.size, queues.size) {
     line.inlets[at].section <= bottleneck and queues[at] is some(waiting) and waiting > 0
-  }
-}
-
-// Takes in each section's reading, and returns how crowded it is, or none if it's lost.
-fn observe_sections(
-  edit states: [SectionState],
-  line: Line,
-  readings: [Reading?],
-  tuning: Tuning,
-) -> List<Crowding?> {
-  require states.size == readings.size == line.sections.size
-  claim result.size == readings.size
-  claim every at, reading in readings {
-    states[at].detector == (old states)[at].detector.after(reading, tuning)
-      and has_learned(at, old states, states[at].estimator, readings, line, tuning)
-      and result[at] == crowding_of((old states)[at], states[at], line.sections[at])
-  }
-
-  var sections = List<Crowding?>()
-  for at, reading in readings {
-    invariant every later in at..readings.size { identical(states[later], (old states)[later]) }
-
-    // A jam in the next section holds this one's flow down, which would pass for its own peak.
-    // Only a live reading can show that there's none.
-    is_clear_ahead = at + 1 == readings.size
-      or (states[at + 1].detector.live_reading(readings[at + 1], tuning) is some(next)
-        and next.occupancy <= states[at + 1].estimator.critical)
-
-    edit state = states[at]
-    capacity = line.sections[at].capacity
-    min_flow = peak.least_flow(capacity, tuning.min_peak_flow)
-    if is_clear_ahead and state.detector.live_reading(reading, tuning) is some(live) {
-      state.estimator.observe(live, tuning.memory, min_flow)
-    }
-
-    previous = state.detector.occupancy.value
-    state.detector = state.detector.after(reading, tuning)
-    critical = state.estimator.critical
-    sections.push(state.detector.occupancy.value.map(occupancy => Crowding {
-      load: crowding.load_of(occupancy, critical),
-      previous_load: crowding.load_of(previous else occupancy, critical),
-      capacity,
-    }))
-  }
-
-  sections
-}
-
-spec fn crowdings(before: [SectionState], after: [SectionState], line: Line) -> [Crowding?] {
-  require before.size == after.size == line.sections.size
-  claim result.size == line.sections.size
-  claim every at, each in result {
-    each == crowding_of(before[at], after[at], line.sections[at])
-  }
-
-  range_list(0, line.sections.size).map(at => crowding_of(before[at], after[at], line.sections[at]))
-}
-
-// A section is judged by its own last two occupancies, its own estimate and its own capacity. One
-// that has come back from lost has neither risen nor fallen.
-spec fn crowding_of(before: SectionState, after: SectionState, section: Section) -> Crowding? {
-  occupancy = try after.detector.occupancy.value
-  previous = before.detector.occupancy.value else occupancy
-  Crowding {
-    load: crowding.load_of(occupancy, after.estimator.critical),
-    previous_load: crowding.load_of(previous, after.estimator.critical),
-    capacity: section.capacity,
   }
 }

@@ -41,8 +41,8 @@ internal fn plans_despite_upstream(
   plans_a = a.update_with_unknowns(for_a.readings, for_a.queues)
   plans_b = b.update_with_unknowns(for_b.readings, for_b.queues)
   spec line = a.line
-  spec crowded_a = crowdings((old a).sections, a.sections, line)
-  spec crowded_b = crowdings((old b).sections, b.sections, line)
+  spec crowded_a = learning.crowdings((old a).sections, a.sections, line)
+  spec crowded_b = learning.crowdings((old b).sections, b.sections, line)
   prove every at in line.inlets[inlet].section..line.sections.size {
     a.sections[at] == b.sections[at]
   } by {
@@ -65,8 +65,8 @@ internal fn plans_despite_upstream(
 
   spec lengths_a = lengths_of(a.queues)
   spec lengths_b = lengths_of(b.queues)
-  spec worst_a = bottlenecks_of((old a).gates, line, a.tuning, crowded_a, lengths_a)
-  spec worst_b = bottlenecks_of((old b).gates, line, a.tuning, crowded_b, lengths_b)
+  spec worst_a = stretches.bottlenecks_of((old a).gates, line, a.tuning, crowded_a, lengths_a)
+  spec worst_b = stretches.bottlenecks_of((old b).gates, line, a.tuning, crowded_b, lengths_b)
   prove every at in inlet..line.inlets.size { lengths_a[at] == lengths_b[at] }
 
   // The next step can do without this one, but then needs a long search.
@@ -124,20 +124,20 @@ proof fn same_bottleneck(
     crowded_a[at] == crowded_b[at]
   }
 
-  spec worst_a = bottlenecks_of(gates_a, line, tuning, crowded_a, queues_a)[inlet]
-  spec worst_b = bottlenecks_of(gates_b, line, tuning, crowded_b, queues_b)[inlet]
+  spec worst_a = stretches.bottlenecks_of(gates_a, line, tuning, crowded_a, queues_a)[inlet]
+  spec worst_b = stretches.bottlenecks_of(gates_b, line, tuning, crowded_b, queues_b)[inlet]
   claim worst_a == worst_b
 
   // The inlet looks after the same sections in both, so each bottleneck gives way to the other.
   prove every at in 0..line.sections.size {
-    looks_after(inlet, at, gates_a, line, tuning, queues_a)
-      == looks_after(inlet, at, gates_b, line, tuning, queues_b)
+    stretches.looks_after(inlet, at, gates_a, line, tuning, queues_a)
+      == stretches.looks_after(inlet, at, gates_b, line, tuning, queues_b)
   }
 
   // Its least rooms, and the way to its bottleneck, are made from just those sections too.
   spec own = line.inlets[inlet].section
-  spec starts_a = stretch_starts(gates_a, line, tuning, queues_a)
-  spec starts_b = stretch_starts(gates_b, line, tuning, queues_b)
+  spec starts_a = stretches.stretch_starts(gates_a, line, tuning, queues_a)
+  spec starts_b = stretches.stretch_starts(gates_b, line, tuning, queues_b)
   same_least_rooms(own, crowded_a, crowded_b, starts_a, starts_b, tuning)
   prove worst_a?.section == worst_b?.section
   if worst_a is some(worst) {
@@ -242,34 +242,4 @@ fn updated(before: Meter, readings: [Reading?], queues: [Size?]) -> (Meter, List
   var after = copy before
   plans = after.update_with_unknowns(readings, queues) catch _ { List<Plan>() }
   (after, plans)
-}
-
-// A section learns from its own live reading, if any next section is live and not over its
-// estimate.
-spec fn has_learned(
-  at: Int,
-  before: [SectionState],
-  after: Estimator,
-  readings: [Reading?],
-  line: Line,
-  tuning: Tuning,
-) -> Bool {
-  is_clear_ahead = if at + 1 < readings.size {
-    is_live(before[at + 1], readings[at + 1], tuning)
-      and readings[at + 1] is some(next)
-      and next.occupancy <= before[at + 1].estimator.critical
-  }
-
-  if is_clear_ahead
-      and is_live(before[at], readings[at], tuning)
-      and readings[at] is some(reading) {
-    min_flow = peak.least_flow(line.sections[at].capacity, tuning.min_peak_flow)
-    peak.learns(before[at].estimator, after, reading, tuning.memory, min_flow)
-  } else {
-    identical(after, before[at].estimator)
-  }
-}
-
-spec fn is_live(before: SectionState, reported: Reading?, tuning: Tuning) -> Bool {
-  before.detector.after(reported, tuning).occupancy.status() == :live
 }
