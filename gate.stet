@@ -68,6 +68,19 @@ pub fn Gate.is_idle(self, queue: Size?) -> Bool {
   queue == 0 and @empty_reports + 1 >= reports_to_idle
 }
 
+// An inlet whose queue is lost, or that has a manual rate, can't be relied on to hold back. So it
+// takes no part in recruiting, and appeals pass it by.
+pub fn Gate.is_passed_by(self, queue: Size?) -> Bool {
+  claim result == is_passed_by(self, queue)
+
+  queue is none or @manual_rate is not none
+}
+
+// Claims use this and not the method, so that a slip in the code can't change them too.
+pub spec fn is_passed_by(gate: Gate, queue: Size?) -> Bool {
+  queue is none or gate.manual_rate is not none
+}
+
 // The rules that tie an inlet's new plan to its last one.
 pub spec fn follows(
   before: Gate,
@@ -81,15 +94,21 @@ pub spec fn follows(
     and after.empty_reports == (if queue == 0 { min(before.empty_reports + 1, 10) } else { 0 })
     and after.manual_rate == before.manual_rate
     and after.plan.has_manual_rate == (before.manual_rate is not none)
-    and (if before.manual_rate is not none { after.plan.recruited_for is none })
+    and (if is_passed_by(before, queue) { after.plan.recruited_for is none })
     and inlet.min_rate <= after.plan.rate <= inlet.max_rate
     and carries_exactly(before, after, period)
     and if queue is some(waiting) {
       protects_queue(before, after.plan, inlet, tuning, waiting)
         and gains_on_full_queue(before, after.plan, inlet, waiting)
     } else {
-      after.plan.rate >= fallback_of(inlet) and after.plan.recruited_for is none
+      after.plan.rate >= fallback_of(inlet)
     }
+}
+
+// The last period's arrivals are the queue's growth plus the releases that it was given. A queue
+// that's new, or back from lost, hasn't grown.
+spec fn arrivals_seen(before: Gate, queue: Size) -> Int {
+  max(queue - (before.queue else queue) + before.plan.releases.count, 0)
 }
 
 // If as many items arrive as did in the last period, the queue ends at or under its overflow mark,
@@ -101,8 +120,7 @@ spec fn protects_queue(
   tuning: Tuning,
   queue: Size,
 ) -> Bool {
-  arrivals = max(queue - (before.queue else queue) + before.plan.releases.count, 0)
-  left = queue + arrivals - plan.releases.count
+  left = queue + arrivals_seen(before, queue) - plan.releases.count
   plan.rate == inlet.max_rate
     or (left * 10_000 <= inlet.queue_limit * tuning.overflow_mark.units
       and left < inlet.queue_limit)
@@ -111,9 +129,8 @@ spec fn protects_queue(
 // A full queue may be turning away items that nobody counts. So it gets more releases than were
 // seen to arrive, unless the inlet is already going as fast as it may.
 spec fn gains_on_full_queue(before: Gate, plan: Plan, inlet: Inlet, queue: Size) -> Bool {
-  arrivals = max(queue - (before.queue else queue) + before.plan.releases.count, 0)
   if queue >= inlet.queue_limit {
-    plan.releases.count > arrivals or plan.rate == inlet.max_rate
+    plan.releases.count > arrivals_seen(before, queue) or plan.rate == inlet.max_rate
   }
 }
 
@@ -157,9 +174,8 @@ pub spec fn is_steered(
 
 // How far over its overflow mark the queue would end if none of it were let out.
 spec fn parts_to_shed(before: Gate, inlet: Inlet, tuning: Tuning, queue: Size) -> Int {
-  arrivals = max(queue - (before.queue else queue) + before.plan.releases.count, 0)
   mark = min(inlet.queue_limit * tuning.overflow_mark.units / 10_000, inlet.queue_limit - 1)
-  (queue + arrivals - mark) * parts_per_item
+  (queue + arrivals_seen(before, queue) - mark) * parts_per_item
 }
 
 // What was carried in and what the rate earns are either released as whole items or carried out.
@@ -212,81 +228,72 @@ pub fn Gate.advance(
     old @plan.rate != inlet.max_rate or recruiting.is_near_target(bottleneck?.load, tuning)
   }
 
-  // A call for help is always sent, and always answered, unless the queue is lost or the rate is
-  // manual. An appeal then passes by.
-  spec is_passed_by = queue is none or old @manual_rate is not none
+  // A call for help is always sent, and always answered, unless the inlet is passed by.
   claim if tuning.recruits_upstream
-      and not is_passed_by
+      and not is_passed_by(old self, queue)
       and queue is some(waiting)
       and recruiting.calls_for_help(waiting, inlet.queue_limit, bottleneck?.load, tuning) {
     result?.needs_another == true
   }
 
-  claim if appeal?.needs_another == true and not is_passed_by { @plan.recruited_for is not none }
-  claim if tuning.recruits_upstream and is_passed_by { result == appeal }
-
-  has_manual_rate = @manual_rate is not none
-  var wanted: i128 = match (@manual_rate, bottleneck) {
-    (some(manual), _) => manual.units
-    (none, some(worst)) => worst.rate_change + @plan.rate.units
-    (none, none) => fallback_of(inlet).units
+  claim if appeal?.needs_another == true and not is_passed_by(old self, queue) {
+    @plan.recruited_for is not none
   }
 
-  waiting = queue else {
-    @advance_without_queue(max(within_bounds(wanted, inlet), fallback_of(inlet)), period)
-    return if tuning.recruits_upstream { appeal } else { none }
-  }
+  claim if tuning.recruits_upstream and is_passed_by(old self, queue) { result == appeal }
 
-  arrivals = queueing.arrivals(@queue else waiting, waiting, @plan.releases.count)
-
-  // With a manual rate, it has no section to appeal for, and answers nobody else's appeal.
-  (load, offered) = if has_manual_rate { (none, none) } else { (bottleneck?.load, appeal) }
-  was_at_max_rate = @plan.rate == inlet.max_rate
-  @member.observe(waiting, inlet.queue_limit, arrivals, load, was_at_max_rate, tuning)
-
+  // An inlet that's passed by has no section to appeal for, and answers nobody else's appeal.
+  takes_part = not @is_passed_by(queue)
+  (load, offered) = if takes_part { (bottleneck?.load, appeal) } else { (none, none) }
   answered = recruiting.answer(offered, was_recruited: @plan.recruited_for is not none)
-  if answered is some(heard) {
-    wanted = min(wanted, @member.holding_rate(heard, waiting, inlet.queue_limit, period))
-  }
 
-  preferred = within_bounds(wanted, inlet)
+  var wanted = @rate_alone(inlet, bottleneck), needed: i128 = 0
+  if queue is some(waiting) {
+    arrivals = queueing.arrivals(@queue else waiting, waiting, @plan.releases.count)
+    was_at_max_rate = @plan.rate == inlet.max_rate
+    @member.observe(waiting, inlet.queue_limit, arrivals, load, was_at_max_rate, tuning)
+    if answered is some(heard) {
+      wanted = min(wanted, @member.holding_rate(heard, waiting, inlet.queue_limit, period))
+    }
+
+    excess = waiting + arrivals - queueing.mark(inlet.queue_limit, tuning.overflow_mark)
+    needed = queueing.rate_to_release(excess, period)
+  } else {
+    // Nobody knows what a lost queue needs, so it's given at least the fallback rate.
+    @member.lose_queue()
+    wanted = max(wanted, fallback_of(inlet).units)
+  }
 
   // The queue comes last, so that only the inlet's bounds can overrule it.
-  excess = waiting + arrivals - queueing.mark(inlet.queue_limit, tuning.overflow_mark)
-  needed = queueing.rate_to_release(excess, period)
+  preferred = within_bounds(wanted, inlet)
   is_relieving_queue = needed > preferred.units
   rate = if is_relieving_queue { within_bounds(needed, inlet) } else { preferred }
 
-  @queue = waiting
-  @empty_reports = if waiting == 0 { min(@empty_reports + 1, reports_to_idle) } else { 0 }
+  // A lost queue is forgotten, so that the next length is read as a first report's is.
+  @queue = queue
+  @empty_reports = if queue == 0 { min(@empty_reports + 1, reports_to_idle) } else { 0 }
   releases = pacing.pace(edit @carry, rate, period)
   @plan = Plan {
     rate,
     releases,
     is_relieving_queue,
     recruited_for: answered?.bottleneck,
-    is_falling_back: bottleneck is none,
-    has_manual_rate,
+    is_falling_back: bottleneck is none or queue is none,
+    has_manual_rate: @manual_rate is not none,
   }
 
   if not tuning.recruits_upstream { return none }
-  if has_manual_rate { return appeal }
+  if not takes_part { return appeal }
   @member.relay(answered, bottleneck?.section, is_at_min_rate: preferred == inlet.min_rate)
 }
 
-// Forgets the lost queue, so that the next length is read as a first report's is.
-fn Gate.advance_without_queue(edit self, rate: Rate, period: Period) {
-  @member.lose_queue()
-  @queue = none
-  @empty_reports = 0
-  releases = pacing.pace(edit @carry, rate, period)
-  @plan = Plan {
-    rate,
-    releases,
-    is_relieving_queue: false,
-    recruited_for: none,
-    is_falling_back: true,
-    has_manual_rate: @manual_rate is not none,
+// The rate that the inlet would have but for appeals, its queue and its bounds, in the units of a
+// Rate.
+fn Gate.rate_alone(self, inlet: Inlet, bottleneck: Bottleneck?) -> i128 {
+  match (@manual_rate, bottleneck) {
+    (some(manual), _) => manual.units
+    (none, some(worst)) => worst.rate_change + @plan.rate.units
+    (none, none) => fallback_of(inlet).units
   }
 }
 

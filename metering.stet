@@ -435,19 +435,18 @@ spec fn needs_help(
 ) -> Bool {
   load = bottleneck?.load
   tuning.recruits_upstream
-    and gates[inlet].manual_rate is none
+    and not gate.is_passed_by(gates[inlet], queues[inlet])
     and queues[inlet] is some(waiting)
     and recruiting.calls_for_help(waiting, line.inlets[inlet].queue_limit, load, tuning)
 }
 
 spec fn is_nearest_helper(helper: Int, inlet: Int, gates: [Gate], queues: [Size?]) -> Bool {
-  queues[helper] is not none
-    and gates[helper].manual_rate is none
+  not gate.is_passed_by(gates[helper], queues[helper])
     and are_passed_by(helper + 1, inlet, gates, queues)
 }
 
 spec fn are_passed_by(first: Int, end: Int, gates: [Gate], queues: [Size?]) -> Bool {
-  every at in first..end { queues[at] is none or gates[at].manual_rate is not none }
+  every at in first..end { gate.is_passed_by(gates[at], queues[at]) }
 }
 
 // A recruit's items pass through the bottleneck, and so do those of a later inlet that has a queue.

@@ -82,11 +82,8 @@ pub fn stretch_starts(gates: [Gate], line: Line, tuning: Tuning, queues: [Size?]
     }
   }
 
-  // An inlet whose queue is lost, or that has a manual rate, can't be relied on to hold back, any
-  // more than an idle one.
   in_use = List.filled_by(gates.size, at => {
-    is_passive =
-      queues[at] is none or gates[at].manual_rate is not none or gates[at].is_idle(queues[at])
+    is_passive = gates[at].is_passed_by(queues[at]) or gates[at].is_idle(queues[at])
     not (tuning.recruits_upstream and is_passive)
   })
 
@@ -94,8 +91,7 @@ pub fn stretch_starts(gates: [Gate], line: Line, tuning: Tuning, queues: [Size?]
 }
 
 // An inlet's items pass through the section, and any inlets that feed a section in between, or that
-// one, are idle, have manual rates or have lost their queues. With recruiting off, there are no
-// such inlets.
+// one, are passed by or idle. With recruiting off, there are no such inlets.
 pub spec fn looks_after(
   inlet: Int,
   section: Int,
@@ -108,9 +104,7 @@ pub spec fn looks_after(
   own <= section < line.sections.size and every at, other in line.inlets {
     if own < other.section <= section {
       tuning.recruits_upstream
-        and (queues[at] is none
-          or gates[at].manual_rate is not none
-          or gates[at].is_idle(queues[at]))
+        and (gate.is_passed_by(gates[at], queues[at]) or gates[at].is_idle(queues[at]))
     }
   }
 }
