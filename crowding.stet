@@ -1,5 +1,12 @@
-// Steers a rate so that the most crowded section stays at its target. This is the
-// proportional-integral form of the ALINEA ramp metering law.
+// Works out the change of rate that keeps a stretch's most crowded section, its bottleneck, at the
+// target.
+//
+// Each section that isn't lost has a Crowding, from which its Rooms under the target follow.
+// `survey` sums a stretch's sections up as one Stretch, and `rate_change` goes by that alone.
+//
+// The law is the proportional-integral form of ALINEA ramp metering, with three changes. Damping
+// goes by the stretch's least room. A distant bottleneck is steered more calmly, with a cut for any
+// surge that's on its way there. And no rate is raised into a deep jam.
 import ./line { Capacity, CriticalOccupancy, Tuning }
 import ./units { Percent }
 
@@ -21,60 +28,13 @@ const surge_limit = 3
 // From this load on, a fall is as likely to be a lull in stop-and-go traffic as the end of the jam.
 const jammed_load = 13_000
 
+// One section, in the latest report and in the one before it.
 pub data Crowding { load: Load, previous_load: Load, capacity: Capacity }
 
 pub fn load_of(occupancy: Percent, critical: CriticalOccupancy) -> Load {
   claim result * critical.units <= occupancy.units * 10_000 < (result + 1) * critical.units
 
   occupancy.units * whole / critical.units
-}
-
-// Returns, for each section, the position of the most crowded one from there up to the next start
-// of a stretch. Stretches overlap where inlets are idle, so they're all searched in one pass. A
-// section that's lost has no crowding, and a stretch with only those has no bottleneck.
-pub fn bottlenecks(sections: [Crowding?], starts: [Bool]) -> List<Int?> {
-  require starts.size == sections.size
-  claim result.size == sections.size
-  claim every from, worst in result { is_bottleneck(worst, from, sections, starts) }
-
-  var worst =
-    List.filled_by<Int?>(sections.size, at => if sections[at] is none { none } else { at })
-  for at in reverse 0..sections.size {
-    // The answers for the later sections are final, and this one builds on the next.
-    invariant every done in at..sections.size { is_bottleneck(worst[done], done, sections, starts) }
-    invariant every left in 0..at {
-      if sections[left] is none { worst[left] is none } else { worst[left] == left }
-    }
-
-    if at + 1 == sections.size or starts[at + 1] { continue }
-    beyond = worst[at + 1] else continue
-    rival = sections[beyond] else panic("a bottleneck isn't lost")
-    if sections[at] is some(own) and own.load > rival.load { continue }
-    worst[at] = beyond
-  }
-
-  worst
-}
-
-// It's the most crowded section of the stretch that isn't lost, or the last of those that tie.
-pub spec fn is_bottleneck(worst: Int?, from: Int, sections: [Crowding?], starts: [Bool]) -> Bool {
-  starts.size == sections.size
-    and (if worst is some(at) { is_in_stretch(at, from, starts) and sections[at] is not none })
-    and every at in 0..sections.size {
-      if is_in_stretch(at, from, starts) { gives_way(at, worst, sections) }
-    }
-}
-
-// A section is lost, or else the worst one is more crowded, or as crowded and no further upstream.
-pub spec fn gives_way(section: Int, worst: Int?, sections: [Crowding?]) -> Bool {
-  own = sections[section] else return true
-  at = worst else return false
-  sections[at] is some(rival)
-    and (own.load < rival.load or (own.load == rival.load and section <= at))
-}
-
-pub spec fn is_in_stretch(section: Int, from: Int, starts: [Bool]) -> Bool {
-  0 <= from <= section < starts.size and every at in from + 1..section + 1 { not starts[at] }
 }
 
 // How much more a section could carry before it reached its target, or less than 0 if it's over.
@@ -94,33 +54,147 @@ pub fn Crowding.rooms(self, tuning: Tuning) -> Rooms {
   }
 }
 
-// Returns, for each section, the least room of any from there up to the next start of a stretch, or
-// none if they're all lost. The two reports may have their least in different sections.
-pub fn least_rooms(sections: [Crowding?], starts: [Bool], tuning: Tuning) -> List<Rooms?> {
+// How much more some sections carry than they did in the last report, in the units of a Room.
+type Rise = i128 where -(1 << 126) <= it <= 1 << 126
+
+// All that an inlet needs to know of its stretch, leaving out the sections that are lost.
+pub data Stretch {
+  // The bottleneck, and how many sections it lies past the first, counting lost ones.
+  worst: Crowding,
+  distance: Size,
+  // The rise in all of the sections before the bottleneck. It's none if one of them is lost, since
+  // the inlet's own changes would pass for surges as they came back into view, and its rate could
+  // swing for good.
+  rise: Rise?,
+  // The two reports may have their least room in different sections.
+  least: Rooms,
+}
+
+// Returns, for each section, the stretch from there up to the next of the starts, or none if all of
+// it is lost. Stretches overlap where an inlet is looked past, so they're all found in one pass.
+pub fn survey(sections: [Crowding?], starts: [Bool], tuning: Tuning) -> List<Stretch?> {
   require starts.size == sections.size
   claim result.size == sections.size
-  claim every from, least in result { are_least(least, from, sections, starts, tuning) }
+  claim every from, stretch in result { describes(stretch, from, sections, starts, tuning) }
 
-  var least = List.filled<Rooms?>(sections.size, none)
+  var found = List.filled<Stretch?>(sections.size, none)
   for at in reverse 0..sections.size {
     invariant every done in at..sections.size {
-      are_least(least[done], done, sections, starts, tuning)
+      describes(found[done], done, sections, starts, tuning)
     }
 
-    own = sections[at].map(section => section.rooms(tuning))
-    beyond = if at + 1 == sections.size or starts[at + 1] { none } else { least[at + 1] }
-    least[at] = if own is some(a) and beyond is some(b) {
-      Rooms { now: min(a.now, b.now), previous: min(a.previous, b.previous) }
-    } else {
-      own else beyond
-    }
+    rest = if at + 1 == sections.size or starts[at + 1] { none } else { found[at + 1] }
+    found[at] = joined(sections[at], rest, tuning)
   }
 
-  least
+  found
+}
+
+// Returns the stretch that's made of one section and the rest after it.
+fn joined(first: Crowding?, rest: Stretch?, tuning: Tuning) -> Stretch? {
+  proved require if rest is some(later) {
+    later.distance < 1 << 56 and (later.rise else 0).abs() <= later.distance * (1 << 69)
+  }
+
+  own = first else {
+    later = try rest
+    return Stretch { ..later, distance: later.distance + 1, rise: none }
+  }
+
+  rooms = own.rooms(tuning)
+  later = rest else return Stretch { worst: own, distance: 0, rise: 0, least: rooms }
+  least = Rooms {
+    now: min(rooms.now, later.least.now),
+    previous: min(rooms.previous, later.least.previous),
+  }
+
+  if own.load > later.worst.load { return Stretch { worst: own, distance: 0, rise: 0, least } }
+
+  // A section has risen by as much as it has lost in room.
+  rise = later.rise.map(total => total + (rooms.previous - rooms.now))
+  Stretch { worst: later.worst, distance: later.distance + 1, rise, least }
+}
+
+// Returns the change of rate for each of the inlets that feed a stretch's first section.
+//
+// Damping goes by the whole stretch, so that what one report cuts, a later one gives back. The most
+// crowded section is often so because it has just risen, and its own fall would go unseen.
+pub fn rate_change(stretch: Stretch, inlet_count: Int, tuning: Tuning) -> RateChange {
+  require inlet_count >= 1
+  spec load = stretch.worst.load
+  spec regained = stretch.least.now - stretch.least.previous
+  claim if load >= tuning.target.units and regained <= 0 { result <= 0 }
+  claim if load <= tuning.target.units and regained >= 0 { result >= 0 }
+
+  // Between them, the inlets make the whole of the change that the tuning asks for, unless that's a
+  // rise into a jam.
+  spec room = stretch.worst.capacity.units * (tuning.target.units - load)
+  spec surge = max(min(stretch.rise else 0, -3 * room), 0)
+  spec sought = if stretch.distance <= 2 { room } else { room * 2 / stretch.distance - surge }
+  spec pull = tuning.gain.units * sought + tuning.damping.units * regained
+  spec allowed = if load >= 13_000 { min(pull, 0) } else { pull }
+  claim (result * inlet_count * 100_000_000 - allowed).abs() < inlet_count * 100_000_000
+  claim if load >= 13_000 { result <= 0 }
+
+  // On a clear line, only damping cuts a rate, and it gives back all the room that's regained.
+  claim if load <= tuning.target.units {
+    (result + 1) * inlet_count * 100_000_000 > tuning.damping.units * regained
+  }
+
+  Stretch { worst, distance, rise, least } = stretch
+  var gap = worst.rooms(tuning).now
+  if distance > near {
+    // A change takes about a period for each section to show, and the gap is acted on again in each
+    // of them. So the gap is spread over that wait, or the rate would overshoot for good. That's
+    // too slow for a rush, so over the target, a surge that's still on its way is cut for as well.
+    on_its_way = max(min(rise else 0, -gap * surge_limit), 0)
+    gap = gap * near / distance - on_its_way
+  }
+
+  correction = gap * tuning.gain.units + (least.now - least.previous) * tuning.damping.units
+  if worst.load >= jammed_load and correction > 0 { return 0 }
+  correction / (whole * whole) / inlet_count
+}
+
+// What `survey` promises of the stretch that begins at `from`.
+pub spec fn describes(
+  found: Stretch?,
+  from: Int,
+  sections: [Crowding?],
+  starts: [Bool],
+  tuning: Tuning,
+) -> Bool {
+  is_bottleneck(found.map(stretch => from + stretch.distance), from, sections, starts)
+    and are_least(found?.least, from, sections, starts, tuning)
+    and if found is some(stretch) {
+      sections[from + stretch.distance] == stretch.worst
+        and is_rise(stretch.rise, sections[from..from + stretch.distance])
+    }
+}
+
+// It's the most crowded section of the stretch that isn't lost, or the last of those that tie.
+spec fn is_bottleneck(worst: Int?, from: Int, sections: [Crowding?], starts: [Bool]) -> Bool {
+  starts.size == sections.size
+    and (if worst is some(at) { is_in_stretch(at, from, starts) and sections[at] is not none })
+    and every at in 0..sections.size {
+      if is_in_stretch(at, from, starts) { gives_way(at, worst, sections) }
+    }
+}
+
+// A section is lost, or else the worst one is more crowded, or as crowded and no further upstream.
+pub spec fn gives_way(section: Int, worst: Int?, sections: [Crowding?]) -> Bool {
+  own = sections[section] else return true
+  at = worst else return false
+  sections[at] is some(rival)
+    and (own.load < rival.load or (own.load == rival.load and section <= at))
+}
+
+pub spec fn is_in_stretch(section: Int, from: Int, starts: [Bool]) -> Bool {
+  0 <= from <= section < starts.size and every at in from + 1..section + 1 { not starts[at] }
 }
 
 // Each is the room of some section of the stretch, and none that isn't lost has less.
-pub spec fn are_least(
+spec fn are_least(
   least: Rooms?,
   from: Int,
   sections: [Crowding?],
@@ -147,104 +221,15 @@ pub spec fn are_least(
     }
 }
 
-// How much more some sections carry than they did in the last report, in the units of a Room.
-type Rise = i128 where -(1 << 126) <= it <= 1 << 126
-
-// The rise of some sections in all, and how many of them are lost.
-pub data Tally { rise: Rise = 0, lost: Size = 0 }
-
-// Returns, for each section and for the end of the line, the tally from there on.
-pub fn tallies(sections: [Crowding?]) -> List<Tally> {
-  claim result.size == sections.size + 1
-  claim every from, tally in result { is_tally(tally, sections[from..]) }
-
-  var totals = List.filled(sections.size + 1, Tally {})
-  for at, section in reverse sections {
-    invariant every done in at..totals.size { is_tally(totals[done], sections[done..]) }
-
-    later = totals[at + 1]
-    lost = later.lost + if section is none { 1 } else { 0 }
-    totals[at] = Tally { rise: later.rise + rise_of(section), lost }
-  }
-
-  totals
+// It's the rise of all these sections, or none if any of them is lost.
+spec fn is_rise(rise: Rise?, way: [Crowding?]) -> Bool {
+  total = rise else return way.count(each => each is none) > 0
+  way.count(each => each is none) == 0
+    and total == way.sum(each => rise_of(each))
+    and total.abs() <= way.size * (1 << 69)
 }
 
-pub spec fn is_tally(tally: Tally, sections: [Crowding?]) -> Bool {
-  tally.rise == sections.sum(each => rise_of(each))
-    and tally.rise.abs() <= sections.size * (1 << 69)
-    and tally.lost == sections.count(each => each is none)
-}
-
-fn rise_of(section: Crowding?) -> Room {
+spec fn rise_of(section: Crowding?) -> Int {
   known = section else return 0
-  i128(known.capacity.units) * (known.load - known.previous_load)
-}
-
-// The sections from an inlet's own up to its bottleneck: how many there are, and their rise in all.
-pub data Approach { distance: Int, rise: Rise }
-
-pub fn Approach.new(
-  bottleneck: Int,
-  from: Int,
-  sections: [Crowding?],
-  totals: [Tally],
-) -> Approach {
-  require 0 <= from <= bottleneck < sections.size and totals.size == sections.size + 1
-  proved require every at, tally in totals { is_tally(tally, sections[at..]) }
-  spec way = sections[from..bottleneck]
-  claim result.distance == way.size
-  claim result.rise
-    == if way.count(each => each is none) == 0 { way.sum(each => rise_of(each)) } else { 0 }
-
-  // If part of the way is lost, the inlet's own changes seem to be surges as they come back into
-  // view, and its rate could swing for good. So no rise is counted.
-  is_all_seen = totals[from].lost == totals[bottleneck].lost
-  rise = if is_all_seen { totals[from].rise - totals[bottleneck].rise } else { 0 }
-  Approach { distance: bottleneck - from, rise }
-}
-
-// Returns the change of rate for each of the inlets that share a section, given the most crowded
-// section of their stretch, the way to it, and the stretch's least rooms.
-//
-// Damping goes by the whole stretch, so that what one report cuts, a later one gives back. The most
-// crowded section is often so because it has just risen, and its own fall would go unseen.
-pub fn rate_change(
-  worst: Crowding,
-  approach: Approach,
-  least: Rooms,
-  inlet_count: Int,
-  tuning: Tuning,
-) -> RateChange {
-  require inlet_count >= 1
-  claim if worst.load >= tuning.target.units and least.now <= least.previous { result <= 0 }
-  claim if worst.load <= tuning.target.units and least.now >= least.previous { result >= 0 }
-
-  // Between them, the inlets make the whole of the change that the tuning asks for, unless that's a
-  // rise into a jam.
-  spec room = worst.capacity.units * (tuning.target.units - worst.load)
-  spec surge = max(min(approach.rise, -3 * room), 0)
-  spec sought = if approach.distance <= 2 { room } else { room * 2 / approach.distance - surge }
-  spec pull = tuning.gain.units * sought + tuning.damping.units * (least.now - least.previous)
-  spec allowed = if worst.load >= 13_000 { min(pull, 0) } else { pull }
-  claim (result * inlet_count * 100_000_000 - allowed).abs() < inlet_count * 100_000_000
-  claim if worst.load >= 13_000 { result <= 0 }
-
-  // On a clear line, only damping cuts a rate, and it gives back all the room that's regained.
-  claim if worst.load <= tuning.target.units {
-    (result + 1) * inlet_count * 100_000_000 > tuning.damping.units * (least.now - least.previous)
-  }
-
-  var gap = worst.rooms(tuning).now
-  if approach.distance > near {
-    // A change takes about a period for each section to show, and the gap is acted on again in each
-    // of them. So the gap is spread over that wait, or the rate would overshoot for good. That's
-    // too slow for a rush, so over the target, a surge that's still on its way is cut for as well.
-    on_its_way = max(min(approach.rise, -gap * surge_limit), 0)
-    gap = gap * near / approach.distance - on_its_way
-  }
-
-  correction = gap * tuning.gain.units + (least.now - least.previous) * tuning.damping.units
-  if worst.load >= jammed_load and correction > 0 { return 0 }
-  correction / (whole * whole) / inlet_count
+  known.capacity.units * (known.load - known.previous_load)
 }

@@ -1,5 +1,5 @@
 // Finds the stretch of the line that each inlet looks after, and what that stretch asks of it.
-import ./crowding { Approach, Crowding }
+import ./crowding { Crowding }
 import ./gate { Bottleneck, Gate }
 import ./line as description { Line, Tuning }
 
@@ -18,25 +18,15 @@ pub fn bottlenecks_of(
   claim never panics
   claim result.size == line.inlets.size
 
-  spec leasts = crowding.least_rooms(sections, stretch_starts(gates, line, tuning, queues), tuning)
+  spec surveyed = crowding.survey(sections, stretch_starts(gates, line, tuning, queues), tuning)
   claim every inlet, found in result {
     if found is some(worst) {
       looks_after(inlet, worst.section, gates, line, tuning, queues)
-        and sections[worst.section] is some(crowded)
-        and worst.load == crowded.load
-        and leasts[line.inlets[inlet].section] is some(least)
-        and worst.rate_change == crowding.rate_change(
-          crowded,
-          Approach.new(
-            worst.section,
-            line.inlets[inlet].section,
-            sections,
-            crowding.tallies(sections),
-          ),
-          least,
-          description.sharers_of(line, inlet),
-          tuning,
-        )
+        and sections[worst.section]?.load == worst.load
+        and surveyed[line.inlets[inlet].section] is some(stretch)
+        and worst.section == line.inlets[inlet].section + stretch.distance
+        and worst.rate_change
+          == crowding.rate_change(stretch, description.sharers_of(line, inlet), tuning)
     }
   }
 
@@ -52,19 +42,12 @@ pub fn bottlenecks_of(
     if result[at] is none { sections[inlet.section] is none }
   }
 
-  starts = stretch_starts(gates, line, tuning, queues)
-  worst_from = crowding.bottlenecks(sections, starts)
-  least_from = crowding.least_rooms(sections, starts, tuning)
-  tallies = crowding.tallies(sections)
+  stretches = crowding.survey(sections, stretch_starts(gates, line, tuning, queues), tuning)
   List.filled_by<Bottleneck?>(gates.size, at => {
     first = line.inlets[at].section
-    section = try worst_from[first]
-    worst = sections[section] else panic("a bottleneck isn't lost")
-    least = least_from[first] else panic("a bottleneck has room to compare")
-    approach = Approach.new(section, first, sections, tallies)
-    sharers = description.sharers_of(line, at)
-    rate_change = crowding.rate_change(worst, approach, least, sharers, tuning)
-    Bottleneck { section, load: worst.load, rate_change }
+    stretch = try stretches[first]
+    rate_change = crowding.rate_change(stretch, description.sharers_of(line, at), tuning)
+    Bottleneck { section: first + stretch.distance, load: stretch.worst.load, rate_change }
   })
 }
 

@@ -134,18 +134,15 @@ proof fn same_bottleneck(
       == stretches.looks_after(inlet, at, gates_b, line, tuning, queues_b)
   }
 
-  // Its least rooms, and the way to its bottleneck, are made from just those sections too.
+  // So its stretch is made of the same sections too.
   spec own = line.inlets[inlet].section
   spec starts_a = stretches.stretch_starts(gates_a, line, tuning, queues_a)
   spec starts_b = stretches.stretch_starts(gates_b, line, tuning, queues_b)
-  same_least_rooms(own, crowded_a, crowded_b, starts_a, starts_b, tuning)
+  same_stretch(own, crowded_a, crowded_b, starts_a, starts_b, tuning)
   prove worst_a?.section == worst_b?.section
-  if worst_a is some(worst) {
-    prove crowded_a[own..worst.section] == crowded_b[own..worst.section]
-  }
 }
 
-proof fn same_least_rooms(
+proof fn same_stretch(
   from: Int,
   crowded_a: [Crowding?],
   crowded_b: [Crowding?],
@@ -160,8 +157,15 @@ proof fn same_least_rooms(
       and crowding.is_in_stretch(at, from, starts_a) == crowding.is_in_stretch(at, from, starts_b)
   }
 
-  claim crowding.least_rooms(crowded_a, starts_a, tuning)[from]
-    == crowding.least_rooms(crowded_b, starts_b, tuning)[from]
+  spec a = crowding.survey(crowded_a, starts_a, tuning)[from]
+  spec b = crowding.survey(crowded_b, starts_b, tuning)[from]
+  claim a == b
+
+  prove a?.least == b?.least
+  prove a?.distance == b?.distance
+  if a is some(stretch) {
+    prove crowded_a[from..from + stretch.distance] == crowded_b[from..from + stretch.distance]
+  }
 }
 
 proof fn same_turn(
