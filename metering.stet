@@ -10,18 +10,18 @@ pub module
 
 must only panic explicitly
 
-part proofs/upstream
+part promises, proofs/upstream
 
 import ./crowding { Crowding }
-import ./gate { Bottleneck, Gate }
+import ./gate { Gate }
 import ./learning { SectionState }
 import ./line as description
 import ./pacing
 import ./peak
-import ./recruiting { Appeal }
+import ./planning { Round }
 import ./sensing { Sensor }
-import ./units
 import ./stretches
+import ./units
 
 pub type Hundredths = units.Hundredths
 pub type PerHour = units.PerHour
@@ -157,18 +157,6 @@ pub fn Meter.clear_manual_rate(edit self, inlet: Int) {
   @gates[inlet].manual_rate = none
 }
 
-// Nothing differs but one inlet's manual rate, so all that has been learned is kept.
-spec fn keeps_the_rest(before: Meter, after: Meter, inlet: Int) -> Bool {
-  before.line == after.line
-    and before.tuning == after.tuning
-    and identical(before.sections, after.sections)
-    and identical(before.queues, after.queues)
-    and every at, each in after.gates {
-      gate.differs_only_in_manual_rate(before.gates[at], each)
-        and (at == inlet or each.manual_rate == before.gates[at].manual_rate)
-    }
-}
-
 // Takes what was measured in the period that has just ended, and returns each inlet's plan for the
 // next one. All of the lists are in the line's order.
 pub fn Meter.update(edit self, readings: [Reading], queues: [Size]) -> List<Plan>
@@ -205,124 +193,20 @@ pub fn Meter.update_with_unknowns(edit self, readings: [Reading?], queues: [Size
   claim fails == (readings.size != @line.sections.size or queues.size != @line.inlets.size)
   claim if fails { identical(self, old self) }
   claim @line == old @line and @tuning == old @tuning
+
+  // An accepted report is taken in, and each inlet is planned from it. promises.stet has the terms.
+  claim if succeeds { takes_in_readings(old self, self, readings) }
+  claim if succeeds { takes_in_queues(old self, self, queues) }
   claim if succeeds { result.size == @line.inlets.size }
-  claim if succeeds {
-    every at, queue in queues {
-      @queues[at] == (old @queues)[at].after(queue, @tuning.bridged_reports)
-    }
-  }
+  claim if succeeds { plans_each_inlet(old self, self, result) }
 
-  claim if succeeds {
-    lengths = lengths_of(@queues)
-    every at, inlet in @line.inlets {
-      result[at] == @gates[at].plan
-        and gate.follows((old @gates)[at], @gates[at], inlet, @line.period, @tuning, lengths[at])
-        and is_fairly_recruited(result[at].recruited_for, at, @line, lengths)
-    }
-  }
-
-  claim if succeeds {
-    crowded = learning.crowdings(old @sections, @sections, @line)
-    lengths = lengths_of(@queues)
-    worst = stretches.bottlenecks_of(old @gates, @line, @tuning, crowded, lengths)
-    every at in 0..@gates.size {
-      answers_to_crowding(
-        (old @gates)[at],
-        result[at],
-        at,
-        @line,
-        @tuning,
-        worst[at],
-        crowded,
-        lengths,
-      )
-        and if needs_help(at, old @gates, @line, @tuning, worst[at], lengths) {
-          every helper in 0..at {
-            if is_nearest_helper(helper, at, old @gates, lengths) {
-              result[helper].recruited_for is not none
-            }
-          }
-        }
-    }
-  }
-
-  claim if succeeds {
-    every at, reading in readings {
-      @sections[at].detector == (old @sections)[at].detector.after(reading, @tuning)
-        and learning.has_learned(
-          at,
-          old @sections,
-          @sections[at].estimator,
-          readings,
-          @line,
-          @tuning,
-        )
-    }
-  }
-
-  // Only a live reading moves an estimate, and only while the next section is live too.
-  claim every at in 0..@sections.size {
-    if @critical_occupancy(at) != (old self).critical_occupancy(at) {
-      @section_status(at) == :live
-        and (at + 1 == @sections.size or @section_status(at + 1) == :live)
-    }
-  }
-
-  // Nobody is held back for a lost section, nor under its fallback rate with a queue that's lost.
-  claim if succeeds {
-    every at, plan in result {
-      (if plan.recruited_for is some(section) { @section_status(section) != :lost })
-        and if @queue_status(at) == :lost { plan.rate >= description.fallback_of(@line.inlets[at]) }
-    }
-  }
-
-  // An operator gets the rate that was set, and only more if the plan or the queue's status says
-  // why.
-  claim if succeeds {
-    every at, plan in result {
-      if (old @gates)[at].manual_rate is some(manual) {
-        plan.rate == manual
-          or (plan.rate > manual and (plan.is_relieving_queue or @queue_status(at) == :lost))
-      }
-    }
-  }
-
-  // Nobody falls back while its own section and its queue are there to go by.
-  claim if succeeds {
-    every at, inlet in @line.inlets {
-      if result[at].is_falling_back {
-        @queue_status(at) == :lost or @section_status(inlet.section) == :lost
-      }
-    }
-  }
-
-  // While the section that an inlet steers by is at 130% of its estimate or more, only its queue,
-  // its fallback rate or an operator raises its rate.
-  claim if succeeds {
-    crowded = learning.crowdings(old @sections, @sections, @line)
-    worst = stretches.bottlenecks_of(old @gates, @line, @tuning, crowded, lengths_of(@queues))
-    every at, plan in result {
-      if worst[at] is some(jam) and jam.load >= 13_000 and plan.rate > (old @gates)[at].plan.rate {
-        plan.is_relieving_queue or @queue_status(at) == :lost or plan.has_manual_rate
-      }
-    }
-  }
-
-  // Traffic that's well under capacity never lowers an estimate, however its occupancy reads.
-  claim every at, section in @line.sections {
-    if @critical_occupancy(at) < (old self).critical_occupancy(at) {
-      peak.has_carried(@sections[at].estimator, section.capacity, @tuning.min_peak_flow)
-    }
-  }
-
-  claim if succeeds {
-    crowded = learning.crowdings(old @sections, @sections, @line)
-    lengths = lengths_of(@queues)
-    worst = stretches.bottlenecks_of(old @gates, @line, @tuning, crowded, lengths)
-    every at, after in @gates {
-      identical(after, turn_of(at, old @gates, @line, @tuning, worst, lengths).0)
-    }
-  }
+  // The rest rule out harms, first to the estimates and then to the plans.
+  claim learns_only_when_live(old self, self)
+  claim lowers_only_near_capacity(old self, self)
+  claim if succeeds { raises_no_rate_into_a_jam(old self, self, result) }
+  claim if succeeds { holds_nobody_back_blindly(self, result) }
+  claim if succeeds { falls_back_only_when_lost(self, result) }
+  claim if succeeds { keeps_manual_rates(old self, self, result) }
 
   if readings.size != @sections.size {
     fail :reading_count(Mismatch { expected: @sections.size, given: readings.size })
@@ -338,127 +222,9 @@ pub fn Meter.update_with_unknowns(edit self, readings: [Reading?], queues: [Size
     @queues[at] = @queues[at].after(queue, @tuning.bridged_reports)
   }
 
-  lengths = lengths_of(@queues)
-  bottlenecks = stretches.bottlenecks_of(@gates, @line, @tuning, sections, lengths)
-
-  // Appeals travel upstream, so the last inlet is planned first.
-  var appeal: Appeal? = none
-  for at in reverse 0..@gates.size {
-    invariant every done in at..@gates.size {
-      gate.follows(
-        (old @gates)[done],
-        @gates[done],
-        @line.inlets[done],
-        @line.period,
-        @tuning,
-        lengths[done],
-      ) and is_fairly_recruited(@gates[done].plan.recruited_for, done, @line, lengths)
-    }
-
-    invariant if appeal is some(heard) { has_queue_for(heard.bottleneck, at, @line, lengths) }
-
-    invariant every done in at..@gates.size {
-      answers_to_crowding(
-        (old @gates)[done],
-        @gates[done].plan,
-        done,
-        @line,
-        @tuning,
-        bottlenecks[done],
-        sections,
-        lengths,
-      )
-    }
-
-    invariant every done in at..@gates.size {
-      if needs_help(done, old @gates, @line, @tuning, bottlenecks[done], lengths) {
-        (if are_passed_by(at, done, old @gates, lengths) { appeal?.needs_another == true })
-          and every helper in at..done {
-            if is_nearest_helper(helper, done, old @gates, lengths) {
-              @gates[helper].plan.recruited_for is not none
-            }
-          }
-      }
-    }
-
-    invariant if appeal is some(heard) { is_worth_helping(heard.bottleneck, @tuning, sections) }
-
-    invariant every done in at..@gates.size {
-      identical(@gates[done], turn_of(done, old @gates, @line, @tuning, bottlenecks, lengths).0)
-    }
-
-    invariant appeal
-      == if at < @gates.size {
-        turn_of(at, old @gates, @line, @tuning, bottlenecks, lengths).1
-      } else {
-        none
-      }
-
-    inlet = @line.inlets[at]
-    appeal = @gates[at].advance(inlet, @line.period, @tuning, bottlenecks[at], lengths[at], appeal)
-  }
-
+  planning.advance_all(edit @gates, @line, @tuning, sections, lengths_of(@queues))
   @gates.map(each => each.plan)
 }
 
 // Returns the length to go by for each queue, or none if it's lost.
 fn lengths_of(queues: [Sensor<Size>]) -> List<Size?> { queues.map(queue => queue.value) }
-
-// An inlet is steered by the worst of its own sections, and only holds back for one that's crowded.
-spec fn answers_to_crowding(
-  before: Gate,
-  plan: Plan,
-  inlet: Int,
-  line: Line,
-  tuning: Tuning,
-  bottleneck: Bottleneck?,
-  sections: [Crowding?],
-  queues: [Size?],
-) -> Bool {
-  gate.is_steered(before, plan, line.inlets[inlet], line.period, tuning, bottleneck, queues[inlet])
-    and if plan.recruited_for is some(section) { is_worth_helping(section, tuning, sections) }
-}
-
-spec fn is_worth_helping(section: Int, tuning: Tuning, sections: [Crowding?]) -> Bool {
-  tuning.recruits_upstream
-    and 0 <= section < sections.size
-    and recruiting.is_crowded(sections[section]?.load, tuning)
-}
-
-spec fn needs_help(
-  inlet: Int,
-  gates: [Gate],
-  line: Line,
-  tuning: Tuning,
-  bottleneck: Bottleneck?,
-  queues: [Size?],
-) -> Bool {
-  load = bottleneck?.load
-  tuning.recruits_upstream
-    and not gate.is_passed_by(gates[inlet], queues[inlet])
-    and queues[inlet] is some(waiting)
-    and recruiting.calls_for_help(waiting, line.inlets[inlet].queue_limit, load, tuning)
-}
-
-spec fn is_nearest_helper(helper: Int, inlet: Int, gates: [Gate], queues: [Size?]) -> Bool {
-  not gate.is_passed_by(gates[helper], queues[helper])
-    and are_passed_by(helper + 1, inlet, gates, queues)
-}
-
-spec fn are_passed_by(first: Int, end: Int, gates: [Gate], queues: [Size?]) -> Bool {
-  every at in first..end { gate.is_passed_by(gates[at], queues[at]) }
-}
-
-// A recruit's items pass through the bottleneck, and so do those of a later inlet that has a queue.
-spec fn is_fairly_recruited(recruited_for: Int?, inlet: Int, line: Line, queues: [Size?]) -> Bool {
-  bottleneck = recruited_for else return true
-  0 <= inlet < line.inlets.size
-    and line.inlets[inlet].section <= bottleneck < line.sections.size
-    and has_queue_for(bottleneck, inlet + 1, line, queues)
-}
-
-spec fn has_queue_for(bottleneck: Int, first: Int, line: Line, queues: [Size?]) -> Bool {
-  bottleneck < line.sections.size and any at in max(first, 0)..min(line.inlets.size, queues.size) {
-    line.inlets[at].section <= bottleneck and queues[at] is some(waiting) and waiting > 0
-  }
-}

@@ -41,8 +41,6 @@ internal fn plans_despite_upstream(
   plans_a = a.update_with_unknowns(for_a.readings, for_a.queues)
   plans_b = b.update_with_unknowns(for_b.readings, for_b.queues)
   spec line = a.line
-  spec crowded_a = learning.crowdings((old a).sections, a.sections, line)
-  spec crowded_b = learning.crowdings((old b).sections, b.sections, line)
   prove every at in line.inlets[inlet].section..line.sections.size {
     a.sections[at] == b.sections[at]
   } by {
@@ -59,86 +57,55 @@ internal fn plans_despite_upstream(
     }
   }
 
-  prove every at in line.inlets[inlet].section..line.sections.size {
-    crowded_a[at] == crowded_b[at]
-  }
-
-  spec lengths_a = lengths_of(a.queues)
-  spec lengths_b = lengths_of(b.queues)
-  spec worst_a = stretches.bottlenecks_of((old a).gates, line, a.tuning, crowded_a, lengths_a)
-  spec worst_b = stretches.bottlenecks_of((old b).gates, line, a.tuning, crowded_b, lengths_b)
-  prove every at in inlet..line.inlets.size { lengths_a[at] == lengths_b[at] }
-
-  // The next step can do without this one, but then needs a long search.
-  prove worst_a.size == worst_b.size == line.inlets.size
-  prove every at in inlet..line.inlets.size { worst_a[at] == worst_b[at] } by {
-    same_bottleneck(
-      at,
-      (old a).gates,
-      (old b).gates,
-      line,
-      a.tuning,
-      crowded_a,
-      crowded_b,
-      lengths_a,
-      lengths_b,
-    )
+  spec round_a = round_between(old a, a)
+  spec round_b = round_between(old b, b)
+  prove rounds_agree_from(inlet, round_a, round_b)
+  prove every at in inlet..line.inlets.size {
+    round_a.bottlenecks[at] == round_b.bottlenecks[at]
+  } by {
+    same_bottleneck(at, round_a, round_b)
   }
 
   prove every at in inlet..line.inlets.size { identical(a.gates[at], b.gates[at]) } by {
-    same_turn(
-      at,
-      (old a).gates,
-      (old b).gates,
-      line,
-      a.tuning,
-      worst_a,
-      worst_b,
-      lengths_a,
-      lengths_b,
-    )
+    same_turn(at, round_a, round_b)
   }
 
   (plans_a[inlet], plans_b[inlet])
 }
 
-proof fn same_bottleneck(
-  inlet: Int,
-  gates_a: [Gate],
-  gates_b: [Gate],
-  line: Line,
-  tuning: Tuning,
-  crowded_a: [Crowding?],
-  crowded_b: [Crowding?],
-  queues_a: [Size?],
-  queues_b: [Size?],
-) {
-  require description.is_sound(line) and 0 <= inlet < line.inlets.size
-  require gates_a.size == gates_b.size == queues_a.size == queues_b.size == line.inlets.size
-  require crowded_a.size == crowded_b.size == line.sections.size
-  require every at in inlet..line.inlets.size {
-    identical(gates_a[at], gates_b[at]) and queues_a[at] == queues_b[at]
-  }
+// Two rounds have the same gates and queues from this inlet on, and the same crowding from its
+// section on.
+spec fn rounds_agree_from(inlet: Int, a: Round, b: Round) -> Bool {
+  a.is_sound()
+    and b.is_sound()
+    and a.line == b.line
+    and a.tuning == b.tuning
+    and 0 <= inlet < a.gates.size
+    and (every at in inlet..a.gates.size {
+      identical(a.gates[at], b.gates[at]) and a.queues[at] == b.queues[at]
+    })
+    and every at in a.line.inlets[inlet].section..a.sections.size {
+      a.sections[at] == b.sections[at]
+    }
+}
 
-  require every at in line.inlets[inlet].section..line.sections.size {
-    crowded_a[at] == crowded_b[at]
-  }
+proof fn same_bottleneck(inlet: Int, a: Round, b: Round) {
+  require rounds_agree_from(inlet, a, b)
 
-  spec worst_a = stretches.bottlenecks_of(gates_a, line, tuning, crowded_a, queues_a)[inlet]
-  spec worst_b = stretches.bottlenecks_of(gates_b, line, tuning, crowded_b, queues_b)[inlet]
+  spec worst_a = stretches.bottlenecks_of(a.gates, a.line, a.tuning, a.sections, a.queues)[inlet]
+  spec worst_b = stretches.bottlenecks_of(b.gates, b.line, b.tuning, b.sections, b.queues)[inlet]
   claim worst_a == worst_b
 
-  // The inlet looks after the same sections in both, so each bottleneck gives way to the other.
-  prove every at in 0..line.sections.size {
-    stretches.looks_after(inlet, at, gates_a, line, tuning, queues_a)
-      == stretches.looks_after(inlet, at, gates_b, line, tuning, queues_b)
+  // The inlet looks after the same sections in both.
+  prove every at in 0..a.sections.size {
+    stretches.looks_after(inlet, at, a.gates, a.line, a.tuning, a.queues)
+      == stretches.looks_after(inlet, at, b.gates, b.line, b.tuning, b.queues)
   }
 
-  // So its stretch is made of the same sections too.
-  spec own = line.inlets[inlet].section
-  spec starts_a = stretches.stretch_starts(gates_a, line, tuning, queues_a)
-  spec starts_b = stretches.stretch_starts(gates_b, line, tuning, queues_b)
-  same_stretch(own, crowded_a, crowded_b, starts_a, starts_b, tuning)
+  // So its stretch is the same too.
+  spec starts_a = stretches.stretch_starts(a.gates, a.line, a.tuning, a.queues)
+  spec starts_b = stretches.stretch_starts(b.gates, b.line, b.tuning, b.queues)
+  same_stretch(a.line.inlets[inlet].section, a.sections, b.sections, starts_a, starts_b, a.tuning)
   prove worst_a?.section == worst_b?.section
 }
 
@@ -168,82 +135,11 @@ proof fn same_stretch(
   }
 }
 
-proof fn same_turn(
-  inlet: Int,
-  gates_a: [Gate],
-  gates_b: [Gate],
-  line: Line,
-  tuning: Tuning,
-  worst_a: [Bottleneck?],
-  worst_b: [Bottleneck?],
-  queues_a: [Size?],
-  queues_b: [Size?],
-) {
-  require description.is_sound(line) and 0 <= inlet < line.inlets.size
-  require gates_a.size == gates_b.size == queues_a.size == queues_b.size == line.inlets.size
-  require worst_a.size == worst_b.size == line.inlets.size
-  require every at in inlet..line.inlets.size {
-    identical(gates_a[at], gates_b[at])
-      and queues_a[at] == queues_b[at]
-      and worst_a[at] == worst_b[at]
-  }
+proof fn same_turn(inlet: Int, a: Round, b: Round) {
+  require rounds_agree_from(inlet, a, b)
+  require every at in inlet..a.gates.size { a.bottlenecks[at] == b.bottlenecks[at] }
+  claim identical(a.turn_of(inlet), b.turn_of(inlet))
+  decreases a.gates.size - inlet
 
-  claim identical(
-    turn_of(inlet, gates_a, line, tuning, worst_a, queues_a),
-    turn_of(inlet, gates_b, line, tuning, worst_b, queues_b),
-  )
-  decreases line.inlets.size - inlet
-
-  if inlet + 1 < line.inlets.size {
-    same_turn(inlet + 1, gates_a, gates_b, line, tuning, worst_a, worst_b, queues_a, queues_b)
-  }
-}
-
-// An inlet's gate after an update, and the appeal that it sends upstream.
-spec fn turn_of(
-  inlet: Int,
-  gates: [Gate],
-  line: Line,
-  tuning: Tuning,
-  bottlenecks: [Bottleneck?],
-  queues: [Size?],
-) -> (Gate, Appeal?) {
-  require description.is_sound(line) and 0 <= inlet < line.inlets.size
-  require gates.size == bottlenecks.size == queues.size == line.inlets.size
-  decreases line.inlets.size - inlet
-
-  heard: Appeal? = if inlet + 1 < line.inlets.size {
-    turn_of(inlet + 1, gates, line, tuning, bottlenecks, queues).1
-  } else {
-    none
-  }
-
-  bottleneck = bottlenecks[inlet]
-  advanced(gates[inlet], line.inlets[inlet], line.period, tuning, bottleneck, queues[inlet], heard)
-}
-
-// A claim can't call a function that edits its argument, so this calls it on a copy.
-fn advanced(
-  before: Gate,
-  inlet: Inlet,
-  period: Period,
-  tuning: Tuning,
-  bottleneck: Bottleneck?,
-  queue: Size?,
-  heard: Appeal?,
-) -> (Gate, Appeal?) {
-  require description.has_sound_rates(inlet)
-  claim never panics
-  claim terminates
-
-  var after = copy before
-  sent = after.advance(inlet, period, tuning, bottleneck, queue, heard)
-  (after, sent)
-}
-
-// This does the same for a whole meter.
-fn updated(before: Meter, readings: [Reading?], queues: [Size?]) -> (Meter, List<Plan>) {
-  var after = copy before
-  plans = after.update_with_unknowns(readings, queues) catch _ { List<Plan>() }
-  (after, plans)
+  if inlet + 1 < a.gates.size { same_turn(inlet + 1, a, b) }
 }
