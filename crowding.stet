@@ -62,10 +62,9 @@ pub data Stretch {
   // The bottleneck, and how many sections it lies past the first, counting lost ones.
   worst: Crowding,
   distance: Size,
-  // The rise in all of the sections before the bottleneck. It's none if one of them is lost, since
-  // the inlet's own changes would pass for surges as they came back into view, and its rate could
-  // swing for good.
-  rise: Rise?,
+  // The rise in all of the sections on the way to the bottleneck, and whether none of them is lost.
+  rise: Rise,
+  is_way_seen: Bool,
   // The two reports may have their least room in different sections.
   least: Rooms,
 }
@@ -77,14 +76,17 @@ pub fn survey(sections: [Crowding?], starts: [Bool], tuning: Tuning) -> List<Str
   claim result.size == sections.size
   claim every from, stretch in result { describes(stretch, from, sections, starts, tuning) }
 
-  var found = List.filled<Stretch?>(sections.size, none)
+  var found = List.filled<Stretch?>(sections.size, none), rest: Stretch? = none
   for at in reverse 0..sections.size {
     invariant every done in at..sections.size {
       describes(found[done], done, sections, starts, tuning)
     }
 
-    rest = if at + 1 == sections.size or starts[at + 1] { none } else { found[at + 1] }
-    found[at] = joined(sections[at], rest, tuning)
+    invariant rest == if at == sections.size or starts[at] { none } else { found[at] }
+
+    stretch = joined(sections[at], rest, tuning)
+    found[at] = stretch
+    rest = if starts[at] { none } else { stretch }
   }
 
   found
@@ -93,26 +95,27 @@ pub fn survey(sections: [Crowding?], starts: [Bool], tuning: Tuning) -> List<Str
 // Returns the stretch that's made of one section and the rest after it.
 fn joined(first: Crowding?, rest: Stretch?, tuning: Tuning) -> Stretch? {
   proved require if rest is some(later) {
-    later.distance < 1 << 56 and (later.rise else 0).abs() <= later.distance * (1 << 69)
+    later.distance < 1 << 56 and later.rise.abs() <= later.distance * (1 << 69)
   }
 
   own = first else {
     later = try rest
-    return Stretch { ..later, distance: later.distance + 1, rise: none }
+    return Stretch { ..later, distance: later.distance + 1, is_way_seen: false }
   }
 
   rooms = own.rooms(tuning)
-  later = rest else return Stretch { worst: own, distance: 0, rise: 0, least: rooms }
+  alone = Stretch { worst: own, distance: 0, is_way_seen: true, rise: 0, least: rooms }
+  later = rest else return alone
   least = Rooms {
     now: min(rooms.now, later.least.now),
     previous: min(rooms.previous, later.least.previous),
   }
 
-  if own.load > later.worst.load { return Stretch { worst: own, distance: 0, rise: 0, least } }
+  if own.load > later.worst.load { return Stretch { ..alone, least } }
 
   // A section has risen by as much as it has lost in room.
-  rise = later.rise.map(total => total + (rooms.previous - rooms.now))
-  Stretch { worst: later.worst, distance: later.distance + 1, rise, least }
+  rise = later.rise + (rooms.previous - rooms.now)
+  Stretch { ..later, distance: later.distance + 1, rise, least }
 }
 
 // Returns the change of rate for each of the inlets that feed a stretch's first section.
@@ -129,7 +132,7 @@ pub fn rate_change(stretch: Stretch, inlet_count: Int, tuning: Tuning) -> RateCh
   // Between them, the inlets make the whole of the change that the tuning asks for, unless that's a
   // rise into a jam.
   spec room = stretch.worst.capacity.units * (tuning.target.units - load)
-  spec surge = max(min(stretch.rise else 0, -3 * room), 0)
+  spec surge = if stretch.is_way_seen { max(min(stretch.rise, -3 * room), 0) } else { 0 }
   spec sought = if stretch.distance <= 2 { room } else { room * 2 / stretch.distance - surge }
   spec pull = tuning.gain.units * sought + tuning.damping.units * regained
   spec allowed = if load >= 13_000 { min(pull, 0) } else { pull }
@@ -141,19 +144,21 @@ pub fn rate_change(stretch: Stretch, inlet_count: Int, tuning: Tuning) -> RateCh
     (result + 1) * inlet_count * 100_000_000 > tuning.damping.units * regained
   }
 
-  Stretch { worst, distance, rise, least } = stretch
+  Stretch { worst, distance, is_way_seen, rise, least } = stretch
   var gap = worst.rooms(tuning).now
   if distance > near {
     // A change takes about a period for each section to show, and the gap is acted on again in each
     // of them. So the gap is spread over that wait, or the rate would overshoot for good. That's
     // too slow for a rush, so over the target, a surge that's still on its way is cut for as well.
-    on_its_way = max(min(rise else 0, -gap * surge_limit), 0)
+    // If part of the way is lost, the inlet's own changes seem to be surges as they come back into
+    // view, and its rate could swing for good. So none is counted.
+    on_its_way = if gap < 0 and is_way_seen { rise.clamp(0, -gap * surge_limit) } else { 0 }
     gap = gap * near / distance - on_its_way
   }
 
   correction = gap * tuning.gain.units + (least.now - least.previous) * tuning.damping.units
   if worst.load >= jammed_load and correction > 0 { return 0 }
-  correction / (whole * whole) / inlet_count
+  correction / (whole * whole * i128(inlet_count))
 }
 
 // What `survey` promises of the stretch that begins at `from`.
@@ -168,7 +173,7 @@ pub spec fn describes(
     and are_least(found?.least, from, sections, starts, tuning)
     and if found is some(stretch) {
       sections[from + stretch.distance] == stretch.worst
-        and is_rise(stretch.rise, sections[from..from + stretch.distance])
+        and sums_up_way(stretch, sections[from..from + stretch.distance])
     }
 }
 
@@ -221,12 +226,10 @@ spec fn are_least(
     }
 }
 
-// It's the rise of all these sections, or none if any of them is lost.
-spec fn is_rise(rise: Rise?, way: [Crowding?]) -> Bool {
-  total = rise else return way.count(each => each is none) > 0
-  way.count(each => each is none) == 0
-    and total == way.sum(each => rise_of(each))
-    and total.abs() <= way.size * (1 << 69)
+spec fn sums_up_way(stretch: Stretch, way: [Crowding?]) -> Bool {
+  stretch.is_way_seen == (way.count(each => each is none) == 0)
+    and stretch.rise == way.sum(each => rise_of(each))
+    and stretch.rise.abs() <= way.size * (1 << 69)
 }
 
 spec fn rise_of(section: Crowding?) -> Int {

@@ -247,7 +247,7 @@ pub fn Gate.advance(
   (load, offered) = if takes_part { (bottleneck?.load, appeal) } else { (none, none) }
   answered = recruiting.answer(offered, was_recruited: @plan.recruited_for is not none)
 
-  var wanted = @rate_alone(inlet, bottleneck), needed: i128 = 0
+  var wanted = @rate_alone(inlet, bottleneck), needed: i128 = 0, lowest = inlet.min_rate
   if queue is some(waiting) {
     arrivals = queueing.arrivals(@queue else waiting, waiting, @plan.releases.count)
     was_at_max_rate = @plan.rate == inlet.max_rate
@@ -261,13 +261,13 @@ pub fn Gate.advance(
   } else {
     // Nobody knows what a lost queue needs, so it's given at least the fallback rate.
     @member.lose_queue()
-    wanted = max(wanted, fallback_of(inlet).units)
+    lowest = fallback_of(inlet)
   }
 
   // The queue comes last, so that only the inlet's bounds can overrule it.
-  preferred = within_bounds(wanted, inlet)
+  preferred = within(wanted, lowest, inlet.max_rate)
   is_relieving_queue = needed > preferred.units
-  rate = if is_relieving_queue { within_bounds(needed, inlet) } else { preferred }
+  rate = if is_relieving_queue { within(needed, lowest, inlet.max_rate) } else { preferred }
 
   // A lost queue is forgotten, so that the next length is read as a first report's is.
   @queue = queue
@@ -297,8 +297,8 @@ fn Gate.rate_alone(self, inlet: Inlet, bottleneck: Bottleneck?) -> i128 {
   }
 }
 
-fn within_bounds(wanted: i128, inlet: Inlet) -> Rate {
-  require inlet.min_rate <= inlet.max_rate
+fn within(wanted: i128, lowest: Rate, highest: Rate) -> Rate {
+  require lowest <= highest
 
-  PerHour.units(Int(wanted.clamp(inlet.min_rate.units, inlet.max_rate.units)))
+  PerHour.units(Int(wanted.clamp(lowest.units, highest.units)))
 }
