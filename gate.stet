@@ -12,7 +12,7 @@ pub data Plan {
   releases: Releases,
   // The queue is nearly overflowing, and needs more than the inlet would otherwise have been given.
   is_relieving_queue: Bool,
-  // The congested section that the inlet is holding items back for, to spare a downstream queue.
+  // The crowded section that the inlet is holding items back for, to spare a downstream queue.
   recruited_for: Int?,
   // The inlet's queue is lost, or all of the sections that it looks after are.
   is_falling_back: Bool = false,
@@ -81,7 +81,7 @@ pub spec fn is_passed_by(gate: Gate, queue: Size?) -> Bool {
   queue is none or gate.manual_rate is not none
 }
 
-// The rules that tie an inlet's new plan to its last one.
+// The rules that tie an inlet's new plan to its last one, whatever its sections read.
 pub spec fn follows(
   before: Gate,
   after: Gate,

@@ -1,4 +1,5 @@
-// What the user says about the line, once at the start and then in each report.
+// What the user gives the meter: the line and the tuning at the start, and then each report's
+// readings.
 import ./units { Percent, Period, Rate }
 
 pub type Capacity = Rate where it > 0
@@ -7,7 +8,8 @@ pub type QueueLimit = Size where it >= 1
 
 pub data Section {
   // The most that the section can carry, which has to be about right. It scales how hard the
-  // inlets react, and says how much a peak has to carry to lower the estimate.
+  // inlets react, and says how much a peak has to carry to lower the estimate, or to raise it
+  // toward slow traffic.
   capacity: Capacity,
   // A first guess at the occupancy at which its flow peaks.
   critical_occupancy: CriticalOccupancy,
@@ -20,7 +22,8 @@ pub data Inlet {
   max_rate: Rate,
   // How many waiting items the inlet has room for.
   queue_limit: QueueLimit,
-  // The rate to fall back on when its sensors fail. With none, that's `max_rate`.
+  // The rate to use while all of the sections that it looks after are lost, and the least to use
+  // while its queue is. With none, that's `max_rate`.
   fallback_rate: Rate? = none,
 }
 
@@ -115,7 +118,8 @@ pub data Tuning {
   // How much of the gap to the target each period's change of rate aims to close. It's less for a
   // section that's over two sections past the inlet's own.
   gain: Percent = 25,
-  // How much of the latest rise or fall in occupancy that change aims to undo.
+  // How much of the latest change in room that change of rate aims to undo. Room is how much more a
+  // section could carry under its target, and this goes by the least in an inlet's stretch.
   damping: Percent = 75,
   // How many busy readings each section's estimate is made from. With 0, the first guess stands.
   memory: Size = 480,
@@ -123,11 +127,14 @@ pub data Tuning {
   // Short of that, it doesn't rise toward slow traffic either.
   min_peak_flow: Percent = 85,
   // A queue is nearly overflowing if it's on course to pass this share of its limit, or to fill.
+  // Half of this share can start an appeal.
   overflow_mark: Percent = 80,
-  // Whether upstream inlets are recruited. If not, none helps another, or covers an idle one.
+  // Whether upstream inlets are recruited. If not, none helps another, or looks after the sections
+  // of one that's idle, has lost its queue or has a manual rate.
   recruits_upstream: Bool = true,
   // For how many unknown reports in a row the last live value stands in, before it's lost.
   bridged_reports: Size = 3,
-  // A reading is stuck if it's the same as this many known ones before it. With 0, none is.
+  // A reading with an occupancy above 0 is stuck if it's the same as this many known ones before
+  // it. With 0, none is.
   stuck_after: Size = 0,
 }

@@ -50,7 +50,7 @@ pub fn least_flow(capacity: Capacity, share: Percent) -> Rate {
 }
 
 // Learns from a reading, and keeps at most `memory` of them. A peak has to carry `min_flow` to
-// lower the estimate.
+// lower the estimate, or to raise it toward slow traffic.
 pub fn Estimator.observe(edit self, reading: Reading, memory: Size, min_flow: Rate) {
   claim never panics
   claim learns(old self, self, reading, memory, min_flow)
@@ -59,7 +59,7 @@ pub fn Estimator.observe(edit self, reading: Reading, memory: Size, min_flow: Ra
   claim @critical <= old @critical or @critical.units <= highest_of(@recent, @recent.size)
   claim @critical >= old @critical or @critical.units >= lowest_of(@recent, @recent.size)
 
-  // In a jam, flow only falls as occupancy rises, and that never raises the estimate.
+  // Flow that only falls as occupancy rises, as it does in a jam, never raises the estimate.
   claim @critical <= old @critical or shows_a_rise(@recent)
   claim @critical >= old @critical or any kept in @recent { kept.flow >= min_flow }
 

@@ -1,4 +1,5 @@
-// Laws about several calls. This file is only here for its proofs, and users can't import it.
+// Laws about several calls of the private modules. proofs/upstream.stet has the one about a whole
+// meter. This file is only here for its proofs, and users can't import it.
 import ./gate { Bottleneck, Gate, Plan }
 import ./line { Inlet, Reading, Tuning, has_sound_rates }
 import ./pacing { Fraction, Releases }

@@ -1,15 +1,16 @@
 // Has upstream inlets hold items back when a downstream queue is filling, as the HERO scheme does.
 //
-// An inlet whose queue fills while its stretch is crowded sends an appeal to its upstream
-// neighbor, which then lets its own queue fill just as far. Once a recruit has nothing more to
-// give, the next inlet is recruited too. An appeal only ever travels upstream.
+// An inlet whose queue fills while its stretch is crowded sends an appeal upstream. The nearest
+// inlet that isn't passed by then lets its own queue fill just as far. Once a recruit has nothing
+// more to give, the next one is recruited too. An appeal only ever travels upstream.
 import ./crowding { Load }
 import ./line { QueueLimit, Tuning }
 import ./queueing
 import ./units { Hundredths, Percent, Period, parts_per_item }
 
-// An appeal starts when the queue reaches this percentage of its overflow mark, and lasts until
-// it's empty. Ending sooner would let the recruits' queues out into a line that's still full.
+// An appeal starts when the queue reaches this percentage of its overflow mark. A shorter queue
+// only ends it by being empty, or the recruits' queues would be let out into a line that's still
+// full. It also ends if the load falls, as below, or is lost, or if the inlet is passed by.
 const starting_fill = 50
 
 // It also needs a load of this percentage of the crowding target to start, and less to last. But
@@ -25,7 +26,7 @@ const periods_to_match = 8
 const smoothing = 4
 
 pub data Appeal {
-  // The section that's congested, and how full the queue of the inlet that looks after it is.
+  // The section that's crowded, and how full the queue of the inlet that appealed for it is.
   bottleneck: Int,
   fill: Percent,
   // The inlets that have answered so far can't do enough.
