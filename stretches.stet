@@ -1,4 +1,5 @@
-// Finds the stretch of the line that each inlet looks after, and what that stretch asks of it.
+// Finds the stretch of the line that each inlet looks after, and what that stretch asks of it. A
+// stretch runs from the inlet's own section up to the next that's fed by an inlet in use.
 import ./crowding { Crowding }
 import ./gate { Bottleneck, Gate }
 import ./line as description { Line, Tuning }
